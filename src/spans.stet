@@ -1,0 +1,100 @@
+// Sets of whole numbers, kept as spans. They hold the numbers of records, or the offsets of bytes.
+import json { Json }
+
+// The numbers from `start` up to `end`, which isn't included.
+pub data Span { start: Size, end: Size }
+
+pub spec fn Span.has(self, n: Int) -> Bool { @start <= n < @end }
+
+pub fn Span.size(self) -> Int { @end - @start }
+
+pub spec fn covers(spans: [Span], n: Int) -> Bool {
+  any span in spans { span.has(n) }
+}
+
+pub type SpanSet { pub readonly spans: List<Span> }
+  // The spans rise and don't touch, so each set has only one form.
+  claim every span in @spans { span.start < span.end }
+  claim every i in 1..@spans.size { @spans[i - 1].end < @spans[i].start }
+
+pub SpanSet is Json
+
+pub spec fn SpanSet.has(self, n: Int) -> Bool { covers(@spans, n) }
+
+pub fn SpanSet.empty() -> SpanSet { SpanSet { spans: [] } }
+
+// The spans may be in any order, overlap or be empty.
+pub fn SpanSet.of(spans: [Span]) -> SpanSet {
+  claim every n: Int { result.has(n) == covers(spans, n) }
+
+  rising = spans.sorted_by(span => span.start)
+  var set = SpanSet.empty()
+  for at, span in rising {
+    invariant every n: Int { set.has(n) == covers(rising[..at], n) }
+    invariant every done in set.spans {
+      every i in at..rising.size { done.start <= rising[i].start }
+    }
+
+    set.add_last(span)
+  }
+
+  set
+}
+
+fn SpanSet.add_last(edit self, span: Span) {
+  proved require every earlier in @spans { earlier.start <= span.start }
+  claim every n: Int { @has(n) == ((old self).has(n) or span.has(n)) }
+  claim every kept in @spans { kept.start <= span.start }
+
+  if span.start >= span.end { return }
+  if @spans.last() is some(last) and span.start <= last.end {
+    @spans[@spans.size - 1].end = max(last.end, span.end)
+  } else {
+    @spans.push(span)
+  }
+}
+
+pub fn SpanSet.is_empty(self) -> Bool { @spans.is_empty() }
+
+// How many numbers the set has.
+pub fn SpanSet.count(self) -> Int { @spans.sum(span => span.size()) }
+
+pub fn SpanSet.union(self, other: SpanSet) -> SpanSet {
+  claim every n: Int { result.has(n) == (@has(n) or other.has(n)) }
+
+  SpanSet.of(@spans + other.spans)
+}
+
+pub fn SpanSet.without(self, other: SpanSet) -> SpanSet {
+  claim every n: Int { result.has(n) == (@has(n) and not other.has(n)) }
+
+  @complement().union(other).complement()
+}
+
+pub fn SpanSet.intersection(self, other: SpanSet) -> SpanSet {
+  claim every n: Int { result.has(n) == (@has(n) and other.has(n)) }
+
+  @without(other.complement())
+}
+
+const max_size = 1 << 56
+
+fn SpanSet.complement(self) -> SpanSet {
+  claim every n: Int { result.has(n) == (0 <= n < max_size and not @has(n)) }
+
+  var gaps = SpanSet.empty(), start: Size = 0
+  for at, span in @spans {
+    invariant start == if at == 0 { 0 } else { @spans[at - 1].end }
+    invariant every done in @spans[..at] { done.end <= start }
+    invariant every gap in gaps.spans { gap.start <= start }
+    invariant every n: Int {
+      gaps.has(n) == (0 <= n < start and not covers(@spans[..at], n))
+    }
+
+    gaps.add_last(Span { start, end: span.start })
+    start = span.end
+  }
+
+  gaps.add_last(Span { start, end: max_size })
+  gaps
+}
