@@ -1,0 +1,105 @@
+// Layout descriptions, which say where each record of a file is, on the grid and in the file.
+import json { Json }
+import ./spans { Span, SpanSet }
+
+// The files that are kept beside a copy have its name and one of these.
+pub const map_suffix = ".coverage.json"
+pub const draft_suffix = ".hollow-draft"
+
+pub type FileName = Text
+  where not (it is "" | "." | ".." or it.has('/') or it.has(0)), "must be a name with no folder",
+    not it.ends_with(map_suffix) and not it.ends_with(draft_suffix), "has a reserved ending"
+
+pub type Positive = Size where it > 0
+
+// The numbers of a grid's lines in one direction, in the order that the file has them. They fall if
+// `last` is below `first`.
+pub data Axis { first: i32, last: i32, step: Positive = 1 }
+  where (Int(last) - first) % step == 0, "first and last must be a whole number of steps apart"
+
+pub fn Axis.count(self) -> Positive { (Int(@last) - @first).abs() / @step + 1 }
+
+// How far a line number is from the first, toward the last. It's negative if it comes before it.
+pub fn Axis.distance_to(self, number: i32) -> Int {
+  if @first <= @last { Int(number) - @first } else { Int(@first) - number }
+}
+
+pub fn Axis.number_at(self, index: Int) -> Int {
+  if @first <= @last { @first + index * @step } else { @first - index * @step }
+}
+
+pub type Direction = inline | crossline
+
+// A file is a header, a record for each node of the grid, and a trailer. Records are numbered from
+// 0 in the file's order. A *row* is a line whose records are stored together.
+pub data Layout {
+  name: FileName,
+  header_bytes: Size,
+  record_bytes: Positive,
+  trailer_bytes: Size = 0,
+  inlines: Axis,
+  crosslines: Axis,
+  sorted_by: Direction = :inline,
+}
+  where i128(inlines.count()) * crosslines.count() * record_bytes + header_bytes + trailer_bytes
+      <= 1 << 56, "describes a file that's too large to exist"
+
+pub Layout is Json
+
+pub fn Layout.rows(self) -> Axis {
+  if @sorted_by is :inline { @inlines } else { @crosslines }
+}
+
+pub fn Layout.columns(self) -> Axis {
+  if @sorted_by is :inline { @crosslines } else { @inlines }
+}
+
+pub fn Layout.record_count(self) -> Size { @inlines.count() * @crosslines.count() }
+
+pub fn Layout.offset_of(self, record: Size) -> Size { @header_bytes + record * @record_bytes }
+
+pub fn Layout.file_size(self) -> Size { @offset_of(@record_count()) + @trailer_bytes }
+
+pub fn Layout.bytes_of(self, records: Span) -> Span {
+  Span { start: @offset_of(records.start), end: @offset_of(records.end) }
+}
+
+// The header and the trailer, which every copy holds.
+pub fn Layout.headers(self) -> List<Span> {
+  [
+    Span { start: 0, end: @header_bytes },
+    Span { start: @offset_of(@record_count()), end: @file_size() },
+  ]
+}
+
+// Whether the byte at this offset is part of a record, and that record isn't one of `kept`.
+pub spec fn Layout.is_unused(self, kept: SpanSet, offset: Int) -> Bool {
+  record = (offset - @header_bytes) / @record_bytes
+  offset >= @header_bytes
+    and record < @inlines.count() * @crosslines.count()
+    and not kept.has(record)
+}
+
+// The bytes that can be holes in a copy that holds the records `kept`.
+pub fn Layout.unused_bytes(self, kept: SpanSet) -> List<Span> {
+  // No hole touches the header, the trailer or a record that's kept.
+  claim every hole in result {
+    every offset: Int {
+      if hole.has(offset) { @is_unused(kept, offset) }
+    }
+  }
+
+  // Everything else is a hole.
+  claim every offset: Int {
+    if @is_unused(kept, offset) { spans.covers(result, offset) }
+  }
+
+  all = SpanSet.of([Span { start: 0, end: @record_count() }])
+  all.without(kept).spans.map(records => @bytes_of(records))
+}
+
+data Survey is Json { files: List<Layout> }
+  where Set.of(files.map(file => file.name)).size == files.size, "lists a file twice"
+
+// Reads a layout file. A misspelled field is refused, since its default would misplace records.
+pub fn parse(text: [u8]) -> List<Layout> { json.decode_strict<Survey>(text).files }
