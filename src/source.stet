@@ -1,0 +1,75 @@
+// Reads a source file. All the bytes that a Source gives come from one version of it.
+import file_details
+import io
+import system { FileTime }
+import tasks
+import ./layout { Layout }
+import ./problem { Problem }
+import ./spans { Span }
+
+// `changed` is the ctime, which moves even if a writer puts `modified` back. The device is left
+// out, since a network disk gets a new number each time that it's mounted.
+pub data Version { size: Int, inode: Int, modified: FileTime, changed: FileTime }
+
+fn version_of(file: io.File) -> Version {
+  found = file_details.metadata_of(file)
+  Version { size: found.size, inode: found.inode, modified: found.modified, changed: found.changed }
+}
+
+pub type Source {
+  folder: read io.Folder,
+  file: io.File,
+  pub readonly layout: Layout,
+  pub readonly version: Version,
+}
+
+pub fn Source.open(folder: io.Folder, described: Layout) -> Source {
+  // A hollow copy's holes would be taken for records.
+  if folder.exists(described.name + layout.map_suffix) { fail Problem.source_is_hollow }
+
+  file = folder.open(described.name)
+  version = version_of(file)
+
+  // A write that's already under way, or goes through a mapping, may not move the file's times.
+  if folder.is_open_for_writing(described.name) == true { fail Problem.source_is_being_written }
+  if version.size != described.file_size() {
+    fail Problem.wrong_size(described.file_size(), version.size)
+  }
+
+  Source { folder, file, layout: described, version }
+}
+
+// Two writes in one tick of a disk's clock get the same time. So call this before the first read of
+// a new version, and any write that comes after it will show.
+pub fn Source.wait_for_next_tick(self) {
+  has_whole_seconds = @version.changed.subsecond_nanos == 0
+  if tasks.sleep(if has_whole_seconds { 2s } else { 20ms }) is not :woke {
+    fail @file.error(:canceled)
+  }
+}
+
+pub fn Source.read(self, span: Span) -> List<u8> {
+  claim if succeeds {
+    result.size == span.size()
+      and any io.File.read_exact(_, at, _) returned bytes { at == span.start and bytes == result }
+  }
+
+  // The version is checked after the read, when no change can reach the bytes any more.
+  claim before version_of(_) { io.File.read_exact returned _ }
+  claim if succeeds { last version_of returned found and found == @version }
+
+  bytes = @file.read_exact(span.start, span.size()) else fail Problem.source_changed
+  if version_of(@file) != @version { fail Problem.source_changed }
+  bytes
+}
+
+// Checks the version by opening the file again, which makes NFS ask the server and not its cache.
+pub fn Source.confirm_version(self) {
+  claim if succeeds { last version_of returned found and found == @version }
+
+  if version_of(@folder.open(@layout.name)) != @version { fail Problem.source_changed }
+}
+
+// The mode for a copy, which is open to no more people than its source, but which its owner can
+// edit.
+pub fn Source.mode_for_copy(self) -> Int { (file_details.metadata_of(@file).mode & 0o066) | 0o600 }
