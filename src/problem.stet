@@ -5,6 +5,11 @@ pub type Problem =
   | source_is_hollow
   | source_is_being_written
   | source_changed
+  | not_a_copy
+  | damaged_map
+  | copy_altered
+
+const start_again = "sync with --refresh to start the copy again"
 
 pub fn Problem.message(self) -> Text {
   match self {
@@ -12,6 +17,9 @@ pub fn Problem.message(self) -> Text {
       "the layout describes {expected.with_commas()} bytes, but the source has {found.with_commas()}"
     :source_is_hollow => "the source has a coverage map, so it's a hollow copy itself"
     :source_is_being_written => "another program has the source open for writing"
-    :source_changed => "the source has changed; sync with --refresh to start the copy again"
+    :source_changed => "the source has changed; {start_again}"
+    :not_a_copy => "a file of that name has no coverage map, so it isn't a hollow copy"
+    :damaged_map => "the coverage map can't be understood; {start_again}"
+    :copy_altered => "the copy isn't the file that its coverage map describes; {start_again}"
   }
 }

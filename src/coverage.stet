@@ -1,0 +1,60 @@
+// Coverage maps. Each copy has one beside it, which lists the records that it really holds.
+import io
+import json { Json }
+import system { FileTime }
+import unix { FileInfo }
+import ./layout { Layout }
+import ./problem { Problem }
+import ./source { Version }
+import ./spans { SpanSet }
+
+// Ties a map to the file that it describes, so that it doesn't vouch for one that took its place.
+pub type Stamp =
+  | finished(modified: FileTime)
+  // While a copy is being updated its time keeps moving, so only its identity can be checked.
+  | updating(inode: Int, created: Int?)
+
+pub data Coverage { layout: Layout, source: Version, stamp: Stamp, records: SpanSet }
+
+pub Coverage is Json { is_saved = true }
+
+pub fn finished_stamp(file: io.File) -> Stamp { :finished(file.stat().modified) }
+
+// A removed file's inode is soon reused, so this adds the time of creation, if the disk keeps it.
+pub fn updating_stamp(file: io.File) -> Stamp {
+  created = match FileInfo.id_of(file.handle) {
+    :ok(identity) => identity.created
+    :unsupported => none
+    :failed(reason) => fail file.error(reason)
+  }
+
+  :updating(file.stat().inode, created)
+}
+
+fn Coverage.describes(self, file: io.File) -> Bool {
+  stamp = if @stamp is :finished(_) { finished_stamp(file) } else { updating_stamp(file) }
+  stamp == @stamp and file.size() == @layout.file_size()
+}
+
+// Returns what the copy with this name holds, or none if there's no such file. It fails if there's
+// a file that no map vouches for.
+pub fn load(folder: io.Folder, name: Str) -> Coverage? {
+  file = folder.open(name) catch io.Error { reason: :missing, .. } { return none }
+  text = folder.read(name + layout.map_suffix) catch io.Error { reason: :missing, .. } {
+    fail Problem.not_a_copy
+  }
+
+  map = json.decode_saved<Coverage>(text) catch _ { fail Problem.damaged_map }
+  if map.layout.name != name
+      or map.records.spans.any(span => span.end > map.layout.record_count()) {
+    fail Problem.damaged_map
+  }
+
+  if not map.describes(file) { fail Problem.copy_altered }
+  map
+}
+
+// Replaces the map in one step, which has reached the disk when this returns.
+pub fn save(folder: io.Folder, map: Coverage) {
+  folder.save(map.layout.name + layout.map_suffix, json.encode(map) + "\n")
+}

@@ -1,0 +1,61 @@
+import system { FakeDisk }
+import tasks
+import ./layout { Axis }
+import ./spans { Span }
+
+with Fs, Disk, FileInfo, FileControl = FakeDisk.new()
+
+const map_name = "a.coverage.json"
+
+// Saves a copy named a, and its map.
+fn save_copy(folder: io.Folder, is_finished: Bool) -> Coverage {
+  folder.save("a", "HH.bc.")
+  file = folder.open("a")
+  (axis, time) = (Axis { first: 1, last: 2 }, FileTime.from_seconds(5))
+  map = Coverage {
+    layout: Layout { name: "a", header_bytes: 2, record_bytes: 1, inlines: axis, crosslines: axis },
+    source: Version { size: 6, inode: 7, modified: time, changed: time },
+    stamp: if is_finished { finished_stamp(file) } else { updating_stamp(file) },
+    records: SpanSet.of([Span { start: 1, end: 3 }]),
+  }
+
+  save(folder, map)
+  _ = tasks.sleep(1s)
+  map
+}
+
+test "a map reads back, and says nothing once its copy is gone" {
+  folder = io.Folder.open_or_create("copies")
+  map = save_copy(folder, each(true, false))
+  expect load(folder, "a") == map
+  folder.remove("a")
+  expect load(folder, "a") is none
+}
+
+test "a map doesn't vouch for a file that replaced its copy" {
+  folder = io.Folder.open_or_create("copies")
+  _ = save_copy(folder, each(true, false))
+  folder.save("a", "HH....")
+  expect load(folder, "a") fails Problem.copy_altered
+}
+
+test "a map doesn't vouch for a finished copy that has been edited" {
+  folder = io.Folder.open_or_create("copies")
+  _ = save_copy(folder, true)
+  folder.open_to_write("a").write_at(3, "X")
+  expect load(folder, "a") fails Problem.copy_altered
+}
+
+test "a file with no map isn't a copy" {
+  folder = io.Folder.open_or_create("copies")
+  folder.save("a", "HHabcd")
+  expect load(folder, "a") fails Problem.not_a_copy
+}
+
+test "a damaged map is refused" {
+  folder = io.Folder.open_or_create("copies")
+  _ = save_copy(folder, true)
+  (good, bad) = each((`"end":3`, `"end":5`), (`"end":3`, `"end":0`), (`"a"`, `"b"`), (`]}}`, ""))
+  folder.save(map_name, folder.read_text(map_name).replace(good, bad))
+  expect load(folder, "a") fails Problem.damaged_map
+}
