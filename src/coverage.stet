@@ -5,7 +5,7 @@ import system { FileTime }
 import unix { FileInfo }
 import ./layout { Layout }
 import ./problem { Problem }
-import ./source { Version }
+import ./source { Source, Version }
 import ./spans { SpanSet }
 
 // Ties a map to the file that it describes, so that it doesn't vouch for one that took its place.
@@ -17,6 +17,11 @@ pub type Stamp =
 pub data Coverage { layout: Layout, source: Version, stamp: Stamp, records: SpanSet }
 
 pub Coverage is Json { is_saved = true }
+
+// Whether records from this source can join the ones that the copy has.
+pub fn Coverage.is_copy_of(self, from: Source) -> Bool {
+  @source == from.version and @layout == from.layout
+}
 
 pub fn finished_stamp(file: io.File) -> Stamp { :finished(file.stat().modified) }
 

@@ -60,7 +60,17 @@ pub fn Layout.offset_of(self, record: Size) -> Size { @header_bytes + record * @
 
 pub fn Layout.file_size(self) -> Size { @offset_of(@record_count()) + @trailer_bytes }
 
+pub spec fn Layout.record_at(self, offset: Int) -> Int { (offset - @header_bytes) / @record_bytes }
+
+pub spec fn Layout.is_placed_at(self, records: Span, bytes: Span) -> Bool {
+  bytes.start == @header_bytes + records.start * @record_bytes
+    and bytes.end == @header_bytes + records.end * @record_bytes
+}
+
 pub fn Layout.bytes_of(self, records: Span) -> Span {
+  claim @is_placed_at(records, result)
+  claim every offset: Int { result.has(offset) == (offset >= @header_bytes and records.has(@record_at(offset))) }
+
   Span { start: @offset_of(records.start), end: @offset_of(records.end) }
 }
 
@@ -74,7 +84,7 @@ pub fn Layout.headers(self) -> List<Span> {
 
 // Whether the byte at this offset is part of a record, and that record isn't one of `kept`.
 pub spec fn Layout.is_unused(self, kept: SpanSet, offset: Int) -> Bool {
-  record = (offset - @header_bytes) / @record_bytes
+  record = @record_at(offset)
   offset >= @header_bytes
     and record < @inlines.count() * @crosslines.count()
     and not kept.has(record)
@@ -82,20 +92,22 @@ pub spec fn Layout.is_unused(self, kept: SpanSet, offset: Int) -> Bool {
 
 // The bytes that can be holes in a copy that holds the records `kept`.
 pub fn Layout.unused_bytes(self, kept: SpanSet) -> List<Span> {
-  // No hole touches the header, the trailer or a record that's kept.
-  claim every hole in result {
-    every offset: Int {
-      if hole.has(offset) { @is_unused(kept, offset) }
-    }
-  }
-
-  // Everything else is a hole.
-  claim every offset: Int {
-    if @is_unused(kept, offset) { spans.covers(result, offset) }
-  }
+  // No hole touches the header, the trailer or a record that's kept, and all else is a hole.
+  claim every offset: Int { spans.covers(result, offset) == @is_unused(kept, offset) }
 
   all = SpanSet.of([Span { start: 0, end: @record_count() }])
-  all.without(kept).spans.map(records => @bytes_of(records))
+  unused = all.without(kept)
+  var holes = List<Span>()
+  for at, records in unused.spans {
+    invariant every offset: Int {
+      spans.covers(holes, offset)
+        == (offset >= @header_bytes and spans.covers(unused.spans[..at], @record_at(offset)))
+    }
+
+    holes.push(@bytes_of(records))
+  }
+
+  holes
 }
 
 data Survey is Json { files: List<Layout> }

@@ -23,7 +23,7 @@ pub type Source {
   pub readonly version: Version,
 }
 
-pub fn Source.open(folder: io.Folder, described: Layout) -> Source {
+pub fn Source.open(folder: io.Folder, take described: Layout) -> Source {
   // A hollow copy's holes would be taken for records.
   if folder.exists(described.name + layout.map_suffix) { fail Problem.source_is_hollow }
 

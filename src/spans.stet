@@ -59,8 +59,24 @@ pub fn SpanSet.is_empty(self) -> Bool { @spans.is_empty() }
 // How many numbers the set has.
 pub fn SpanSet.count(self) -> Int { @spans.sum(span => span.size()) }
 
-pub fn SpanSet.union(self, other: SpanSet) -> SpanSet {
-  claim every n: Int { result.has(n) == (@has(n) or other.has(n)) }
+// Returns the set's lowest numbers, at most `limit` of them.
+pub fn SpanSet.lowest(self, limit: Size) -> SpanSet {
+  claim every n: Int { if result.has(n) { @has(n) } }
+
+  var left = limit
+  for span in @spans {
+    if span.size() > left {
+      return @intersection(SpanSet.of([Span { start: 0, end: span.start + left }]))
+    }
+
+    left -= span.size()
+  }
+
+  self
+}
+
+pub fn SpanSet.union(take self, other: SpanSet) -> SpanSet {
+  claim every n: Int { result.has(n) == ((old self).has(n) or other.has(n)) }
 
   SpanSet.of(@spans + other.spans)
 }

@@ -27,3 +27,7 @@ test "a set that's out of order can't be read" {
   expect json.try_decode<SpanSet>(`{"spans":[{"start":5,"end":6},{"start":1,"end":2}]}`) is none
   expect json.try_decode<SpanSet>(`{"spans":[{"start":5,"end":6}]}`) == set_of([(5, 6)])
 }
+
+test "lowest takes the first members" (pairs: List<(Small, Small)>, limit: Small) {
+  expect members(set_of(pairs).lowest(limit)) == members(set_of(pairs)).first_items(limit)
+}

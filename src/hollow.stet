@@ -1,0 +1,167 @@
+// Changes a hollow copy and its map, in an order that keeps the map true wherever the work stops.
+import io
+import ./coverage { Coverage }
+import ./layout { Positive }
+import ./source { Source }
+import ./spans { Span, SpanSet }
+
+const piece_bytes = 1 << 20
+
+// The map is saved after each batch, so an interruption loses no more work than this.
+pub const default_batch_bytes = 256 << 20
+
+// Makes a copy that has only the headers, in place of any file of that name, and returns its map.
+// It's a new file, so none of an earlier version's bytes can be left in it.
+pub fn create(folder: io.Folder, from: Source) -> Coverage {
+  claim before coverage.save(_, map) { map.records.is_empty() and io.File.sync returned _ }
+  claim before io.Folder.rename(_, _, _, _, _) { coverage.save returned _ }
+  claim if succeeds { result.records.is_empty() and result.is_copy_of(from) }
+
+  draft_name = from.layout.name + layout.draft_suffix
+  folder.remove(draft_name)
+  draft = folder.create_new(draft_name, replacing: none, mode: from.mode_for_copy())
+  draft.resize(from.layout.file_size())
+  from.wait_for_next_tick()
+  for header in from.layout.headers() { copy_bytes(from, draft, header) }
+  draft.sync()
+
+  map = Coverage {
+    layout: from.layout,
+    source: from.version,
+    stamp: coverage.updating_stamp(draft),
+    records: SpanSet.empty(),
+  }
+
+  coverage.save(folder, map)
+  folder.rename(draft_name, from.layout.name)
+  map
+}
+
+// A copy that's being changed. Until it's finished, its map has an `updating` stamp.
+pub type Update { folder: read io.Folder, file: io.File, pub readonly map: Coverage }
+
+pub fn Update.begin(folder: io.Folder, take map: Coverage) -> Update {
+  file = folder.open_to_write(map.layout.name, create: false)
+  map.stamp = coverage.updating_stamp(file)
+  coverage.save(folder, map)
+  Update { folder, file, map }
+}
+
+// Copies the wanted records that aren't there yet.
+pub fn Update.grow(
+  edit self,
+  from: Source,
+  wanted: SpanSet,
+  batch_bytes: Positive = default_batch_bytes,
+) {
+  proved require @map.is_copy_of(from)
+  claim if succeeds {
+    every n: Int {
+      @map.records.has(n) == ((old @map).records.has(n) or wanted.has(n))
+    }
+  }
+
+  // Nothing is fetched that isn't wanted, or that was there already.
+  claim before Update.fetch(_, _, batch) {
+    every n: Int {
+      if batch.has(n) { wanted.has(n) and not (old @map).records.has(n) }
+    }
+  }
+
+  loop {
+    invariant @map.is_copy_of(from)
+    invariant every n: Int {
+      if (old @map).records.has(n) { @map.records.has(n) }
+    }
+
+    invariant every n: Int {
+      if @map.records.has(n) { (old @map).records.has(n) or wanted.has(n) }
+    }
+
+    missing = wanted.without(@map.records)
+    if missing.is_empty() { return }
+    @fetch(from, missing.lowest(batch_bytes.ceil_div(from.layout.record_bytes)))
+  }
+}
+
+fn Update.fetch(edit self, from: Source, batch: SpanSet) {
+  proved require @map.is_copy_of(from)
+  claim @map.is_copy_of(from)
+  claim if succeeds {
+    every n: Int {
+      @map.records.has(n) == ((old @map).records.has(n) or batch.has(n))
+    }
+  }
+
+  // A map only gains records that have been copied, and then synced.
+  claim before coverage.save(_, map) {
+    every n: Int {
+      if map.records.has(n) and not (old @map).records.has(n) {
+        any copy_records(_, _, records) returned _ { records.has(n) }
+      }
+    }
+  }
+
+  claim before coverage.save(_, _) {
+    io.File.sync returned _ and Source.confirm_version returned _
+  }
+
+  claim before io.File.write_at(_, _, _) { not io.File.sync called }
+
+  copy_records(from, @file, batch)
+  @file.sync()
+  from.confirm_version()
+  @map.records = @map.records.union(batch)
+  coverage.save(@folder, @map)
+}
+
+pub fn Update.finish(take self) {
+  @file.sync()
+  coverage.save(@folder, Coverage { ..@map, stamp: coverage.finished_stamp(@file) })
+}
+
+fn copy_records(from: Source, to: io.File, records: SpanSet) {
+  claim if succeeds {
+    every span in records.spans {
+      any copy_bytes(_, _, bytes) returned _ { from.layout.is_placed_at(span, bytes) }
+    }
+  }
+
+  for at, span in records.spans {
+    invariant every done in records.spans[..at] {
+      any copy_bytes(_, _, bytes) returned _ { from.layout.is_placed_at(done, bytes) }
+    }
+
+    copy_bytes(from, to, from.layout.bytes_of(span))
+  }
+}
+
+spec fn was_written(offset: Int) -> Bool {
+  any io.File.write_at(_, at, bytes) returned _ { at <= offset < at + bytes.size }
+}
+
+// The bytes pass through memory, and not by copy_file_range, so that those of a changed source are
+// stopped before they reach the copy.
+fn copy_bytes(from: Source, to: io.File, span: Span) {
+  claim before io.File.write_at(_, at, written) {
+    last Source.read(_, piece) returned bytes and piece.start == at and bytes == written
+  }
+
+  claim before io.File.write_at(_, at, written) {
+    span.start <= at and at + written.size <= span.end
+  }
+
+  claim if succeeds {
+    every offset in span.start..span.end { was_written(offset) }
+  }
+
+  var start = span.start
+  while start < span.end {
+    invariant start >= span.start
+    invariant every offset in span.start..start { was_written(offset) }
+
+    end = min(start + piece_bytes, span.end)
+    to.write_at(start, from.read(Span { start, end }))
+    start = end
+  }
+}
