@@ -1,6 +1,8 @@
 // Changes a hollow copy and its map, in an order that keeps the map true wherever the work stops.
+import grants
 import io
 import ./coverage { Coverage }
+import ./holes { Holes }
 import ./layout { Positive }
 import ./source { Source }
 import ./spans { Span, SpanSet }
@@ -12,7 +14,7 @@ pub const default_batch_bytes = 256 << 20
 
 // Makes a copy that has only the headers, in place of any file of that name, and returns its map.
 // It's a new file, so none of an earlier version's bytes can be left in it.
-pub fn create(folder: io.Folder, from: Source) -> Coverage {
+pub fn create(folder: io.Folder, grant: grants.Writable, from: Source) -> Coverage {
   claim before coverage.save(_, map) { map.records.is_empty() and io.File.sync returned _ }
   claim before io.Folder.rename(_, _, _, _, _) { coverage.save returned _ }
   claim if succeeds { result.records.is_empty() and result.is_copy_of(from) }
@@ -20,6 +22,9 @@ pub fn create(folder: io.Folder, from: Source) -> Coverage {
   draft_name = from.layout.name + layout.draft_suffix
   folder.remove(draft_name)
   draft = folder.create_new(draft_name, replacing: none, mode: from.mode_for_copy())
+
+  // On a disk with no holes, such as exFAT, this fails before the resize can fill it with zeros.
+  Holes.punch(grant, draft_name, draft.stat().inode, [Span { start: 0, end: 1 }])
   draft.resize(from.layout.file_size())
   from.wait_for_next_tick()
   for header in from.layout.headers() { copy_bytes(from, draft, header) }
@@ -38,13 +43,60 @@ pub fn create(folder: io.Folder, from: Source) -> Coverage {
 }
 
 // A copy that's being changed. Until it's finished, its map has an `updating` stamp.
-pub type Update { folder: read io.Folder, file: io.File, pub readonly map: Coverage }
+pub type Update {
+  folder: read io.Folder,
+  grant: read grants.Writable,
+  file: io.File,
+  pub readonly map: Coverage,
+}
 
-pub fn Update.begin(folder: io.Folder, take map: Coverage) -> Update {
-  file = folder.open_to_write(map.layout.name, create: false)
-  map.stamp = coverage.updating_stamp(file)
+// Begins by freeing the records that aren't wanted, which makes room for the ones that are.
+pub fn Update.begin(
+  folder: io.Folder,
+  grant: grants.Writable,
+  held: Coverage,
+  wanted: SpanSet,
+) -> Update {
+  claim if succeeds {
+    result.map.layout == held.layout and result.map.source == held.source and every n: Int {
+      result.map.records.has(n) == (held.records.has(n) and wanted.has(n))
+    }
+  }
+
+  // The map gives a record up before its bytes go.
+  claim before coverage.save(_, saved) {
+    every n: Int {
+      saved.records.has(n) == (held.records.has(n) and wanted.has(n))
+    }
+  }
+
+  claim before Holes.punch(_, _, _, freed) {
+    last coverage.save(_, saved) returned _ and frees_just_unused(saved, freed)
+  }
+
+  file = folder.open_to_write(held.layout.name, create: false)
+  map = Coverage {
+    ..held,
+    stamp: coverage.updating_stamp(file),
+    records: held.records.intersection(wanted),
+  }
+
   coverage.save(folder, map)
-  Update { folder, file, map }
+  update = Update { folder, grant, file, map }
+  update.free_unused()
+  update
+}
+
+spec fn frees_just_unused(map: Coverage, freed: [Span]) -> Bool {
+  every offset: Int {
+    spans.covers(freed, offset) == map.layout.is_unused(map.records, offset)
+  }
+}
+
+// This punches every gap whole, and not just the records that were given up. That frees the blocks
+// which they shared with older holes, and whatever an interrupted run wrote but never claimed.
+fn Update.free_unused(self) {
+  Holes.punch(@grant, @map.layout.name, @file.stat().inode, @map.layout.unused_bytes(@map.records))
 }
 
 // Copies the wanted records that aren't there yet.
@@ -107,8 +159,16 @@ fn Update.fetch(edit self, from: Source, batch: SpanSet) {
   }
 
   claim before io.File.write_at(_, _, _) { not io.File.sync called }
+  claim before Holes.punch(_, _, _, freed) {
+    frees_just_unused(old @map, freed) and not coverage.save called
+  }
 
-  copy_records(from, @file, batch)
+  copy_records(from, @file, batch) catch e {
+    // A disk that was left full would have no room for the map that shrinks the copy.
+    @free_unused()
+    fail e
+  }
+
   @file.sync()
   from.confirm_version()
   @map.records = @map.records.union(batch)

@@ -1,7 +1,8 @@
 import system { FakeDisk }
+import ./fakes { FakeHoles }
 import ./layout { Axis, Layout }
 
-with Fs, Disk, FileInfo, FileControl = FakeDisk.new()
+with Fs, Disk, FileInfo, FileControl = FakeDisk.new(), Holes = FakeHoles {}
 
 // Opens a source of six records, with a header and a trailer of two bytes each.
 fn source_of(survey: io.Folder, contents: [u8]) -> Source {
@@ -23,7 +24,8 @@ fn shown(copies: io.Folder) -> Text { copies.read("a").replace([0], ".").utf8_lo
 test "a copy starts with its headers, and grows in batches" {
   (survey, copies) = (io.Folder.open_or_create("survey"), io.Folder.open_or_create("copies"))
   from = source_of(survey, "HHaabbccddeeffTT")
-  var update = Update.begin(copies, create(copies, from))
+  grant = grants.fake_folder()
+  var update = Update.begin(copies, grant, create(copies, grant, from), SpanSet.empty())
   expect shown(copies) == "HH............TT"
 
   update.grow(from, records(0, 1).union(records(2, 5)), batch_bytes: each(1, 3, 100))
@@ -36,7 +38,21 @@ test "a stretch that's longer than a piece is copied whole" {
   (survey, copies) = (io.Folder.open_or_create("survey"), io.Folder.open_or_create("copies"))
   contents = List.filled_by(4 + 6 * (piece_bytes / 5), i => u8(i % 251))
   from = source_of(survey, contents)
-  var update = Update.begin(copies, create(copies, from))
+  grant = grants.fake_folder()
+  var update = Update.begin(copies, grant, create(copies, grant, from), SpanSet.empty())
   update.grow(from, records(0, 6))
   expect copies.read("a") == contents
+}
+
+test "an update begins by freeing what isn't wanted, and what no map claims" {
+  (survey, copies) = (io.Folder.open_or_create("survey"), io.Folder.open_or_create("copies"))
+  from = source_of(survey, "HHaabbccddeeffTT")
+  grant = grants.fake_folder()
+  var interrupted = Update.begin(copies, grant, create(copies, grant, from), SpanSet.empty())
+  interrupted.grow(from, records(0, 4))
+  interrupted.file.write_at(12, "ff")
+
+  Update.begin(copies, grant, interrupted.map, records(2, 6)).finish()
+  expect shown(copies) == "HH....ccdd....TT"
+  expect coverage.load(copies, "a")?.records == records(2, 4)
 }
