@@ -43,12 +43,7 @@ pub fn create(folder: io.Folder, grant: grants.Writable, from: Source) -> Covera
 }
 
 // A copy that's being changed. Until it's finished, its map has an `updating` stamp.
-pub type Update {
-  folder: read io.Folder,
-  grant: read grants.Writable,
-  file: io.File,
-  pub readonly map: Coverage,
-}
+pub type Update { folder: read io.Folder, file: io.File, pub readonly map: Coverage }
 
 // Begins by freeing the records that aren't wanted, which makes room for the ones that are.
 pub fn Update.begin(
@@ -82,8 +77,8 @@ pub fn Update.begin(
   }
 
   coverage.save(folder, map)
-  update = Update { folder, grant, file, map }
-  update.free_unused()
+  update = Update { folder, file, map }
+  update.free_unused(grant)
   update
 }
 
@@ -95,13 +90,14 @@ spec fn frees_just_unused(map: Coverage, freed: [Span]) -> Bool {
 
 // This punches every gap whole, and not just the records that were given up. That frees the blocks
 // which they shared with older holes, and whatever an interrupted run wrote but never claimed.
-fn Update.free_unused(self) {
-  Holes.punch(@grant, @map.layout.name, @file.stat().inode, @map.layout.unused_bytes(@map.records))
+fn Update.free_unused(self, grant: grants.Writable) {
+  Holes.punch(grant, @map.layout.name, @file.stat().inode, @map.layout.unused_bytes(@map.records))
 }
 
 // Copies the wanted records that aren't there yet.
 pub fn Update.grow(
   edit self,
+  grant: grants.Writable,
   from: Source,
   wanted: SpanSet,
   batch_bytes: Positive = default_batch_bytes,
@@ -114,7 +110,7 @@ pub fn Update.grow(
   }
 
   // Nothing is fetched that isn't wanted, or that was there already.
-  claim before Update.fetch(_, _, batch) {
+  claim before Update.fetch(_, _, _, batch) {
     every n: Int {
       if batch.has(n) { wanted.has(n) and not (old @map).records.has(n) }
     }
@@ -132,11 +128,11 @@ pub fn Update.grow(
 
     missing = wanted.without(@map.records)
     if missing.is_empty() { return }
-    @fetch(from, missing.lowest(batch_bytes.ceil_div(from.layout.record_bytes)))
+    @fetch(grant, from, missing.lowest(batch_bytes.ceil_div(from.layout.record_bytes)))
   }
 }
 
-fn Update.fetch(edit self, from: Source, batch: SpanSet) {
+fn Update.fetch(edit self, grant: grants.Writable, from: Source, batch: SpanSet) {
   proved require @map.is_copy_of(from)
   claim @map.is_copy_of(from)
   claim if succeeds {
@@ -165,7 +161,7 @@ fn Update.fetch(edit self, from: Source, batch: SpanSet) {
 
   copy_records(from, @file, batch) catch e {
     // A disk that was left full would have no room for the map that shrinks the copy.
-    @free_unused()
+    @free_unused(grant)
     fail e
   }
 
@@ -175,9 +171,11 @@ fn Update.fetch(edit self, from: Source, batch: SpanSet) {
   coverage.save(@folder, @map)
 }
 
-pub fn Update.finish(take self) {
+pub fn Update.finish(take self) -> Coverage {
   @file.sync()
-  coverage.save(@folder, Coverage { ..@map, stamp: coverage.finished_stamp(@file) })
+  map = Coverage { ..@map, stamp: coverage.finished_stamp(@file) }
+  coverage.save(@folder, map)
+  map
 }
 
 fn copy_records(from: Source, to: io.File, records: SpanSet) {

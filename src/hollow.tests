@@ -28,8 +28,8 @@ test "a copy starts with its headers, and grows in batches" {
   var update = Update.begin(copies, grant, create(copies, grant, from), SpanSet.empty())
   expect shown(copies) == "HH............TT"
 
-  update.grow(from, records(0, 1).union(records(2, 5)), batch_bytes: each(1, 3, 100))
-  update.finish()
+  update.grow(grant, from, records(0, 1).union(records(2, 5)), batch_bytes: each(1, 3, 100))
+  _ = update.finish()
   expect shown(copies) == "HHaa..ccddee..TT"
   expect coverage.load(copies, "a")?.records == records(0, 1).union(records(2, 5))
 }
@@ -40,7 +40,7 @@ test "a stretch that's longer than a piece is copied whole" {
   from = source_of(survey, contents)
   grant = grants.fake_folder()
   var update = Update.begin(copies, grant, create(copies, grant, from), SpanSet.empty())
-  update.grow(from, records(0, 6))
+  update.grow(grant, from, records(0, 6))
   expect copies.read("a") == contents
 }
 
@@ -49,10 +49,10 @@ test "an update begins by freeing what isn't wanted, and what no map claims" {
   from = source_of(survey, "HHaabbccddeeffTT")
   grant = grants.fake_folder()
   var interrupted = Update.begin(copies, grant, create(copies, grant, from), SpanSet.empty())
-  interrupted.grow(from, records(0, 4))
+  interrupted.grow(grant, from, records(0, 4))
   interrupted.file.write_at(12, "ff")
 
-  Update.begin(copies, grant, interrupted.map, records(2, 6)).finish()
+  _ = Update.begin(copies, grant, interrupted.map, records(2, 6)).finish()
   expect shown(copies) == "HH....ccdd....TT"
   expect coverage.load(copies, "a")?.records == records(2, 4)
 }

@@ -69,7 +69,9 @@ pub spec fn Layout.is_placed_at(self, records: Span, bytes: Span) -> Bool {
 
 pub fn Layout.bytes_of(self, records: Span) -> Span {
   claim @is_placed_at(records, result)
-  claim every offset: Int { result.has(offset) == (offset >= @header_bytes and records.has(@record_at(offset))) }
+  claim every offset: Int {
+    result.has(offset) == (offset >= @header_bytes and records.has(@record_at(offset)))
+  }
 
   Span { start: @offset_of(records.start), end: @offset_of(records.end) }
 }

@@ -5,6 +5,7 @@ pub type Problem =
   | source_is_hollow
   | source_is_being_written
   | source_changed
+  | layout_changed
   | not_a_copy
   | damaged_map
   | copy_altered
@@ -13,11 +14,11 @@ const start_again = "sync with --refresh to start the copy again"
 
 pub fn Problem.message(self) -> Text {
   match self {
-    :wrong_size(expected, found) =>
-      "the layout describes {expected.with_commas()} bytes, but the source has {found.with_commas()}"
+    :wrong_size(expected, found) => "the layout describes {expected.with_commas()} bytes, but the source has {found.with_commas()}"
     :source_is_hollow => "the source has a coverage map, so it's a hollow copy itself"
     :source_is_being_written => "another program has the source open for writing"
     :source_changed => "the source has changed; {start_again}"
+    :layout_changed => "the copy was made with another layout; {start_again}"
     :not_a_copy => "a file of that name has no coverage map, so it isn't a hollow copy"
     :damaged_map => "the coverage map can't be understood; {start_again}"
     :copy_altered => "the copy isn't the file that its coverage map describes; {start_again}"

@@ -61,7 +61,9 @@ pub fn SpanSet.count(self) -> Int { @spans.sum(span => span.size()) }
 
 // Returns the set's lowest numbers, at most `limit` of them.
 pub fn SpanSet.lowest(self, limit: Size) -> SpanSet {
-  claim every n: Int { if result.has(n) { @has(n) } }
+  claim every n: Int {
+    if result.has(n) { @has(n) }
+  }
 
   var left = limit
   for span in @spans {

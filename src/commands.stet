@@ -1,0 +1,50 @@
+// What the commands do to one file. The caller holds the lock on the folder of copies.
+import grants
+import io
+import ./coverage { Coverage }
+import ./hollow { Update }
+import ./problem { Problem }
+import ./source { Source }
+import ./spans { SpanSet }
+
+// A copy's map after a command, and the records that it started from.
+pub data Change { had: SpanSet, map: Coverage }
+
+// Makes the copy of `from` hold the wanted records.
+pub fn sync(
+  from: Source,
+  copies: io.Folder,
+  grant: grants.Writable,
+  wanted: SpanSet,
+  refresh: Bool,
+) -> Change {
+  claim if succeeds {
+    result.map.is_copy_of(from) and every n: Int { result.map.records.has(n) == wanted.has(n) }
+  }
+
+  // A file is only replaced on request, and never if it has no map.
+  claim before hollow.create(_, _, _) { refresh or coverage.load returned none }
+  claim before hollow.create(_, _, _) { not coverage.load failed Problem.not_a_copy }
+
+  held = reusable_map(from, copies, refresh) else hollow.create(copies, grant, from)
+  if held.records == wanted and held.stamp is :finished(_) {
+    return Change { had: wanted, map: held }
+  }
+
+  var update = Update.begin(copies, grant, held, wanted)
+  update.grow(grant, from, wanted)
+  Change { had: held.records, map: update.finish() }
+}
+
+// Returns none if the copy has to be made from the start.
+fn reusable_map(from: Source, copies: io.Folder, refresh: Bool) -> Coverage? {
+  found = coverage.load(copies, from.layout.name) catch Problem(problem) {
+    if refresh and problem is :damaged_map | :copy_altered { return none }
+    fail problem
+  }
+
+  held = try found
+  if held.is_copy_of(from) { return held }
+  if refresh { return none }
+  fail if held.source != from.version { Problem.source_changed } else { Problem.layout_changed }
+}
