@@ -56,3 +56,19 @@ test "an update begins by freeing what isn't wanted, and what no map claims" {
   expect shown(copies) == "HH....ccdd....TT"
   expect coverage.load(copies, "a")?.records == records(2, 4)
 }
+
+test "a full disk keeps the batches that were done, and gets back the one that wasn't" {
+  (survey, copies) = (io.Folder.open_or_create("survey"), io.Folder.open_or_create("copies"))
+  from = source_of(survey, List.filled(4 + 6 * 100_000, u8(7)))
+  grant = grants.fake_folder()
+  var update = Update.begin(copies, grant, create(copies, grant, from), SpanSet.empty())
+  Fs.free_bytes = 350_000
+
+  expect update.grow(grant, from, records(0, 6), batch_bytes: 200_000) fails io.Error {
+    reason: :full,
+    ..,
+  }
+
+  expect coverage.load(copies, "a")?.records == records(0, 2)
+  expect copies.read("a").count(byte => byte == 7) == 4 + 200_000
+}

@@ -1,7 +1,9 @@
 // These tests run the real main on a simulated machine.
+import sim
 import server/scenarios {
-  CommandResult, read_file, read_file_bytes, remove_file, run_command, wait, write_file,
+  CommandResult, main_host, read_file, read_file_bytes, remove_file, run_command, wait, write_file,
 }
+import tasks
 import ./fakes { FakeHoles }
 import ./holes { Holes }
 
@@ -129,5 +131,96 @@ test "input that can't be read changes nothing" with scenarios {
     expect run_command("{sync} nowhere")
       == CommandResult { exit_code: 2, stderr: "hollow: \"nowhere\": no such file or folder\n" }
     expect shown() == "HHHaa......eeff............T"
+  })
+}
+
+// The records that the map lists, read as another program would, without this one's checks.
+fn claimed_records() -> List<Int> {
+  map = json.parse(read_file("copies/a.coverage.json") else return [])
+  var records = List<Int>()
+  for span in map.at("records").at("spans").items() {
+    for record in span.at("start").int()..span.at("end").int() { records.push(record) }
+  }
+
+  records
+}
+
+// Whether the copy has this version's headers and all that its map claims, and no other bytes.
+fn is_true_to(version: Str) -> Bool {
+  held = read_file_bytes("copies/a") else return claimed_records().is_empty()
+  if held.size != version.size { return false }
+
+  claimed = claimed_records()
+  for at, byte in held {
+    is_promised = at < 3 or at == 27 or claimed.has((at - 3) / 2)
+    if byte != version[at] and (is_promised or byte != 0) { return false }
+  }
+
+  true
+}
+
+type Start = no_copy | other_area | changed_source
+
+fn check_faults(start: Start) {
+  with_survey(() => {
+    if start is not :no_copy { _ = output_of("{sync} west") }
+    latest = if start is :changed_source { revised } else { original }
+    if start is :changed_source { write_file("survey/a", revised) }
+    command = "{sync} east {if start is :changed_source { "--refresh" } else { "" }}"
+
+    result = simulate(() => run_command(command))
+    expect is_true_to(original) or is_true_to(latest)
+    if result.exit_code == 0 { expect is_true_to(latest) and claimed_records().size == 6 }
+
+    // The same command finishes the work, and clears away whatever was left over.
+    _ = output_of(command)
+    scenarios.power_loss()
+    expect is_true_to(latest) and claimed_records() == [5, 6, 7, 9, 10, 11]
+    expect shown()?.lower_ascii() == "hhh..........ffgghh..jjkkllt"
+  })
+}
+
+test "whatever fails in a first sync, the map is true" with scenarios { check_faults(:no_copy) }
+
+test "whatever fails as the area moves, the map is true" with scenarios {
+  check_faults(:other_area)
+}
+
+test "whatever fails in a refresh, versions aren't mixed" with scenarios {
+  check_faults(:changed_source)
+}
+
+test "a source that's overwritten at any moment of a sync isn't mixed in" with scenarios {
+  with_survey(() => {
+    if each(true, false) { _ = output_of("{sync} west") }
+    operation = each(1..=150)
+    (result, overwritten) = sim.pause_at_file_operation(
+      operation,
+      1m,
+      () => run_command("{sync} east"),
+      _ => main_host().run_function(() => {
+        io.open_to_write("survey/a").write_at(0, revised) catch e { panic("can't overwrite: {e}") }
+      }),
+    )
+
+    if operation == 150 { expect overwritten is none }  // So no operation was left out.
+    expect is_true_to(original) or is_true_to(revised)
+    if result.exit_code == 0 {
+      expect claimed_records().size == 6
+    } else {
+      expect result.stderr.contains("the source has changed")
+    }
+  })
+}
+
+test "syncs at the same time take turns" with scenarios {
+  with_survey(() => {
+    results = simulate(only: [], () => {
+      tasks.map_index(3, i => run_command("{sync} {if i == 1 { "east" } else { "west" }}"))
+    })
+
+    expect results.all(result => result.exit_code == 0) and is_true_to(original)
+    expect (shown(), claimed_records().size) is (some("HHHaa......eeff............T"), 4)
+      | (some("HHH..........ffgghh..jjkkllT"), 6)
   })
 }
