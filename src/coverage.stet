@@ -59,6 +59,21 @@ pub fn load(folder: io.Folder, name: Str) -> Coverage? {
   map
 }
 
+// Like `load`, for a copy that has to be there.
+pub fn load_existing(folder: io.Folder, name: Str) -> Coverage {
+  load(folder, name) else fail Problem.no_copy
+}
+
+// Returns the name of each copy that has a map in the folder.
+pub fn list(folder: io.Folder) -> List<Text> {
+  var names = List<Text>()
+  for entry in folder.list_names() {
+    if entry.strip_suffix(layout.map_suffix) is some(name) { names.push(name) }
+  }
+
+  names
+}
+
 // Replaces the map in one step, which has reached the disk when this returns.
 pub fn save(folder: io.Folder, map: Coverage) {
   folder.save(map.layout.name + layout.map_suffix, json.encode(map) + "\n")

@@ -7,6 +7,7 @@ import json
 import printf
 import system
 import ./commands
+import ./coverage { Coverage }
 import ./layout
 import ./outline
 import ./problem { Problem }
@@ -15,7 +16,8 @@ import ./source { Source }
 
 // Keeps sparse copies that hold one area of a survey.
 type Command =
-  | sync(Sync)  // make the copies hold just the outlined area
+  | sync(Sync)      // make the copies hold just the outlined area
+  | status(Status)  // show what each copy really holds
 
 data Sync {
   source: cli.File,   // the folder of the full files
@@ -25,7 +27,13 @@ data Sync {
   refresh: Bool,      // start a copy again if it, its source or its layout has changed
 }
 
+data Status {
+  copies: cli.File,  // the folder of the hollow copies
+  lines: Bool,       // list the stretches that are present
+}
+
 Command is cli.Cli
+Status is cli.Cli { copies as "--copies DIR" }
 
 Sync is cli.Cli {
   source as "--source DIR"
@@ -36,6 +44,8 @@ Sync is cli.Cli {
 
 // A layout or an outline that can't be understood.
 data BadInput { path: Text, cause: json.Error }
+
+data NoCopies { folder: Text }
 
 fn read_input<T: Owned>(path: Path, parse: fn([u8]) -> T fails json.Error) -> T {
   text = io.read(path)
@@ -70,6 +80,22 @@ fn handle_file(name: Str, work: fn() -> Text fails Problem | io.Error | glue.Lib
   0
 }
 
+// Does `work` on each copy in the folder, and returns the exit code.
+fn handle_copies(
+  copies: io.Folder,
+  work: fn(Coverage) -> Text fails Problem | io.Error | glue.LibraryError,
+) -> u8 {
+  names = coverage.list(copies)
+  if names.is_empty() { fail NoCopies { folder: copies.name } }
+
+  var exit_code: u8 = 0
+  for name in names {
+    exit_code |= handle_file(name, () => work(coverage.load_existing(copies, name)))
+  }
+
+  exit_code
+}
+
 fn run_sync(options: Sync) -> u8 {
   files = read_input(options.layout.path(), layout.parse)
   area = read_input(options.outline.path(), outline.parse)
@@ -89,9 +115,19 @@ fn run_sync(options: Sync) -> u8 {
   exit_code
 }
 
+fn run_status(options: Status) -> u8 {
+  copies = io.Folder.open_to_read(options.copies.path())
+  _lock = lock(copies, shared: true)
+  handle_copies(
+    copies,
+    map => report.status(map) + if options.lines { report.stretches(map) } else { "" },
+  )
+}
+
 fn run(command: Command) -> u8 {
   match command {
     :sync(options) => run_sync(options)
+    :status(options) => run_status(options)
   }
 }
 
@@ -100,6 +136,7 @@ fn main() -> u8 {
   run(command) catch e {
     match e {
       BadInput(bad) => complain(2, "{bad.path}: {bad.cause}")
+      NoCopies(empty) => complain(2, "{empty.folder} has no hollow copies")
       io.Error(cause) => complain(2, "{cause}")
     }
   }

@@ -134,6 +134,46 @@ test "input that can't be read changes nothing" with scenarios {
   })
 }
 
+test "status tells a record of zeros that was copied from one that wasn't" with scenarios {
+  with_survey(() => {
+    _ = output_of("{sync} west")
+    expect output_of("status --copies copies --lines") == """
+      a: holds 4 of 12 records
+        inline 1: crosslines 10 to 20
+        inline 2: crosslines 10 to 20
+
+      """
+
+    write_file("point", rectangle(1, 1, 10, 10))
+    _ = output_of("{sync} point")
+    expect output_of("status --copies copies --lines")
+      == "a: holds 1 of 12 records\n  inline 1: crossline 10\n"
+  })
+}
+
+test "status splits a stretch at the ends of the file's rows" with scenarios {
+  with_survey(() => {
+    write_file("layout", layout_of(entry.replace(`"a"`, `"a","sorted_by":"crossline"`)))
+    write_file("middle", rectangle(1, 3, 20, 30))
+    _ = output_of("{sync} middle")
+    expect output_of("status --copies copies --lines")
+      .ends_with("records\n  crossline 20: inlines 1 to 3\n  crossline 30: inlines 1 to 3\n")
+  })
+}
+
+test "status claims nothing for a copy that's been edited or removed" with scenarios {
+  with_survey(() => {
+    _ = output_of("{sync} west")
+    write_file("copies/a", revised)
+    expect is_refused("status --copies copies", "isn't the file that its coverage map describes")
+    remove_file("copies/a")
+    expect run_command("status --copies copies")
+      == CommandResult { exit_code: 1, stderr: "hollow: a: the copy is missing\n" }
+    expect run_command("status --copies survey")
+      == CommandResult { exit_code: 2, stderr: "hollow: survey has no hollow copies\n" }
+  })
+}
+
 // The records that the map lists, read as another program would, without this one's checks.
 fn claimed_records() -> List<Int> {
   map = json.parse(read_file("copies/a.coverage.json") else return [])

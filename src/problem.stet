@@ -6,6 +6,7 @@ pub type Problem =
   | source_is_being_written
   | source_changed
   | layout_changed
+  | no_copy
   | not_a_copy
   | damaged_map
   | copy_altered
@@ -19,6 +20,7 @@ pub fn Problem.message(self) -> Text {
     :source_is_being_written => "another program has the source open for writing"
     :source_changed => "the source has changed; {start_again}"
     :layout_changed => "the copy was made with another layout; {start_again}"
+    :no_copy => "the copy is missing"
     :not_a_copy => "a file of that name has no coverage map, so it isn't a hollow copy"
     :damaged_map => "the coverage map can't be understood; {start_again}"
     :copy_altered => "the copy isn't the file that its coverage map describes; {start_again}"
