@@ -27,9 +27,7 @@ pub fn sync(
   claim before hollow.create(_, _, _) { not coverage.load failed Problem.not_a_copy }
 
   held = reusable_map(from, copies, refresh) else hollow.create(copies, grant, from)
-  if held.records == wanted and held.stamp is :finished(_) {
-    return Change { had: wanted, map: held }
-  }
+  if is_up_to_date(held, wanted) { return Change { had: wanted, map: held } }
 
   var update = Update.begin(copies, grant, held, wanted)
   update.grow(grant, from, wanted)
@@ -47,4 +45,24 @@ fn reusable_map(from: Source, copies: io.Folder, refresh: Bool) -> Coverage? {
   if held.is_copy_of(from) { return held }
   if refresh { return none }
   fail if held.source != from.version { Problem.source_changed } else { Problem.layout_changed }
+}
+
+// Frees the records that aren't wanted. It fetches nothing, so it works away from the source.
+pub fn trim(held: Coverage, copies: io.Folder, grant: grants.Writable, wanted: SpanSet) -> Change {
+  claim if succeeds {
+    every n: Int {
+      result.map.records.has(n) == (held.records.has(n) and wanted.has(n))
+    }
+  }
+
+  if is_up_to_date(held, held.records.intersection(wanted)) {
+    return Change { had: held.records, map: held }
+  }
+
+  Change { had: held.records, map: Update.begin(copies, grant, held, wanted).finish() }
+}
+
+// A copy whose last change was interrupted may still have space to give back.
+fn is_up_to_date(held: Coverage, wanted: SpanSet) -> Bool {
+  held.records == wanted and held.stamp is :finished(_)
 }

@@ -4,23 +4,28 @@ import io
 import ./holes { Holes }
 import ./spans { Span }
 
-// The simulated disk has no holes, so this writes zeros, in the folder named copies.
-pub data FakeHoles {}
+// The simulated disk has no holes, so this writes zeros, in the folder named copies. Unlike holes,
+// those take up space. So a test of a full disk sets `skips_zeros`, to leave unwritten bytes alone.
+pub data FakeHoles { skips_zeros: Bool = false }
 
 pub FakeHoles is Holes {
   fn punch(self, _folder: grants.Writable, name: Str, _inode: Int, freed: [Span]) {
-    write_zeros(name, freed) catch e { fail glue.LibraryError { message: "{e}" } }
+    @write_zeros(name, freed) catch e { fail glue.LibraryError { message: "{e}" } }
   }
 }
 
-fn write_zeros(name: Str, freed: [Span]) {
+fn FakeHoles.write_zeros(self, name: Str, freed: [Span]) {
   file = io.Folder.open_to_edit("copies").open_to_write(name, create: false)
-
-  // Only the bytes that were written are zeroed, so like a real punch this needs no free space.
   contents = file.read_exact(0, file.size()) else panic("the copy shrank")
   for hole in freed {
+    bytes = contents.first_items(hole.end)[hole.start..]
+    if not @skips_zeros {
+      file.write_at(hole.start, List.filled(bytes.size, u8(0)))
+      continue
+    }
+
     var at = hole.start
-    for part in contents.first_items(hole.end)[hole.start..].split(0) {
+    for part in bytes.split(0) {
       if not part.is_empty() { file.write_at(at, List.filled(part.size, u8(0))) }
       at += part.size + 1
     }

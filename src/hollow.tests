@@ -2,7 +2,7 @@ import system { FakeDisk }
 import ./fakes { FakeHoles }
 import ./layout { Axis, Layout }
 
-with Fs, Disk, FileInfo, FileControl = FakeDisk.new(), Holes = FakeHoles {}
+with Fs, Disk, FileInfo, FileControl = FakeDisk.new(), Holes = FakeHoles { skips_zeros: true }
 
 // Opens a source of six records, with a header and a trailer of two bytes each.
 fn source_of(survey: io.Folder, contents: [u8]) -> Source {

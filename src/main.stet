@@ -17,6 +17,7 @@ import ./source { Source }
 // Keeps sparse copies that hold one area of a survey.
 type Command =
   | sync(Sync)      // make the copies hold just the outlined area
+  | trim(Trim)      // free what's outside an outline, without the source
   | status(Status)  // show what each copy really holds
 
 data Sync {
@@ -27,12 +28,18 @@ data Sync {
   refresh: Bool,      // start a copy again if it, its source or its layout has changed
 }
 
+data Trim {
+  copies: cli.File,   // the folder of the hollow copies
+  outline: cli.File,  // the area to keep
+}
+
 data Status {
   copies: cli.File,  // the folder of the hollow copies
   lines: Bool,       // list the stretches that are present
 }
 
 Command is cli.Cli
+Trim is cli.Cli { copies as "--copies DIR", outline as "--outline FILE" }
 Status is cli.Cli { copies as "--copies DIR" }
 
 Sync is cli.Cli {
@@ -115,6 +122,17 @@ fn run_sync(options: Sync) -> u8 {
   exit_code
 }
 
+fn run_trim(options: Trim) -> u8 {
+  area = read_input(options.outline.path(), outline.parse)
+  copies = io.Folder.open_to_edit(options.copies.path())
+  grant = grants.writable(options.copies.path())
+  _lock = lock(copies, shared: false)
+  handle_copies(
+    copies,
+    map => report.change(commands.trim(map, copies, grant, area.select(map.layout))),
+  )
+}
+
 fn run_status(options: Status) -> u8 {
   copies = io.Folder.open_to_read(options.copies.path())
   _lock = lock(copies, shared: true)
@@ -127,6 +145,7 @@ fn run_status(options: Status) -> u8 {
 fn run(command: Command) -> u8 {
   match command {
     :sync(options) => run_sync(options)
+    :trim(options) => run_trim(options)
     :status(options) => run_status(options)
   }
 }

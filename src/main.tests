@@ -15,6 +15,7 @@ const entry = `{"name":"a","header_bytes":3,"record_bytes":2,"trailer_bytes":1,`
   + `"inlines":{"first":1,"last":3},"crosslines":{"first":10,"last":40,"step":10}}`
 
 const sync = "sync --source survey --copies copies --layout layout --outline"
+const trim = "trim --copies copies --outline"
 
 fn layout_of(entries: Str) -> Text { "\{\"files\":[{entries}]}" }
 
@@ -174,6 +175,15 @@ test "status claims nothing for a copy that's been edited or removed" with scena
   })
 }
 
+test "trim shrinks a copy with no source at hand" with scenarios {
+  with_survey(() => {
+    _ = output_of("{sync} west")
+    remove_file("survey/a")
+    expect output_of("{trim} east") == "a: holds 1 of 12 records; fetched 0 (0 B), freed 3 (6 B)\n"
+    expect shown() == "HHH..........ff............T"
+  })
+}
+
 // The records that the map lists, read as another program would, without this one's checks.
 fn claimed_records() -> List<Int> {
   map = json.parse(read_file("copies/a.coverage.json") else return [])
@@ -228,6 +238,16 @@ test "whatever fails as the area moves, the map is true" with scenarios {
 
 test "whatever fails in a refresh, versions aren't mixed" with scenarios {
   check_faults(:changed_source)
+}
+
+test "whatever fails in a trim, the map is true" with scenarios {
+  with_survey(() => {
+    _ = output_of("{sync} west")
+    _ = simulate(() => run_command("{trim} east"))
+    expect is_true_to(original) and claimed_records().has(5)
+    _ = output_of("{trim} east")
+    expect shown() == "HHH..........ff............T" and claimed_records() == [5]
+  })
 }
 
 test "a source that's overwritten at any moment of a sync isn't mixed in" with scenarios {

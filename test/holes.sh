@@ -11,10 +11,13 @@ cat > layout.json <<END
   "inlines": {"first": 0, "last": 99}, "crosslines": {"first": 0, "last": 199}}]}
 END
 
-# Syncs the inlines from $1 to $2, and checks the copy's bytes and the space that it takes.
+sync_area() { "$PROGRAM" sync --source survey --copies copies --layout layout.json --outline area.json; }
+trim_area() { "$PROGRAM" trim --copies copies --outline area.json; }
+
+# Outlines the inlines from $1 to $2, runs $3, and checks the copy's bytes and the space that it takes.
 check_inlines() {
   echo "{\"polygons\": [[[$1, 0], [$1, 199], [$2, 199], [$2, 0]]]}" > area.json
-  "$PROGRAM" sync --source survey --copies copies --layout layout.json --outline area.json
+  $3
 
   start=$((header + $1 * row)) size=$((($2 - $1 + 1) * row))
   head -c $header survey/a.sgy > expected
@@ -27,10 +30,10 @@ check_inlines() {
   [ $used -le $((size + 65536)) ] || { echo "$size bytes of records take $used"; exit 1; }
 }
 
-check_inlines 10 19
-check_inlines 5 80
-check_inlines 70 99
-check_inlines 75 75
+check_inlines 10 19 sync_area
+check_inlines 5 80 sync_area
+check_inlines 70 99 sync_area
+check_inlines 75 75 trim_area
 
 # Others couldn't read the source, so they can't read the copy.
 [ $((0$(stat -c %a copies/a.sgy) & 7)) = 0 ]
