@@ -5,7 +5,7 @@ import ./coverage { Coverage }
 import ./hollow { Update }
 import ./problem { Problem }
 import ./source { Source }
-import ./spans { SpanSet }
+import ./spans { Span, SpanSet }
 
 // A copy's map after a command, and the records that it started from.
 pub data Change { had: SpanSet, map: Coverage }
@@ -65,4 +65,25 @@ pub fn trim(held: Coverage, copies: io.Folder, grant: grants.Writable, wanted: S
 // A copy whose last change was interrupted may still have space to give back.
 fn is_up_to_date(held: Coverage, wanted: SpanSet) -> Bool {
   held.records == wanted and held.stamp is :finished(_)
+}
+
+// Compares the headers, and every record that the map claims, with the source's.
+pub fn verify(held: Coverage, copies: io.Folder, from: Source) {
+  claim never uses files except [files.read]
+
+  if not held.is_copy_of(from) { fail Problem.source_changed }
+  file = copies.open(held.layout.name)
+  for header in held.layout.headers() { compare_bytes(from, file, header) }
+  for records in held.records.spans { compare_bytes(from, file, held.layout.bytes_of(records)) }
+}
+
+fn compare_bytes(from: Source, file: io.File, span: Span) {
+  for start in span.start..span.end by source.piece_bytes {
+    expected = from.read(Span { start, end: min(start + source.piece_bytes, span.end) })
+    found = file.read_exact(start, expected.size) else fail Problem.copy_altered
+    if found == expected { continue }
+    for i, byte in found {
+      if byte != expected[i] { fail Problem.differs(start + i) }
+    }
+  }
 }

@@ -7,8 +7,6 @@ import ./layout { Positive }
 import ./source { Source }
 import ./spans { Span, SpanSet }
 
-const piece_bytes = 1 << 20
-
 // The map is saved after each batch, so an interruption loses no more work than this.
 pub const default_batch_bytes = 256 << 20
 
@@ -218,7 +216,7 @@ fn copy_bytes(from: Source, to: io.File, span: Span) {
     invariant start >= span.start
     invariant every offset in span.start..start { was_written(offset) }
 
-    end = min(start + piece_bytes, span.end)
+    end = min(start + source.piece_bytes, span.end)
     to.write_at(start, from.read(Span { start, end }))
     start = end
   }

@@ -36,7 +36,7 @@ test "a copy starts with its headers, and grows in batches" {
 
 test "a stretch that's longer than a piece is copied whole" {
   (survey, copies) = (io.Folder.open_or_create("survey"), io.Folder.open_or_create("copies"))
-  contents = List.filled_by(4 + 6 * (piece_bytes / 5), i => u8(i % 251))
+  contents = List.filled_by(4 + 6 * (source.piece_bytes / 5), i => u8(i % 251))
   from = source_of(survey, contents)
   grant = grants.fake_folder()
   var update = Update.begin(copies, grant, create(copies, grant, from), SpanSet.empty())

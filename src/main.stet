@@ -19,6 +19,7 @@ type Command =
   | sync(Sync)      // make the copies hold just the outlined area
   | trim(Trim)      // free what's outside an outline, without the source
   | status(Status)  // show what each copy really holds
+  | verify(Verify)  // compare what the maps claim with the source
 
 data Sync {
   source: cli.File,   // the folder of the full files
@@ -38,9 +39,15 @@ data Status {
   lines: Bool,       // list the stretches that are present
 }
 
+data Verify {
+  source: cli.File,  // the folder of the full files
+  copies: cli.File,  // the folder of the hollow copies
+}
+
 Command is cli.Cli
 Trim is cli.Cli { copies as "--copies DIR", outline as "--outline FILE" }
 Status is cli.Cli { copies as "--copies DIR" }
+Verify is cli.Cli { source as "--source DIR", copies as "--copies DIR" }
 
 Sync is cli.Cli {
   source as "--source DIR"
@@ -142,11 +149,22 @@ fn run_status(options: Status) -> u8 {
   )
 }
 
+fn run_verify(options: Verify) -> u8 {
+  survey = io.Folder.open_to_read(options.source.path())
+  copies = io.Folder.open_to_read(options.copies.path())
+  _lock = lock(copies, shared: true)
+  handle_copies(copies, map => {
+    commands.verify(map, copies, Source.open(survey, map.layout))
+    "{report.status(map)}; matches the source"
+  })
+}
+
 fn run(command: Command) -> u8 {
   match command {
     :sync(options) => run_sync(options)
     :trim(options) => run_trim(options)
     :status(options) => run_status(options)
+    :verify(options) => run_verify(options)
   }
 }
 

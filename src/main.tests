@@ -1,4 +1,5 @@
 // These tests run the real main on a simulated machine.
+import file_details
 import sim
 import server/scenarios {
   CommandResult, main_host, read_file, read_file_bytes, remove_file, run_command, wait, write_file,
@@ -181,6 +182,30 @@ test "trim shrinks a copy with no source at hand" with scenarios {
     remove_file("survey/a")
     expect output_of("{trim} east") == "a: holds 1 of 12 records; fetched 0 (0 B), freed 3 (6 B)\n"
     expect shown() == "HHH..........ff............T"
+  })
+}
+
+// Changes a byte of the copy as a failing disk would, with no change to the file's time.
+fn decay(offset: Size) {
+  time = io.open("copies/a").stat().modified
+  io.open_to_write("copies/a").write_at(offset, "?")
+  file_details.set_times("copies/a", time, time)
+}
+
+test "verify finds any wrong byte that's claimed, and a changed source" with scenarios {
+  with_survey(() => {
+    verify = "verify --source survey --copies copies"
+    _ = output_of("{sync} west")
+    offset = each(0..original.size)
+    main_host().run_function(() => decay(offset) catch e { panic("can't change the copy: {e}") })
+    if offset is 0..=6 | 11..=14 | 27 {
+      expect is_refused(verify, "differs from the source at byte {offset};")
+    } else {
+      expect output_of(verify) == "a: holds 4 of 12 records; matches the source\n"
+    }
+
+    write_file("survey/a", revised)
+    expect is_refused(verify, "the source has changed")
   })
 }
 

@@ -10,6 +10,7 @@ pub type Problem =
   | not_a_copy
   | damaged_map
   | copy_altered
+  | differs(offset: Int)
 
 const start_again = "sync with --refresh to start the copy again"
 
@@ -24,5 +25,7 @@ pub fn Problem.message(self) -> Text {
     :not_a_copy => "a file of that name has no coverage map, so it isn't a hollow copy"
     :damaged_map => "the coverage map can't be understood; {start_again}"
     :copy_altered => "the copy isn't the file that its coverage map describes; {start_again}"
+    :differs(offset) =>
+      "the copy differs from the source at byte {offset}; remove it and sync again"
   }
 }

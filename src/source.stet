@@ -7,6 +7,9 @@ import ./layout { Layout }
 import ./problem { Problem }
 import ./spans { Span }
 
+// How much of a long stretch to read at a time.
+pub const piece_bytes = 1 << 20
+
 // `changed` is the ctime, which moves even if a writer puts `modified` back. The device is left
 // out, since a network disk gets a new number each time that it's mounted.
 pub data Version { size: Int, inode: Int, modified: FileTime, changed: FileTime }
