@@ -22,6 +22,9 @@ pub fn sync(
     result.map.is_copy_of(from) and every n: Int { result.map.records.has(n) == wanted.has(n) }
   }
 
+  // Records never join those of another version.
+  claim before Update.grow(growing, _, reading, _, _) { growing.map.source == reading.version }
+
   // A file is only replaced on request, and never if it has no map.
   claim before hollow.create(_, _, _) { refresh or coverage.load returned none }
   claim before hollow.create(_, _, _) { not coverage.load failed Problem.not_a_copy }

@@ -170,6 +170,9 @@ fn Update.fetch(edit self, grant: grants.Writable, from: Source, batch: SpanSet)
 }
 
 pub fn Update.finish(take self) -> Coverage {
+  claim before coverage.save(_, saved) { saved == Coverage { ..old @map, stamp: saved.stamp } }
+  claim if succeeds { last coverage.save(_, saved) returned _ and saved == result }
+
   @file.sync()
   map = Coverage { ..@map, stamp: coverage.finished_stamp(@file) }
   coverage.save(@folder, map)
