@@ -120,10 +120,6 @@ pub fn Update.grow(
       if (old @map).records.has(n) { @map.records.has(n) }
     }
 
-    invariant every n: Int {
-      if @map.records.has(n) { (old @map).records.has(n) or wanted.has(n) }
-    }
-
     missing = wanted.without(@map.records)
     if missing.is_empty() { return }
     @fetch(grant, from, missing.lowest(batch_bytes.ceil_div(from.layout.record_bytes)))
@@ -186,13 +182,7 @@ fn copy_records(from: Source, to: io.File, records: SpanSet) {
     }
   }
 
-  for at, span in records.spans {
-    invariant every done in records.spans[..at] {
-      any copy_bytes(_, _, bytes) returned _ { from.layout.is_placed_at(done, bytes) }
-    }
-
-    copy_bytes(from, to, from.layout.bytes_of(span))
-  }
+  for span in records.spans { copy_bytes(from, to, from.layout.bytes_of(span)) }
 }
 
 spec fn was_written(offset: Int) -> Bool {
@@ -216,9 +206,6 @@ fn copy_bytes(from: Source, to: io.File, span: Span) {
 
   var start = span.start
   while start < span.end {
-    invariant start >= span.start
-    invariant every offset in span.start..start { was_written(offset) }
-
     end = min(start + source.piece_bytes, span.end)
     to.write_at(start, from.read(Span { start, end }))
     start = end

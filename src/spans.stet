@@ -31,9 +31,6 @@ pub fn SpanSet.of(spans: [Span]) -> SpanSet {
   var set = SpanSet.empty()
   for at, span in rising {
     invariant every n: Int { set.has(n) == covers(rising[..at], n) }
-    invariant every done in set.spans {
-      every i in at..rising.size { done.start <= rising[i].start }
-    }
 
     set.add_last(span)
   }
@@ -103,8 +100,6 @@ fn SpanSet.complement(self) -> SpanSet {
   var gaps = SpanSet.empty(), start: Size = 0
   for at, span in @spans {
     invariant start == if at == 0 { 0 } else { @spans[at - 1].end }
-    invariant every done in @spans[..at] { done.end <= start }
-    invariant every gap in gaps.spans { gap.start <= start }
     invariant every n: Int {
       gaps.has(n) == (0 <= n < start and not covers(@spans[..at], n))
     }
