@@ -12,4 +12,22 @@
    even after a crash, a power cut or a full disk.
 3. A changed source is never mixed with records from its earlier version.
 4. Changing my outline fetches only what's new, and frees only what I no longer want.
-5. My sources, and any file that isn't a hollow copy, are never changed.
+5. My sources, and any file that has no coverage map, are never changed.
+
+## Other rules
+- A source is refused if its size doesn't match its layout, if it's a symbolic link, if it has a
+  coverage map beside it, or if Linux says that it's open for writing.
+- A source counts as changed even if it was only touched, moved or given another mode.
+- A changed layout, an altered copy or a damaged map also needs `--refresh`. That flag leaves sound
+  copies alone. A copy that was removed is fetched again without it.
+- To move copies, keep their maps, holes and exact times, as `cp -a` does.
+- A file that fails doesn't stop the others. `sync` leaves alone the copies that its layout doesn't
+  list, and the other commands work on every copy in the folder.
+- An outline may reach past the grid. One that misses it, or has no polygons, leaves only headers.
+- Corners are whole line numbers. A polygon that crosses itself is filled by the even-odd rule.
+- Runs on one folder of copies take turns. `status` and `verify` wait for a sync, but not each other.
+- Progress is saved every 256 MiB. Freeing records needs enough room to save the map first.
+- A new copy gives its group and others no more access than its source does.
+- Every command creates the `--copies` folder if it's missing, since the C code's sandbox needs it.
+- Names that end in .coverage.json or .hollow-draft are reserved. A draft that a failed sync leaves
+  is removed by the next sync that makes that copy.
