@@ -62,8 +62,9 @@ zeros, so only the map can tell it from a dead trace.
   was found to have no map.
 
 ## What's only tested
-- Which records an outline selects (against a plain model), copying the headers, reading layouts
-  and maps, recognizing a copy that was altered, `status` and `verify`.
+- Which records an outline selects (against a plain model), copying the headers, reading layouts,
+  saving and loading maps, finding a source's size, inode and times, recognizing a copy that was
+  altered, `status` and `verify`.
 - That a map stays true through a kill, a power cut, a failing or full disk, a source that's
   overwritten during a sync, and several runs at once. These are simulated.
 - The few lines of C that punch holes, on a real disk, with files of up to 1 TB.
@@ -71,7 +72,7 @@ zeros, so only the map can tell it from a dead trace.
 At run time, the program is kept from writing anywhere but the `--copies` folder.
 
 ## What it relies on
-- The copies' disk can punch holes, as ext4, XFS and Btrfs can. Any other is refused.
+- The copies' disk can punch holes, as ext4, XFS and Btrfs can. One that can't is refused.
 - A change to a source shows in its size, inode, mtime or ctime. A write that's already under way
   on another machine, or by another user, may not. `verify` compares the bytes themselves.
 - An outside edit to a copy shows in its mtime or size. One that's made in place during a sync or
