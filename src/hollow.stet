@@ -17,6 +17,25 @@ pub fn create(folder: io.Folder, grant: grants.Writable, from: Source) -> Covera
   claim before io.Folder.rename(_, _, _, _, _) { coverage.save returned _ }
   claim if succeeds { result.records.is_empty() and result.is_copy_of(from) }
 
+  // The file that takes the copy's name was given every byte of the headers, and then synced.
+  claim before io.File.sync(synced) {
+    every offset: Int {
+      if from.layout.is_header(offset) { was_written(synced, offset) }
+    }
+  }
+
+  claim before io.Folder.rename(_, renamed, name, _, _) {
+    name == from.layout.name and any io.Folder.create_new(_, created) returned draft {
+      created == renamed and was_synced(draft)
+    }
+  }
+
+  claim if succeeds { io.Folder.rename returned _ }
+
+  // Nothing wipes the headers once they're written.
+  claim before Holes.punch(_, _, _, _) { not io.File.write_at called }
+  claim before io.File.resize(_, size) { size == from.layout.file_size() }
+
   draft_name = from.layout.name + layout.draft_suffix
   folder.remove(draft_name)
   draft = folder.create_new(draft_name, replacing: none, mode: from.mode_for_copy())
@@ -25,7 +44,7 @@ pub fn create(folder: io.Folder, grant: grants.Writable, from: Source) -> Covera
   Holes.punch(grant, draft_name, draft.stat().inode, [Span { start: 0, end: 1 }])
   draft.resize(from.layout.file_size())
   from.wait_for_next_tick()
-  for header in from.layout.headers() { copy_bytes(from, draft, header) }
+  copy_headers(from, draft)
   draft.sync()
 
   map = Coverage {
@@ -175,18 +194,43 @@ pub fn Update.finish(take self) -> Coverage {
   map
 }
 
+fn copy_headers(from: Source, to: io.File) {
+  claim if succeeds {
+    every offset: Int {
+      if from.layout.is_header(offset) { was_written(to, offset) }
+    }
+  }
+
+  headers = from.layout.headers()
+  for at, header in headers {
+    invariant every offset: Int {
+      if spans.covers(headers[..at], offset) { was_written(to, offset) }
+    }
+
+    copy_bytes(from, to, header)
+  }
+}
+
 fn copy_records(from: Source, to: io.File, records: SpanSet) {
   claim if succeeds {
     every span in records.spans {
-      any copy_bytes(_, _, bytes) returned _ { from.layout.is_placed_at(span, bytes) }
+      any copy_bytes(_, file, bytes) returned _ {
+        file.name == to.name and from.layout.is_placed_at(span, bytes)
+      }
     }
   }
 
   for span in records.spans { copy_bytes(from, to, from.layout.bytes_of(span)) }
 }
 
-spec fn was_written(offset: Int) -> Bool {
-  any io.File.write_at(_, at, bytes) returned _ { at <= offset < at + bytes.size }
+spec fn was_synced(file: io.File) -> Bool {
+  any io.File.sync(synced) returned _ { synced.name == file.name }
+}
+
+spec fn was_written(to: io.File, offset: Int) -> Bool {
+  any io.File.write_at(file, at, bytes) returned _ {
+    file.name == to.name and at <= offset < at + bytes.size
+  }
 }
 
 // The bytes pass through memory, and not by copy_file_range, so that those of a changed source are
@@ -201,7 +245,7 @@ fn copy_bytes(from: Source, to: io.File, span: Span) {
   }
 
   claim if succeeds {
-    every offset in span.start..span.end { was_written(offset) }
+    every offset in span.start..span.end { was_written(to, offset) }
   }
 
   var start = span.start

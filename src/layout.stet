@@ -76,8 +76,16 @@ pub fn Layout.bytes_of(self, records: Span) -> Span {
   Span { start: @offset_of(records.start), end: @offset_of(records.end) }
 }
 
+// Whether the byte at this offset comes before the file's first record, or after its last.
+pub spec fn Layout.is_header(self, offset: Int) -> Bool {
+  trailer_start = @header_bytes + @inlines.count() * @crosslines.count() * @record_bytes
+  0 <= offset < @header_bytes or trailer_start <= offset < trailer_start + @trailer_bytes
+}
+
 // The header and the trailer, which every copy holds.
 pub fn Layout.headers(self) -> List<Span> {
+  claim every offset: Int { spans.covers(result, offset) == @is_header(offset) }
+
   [
     Span { start: 0, end: @header_bytes },
     Span { start: @offset_of(@record_count()), end: @file_size() },
