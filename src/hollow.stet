@@ -36,6 +36,9 @@ pub fn create(folder: io.Folder, grant: grants.Writable, from: Source) -> Covera
   claim before Holes.punch(_, _, _, _) { not io.File.write_at called }
   claim before io.File.resize(_, size) { size == from.layout.file_size() }
 
+  // A write to the source that comes after a read is late enough to show in its times.
+  claim before Source.read(_, _) { Source.wait_for_next_tick returned _ }
+
   draft_name = from.layout.name + layout.draft_suffix
   folder.remove(draft_name)
   draft = folder.create_new(draft_name, replacing: none, mode: from.mode_for_copy())

@@ -15,6 +15,14 @@ pub const piece_bytes = 1 << 20
 pub data Version { size: Int, inode: Int, modified: FileTime, changed: FileTime }
 
 fn version_of(file: io.File) -> Version {
+  claim if succeeds {
+    any file_details.metadata_of<io.File>(asked) returned found {
+      asked.name == file.name
+        and (result.size, result.inode, result.modified, result.changed)
+          == (found.size, found.inode, found.modified, found.changed)
+    }
+  }
+
   found = file_details.metadata_of(file)
   Version { size: found.size, inode: found.inode, modified: found.modified, changed: found.changed }
 }
@@ -58,7 +66,7 @@ pub fn Source.read(self, span: Span) -> List<u8> {
   }
 
   // The version is checked after the read, when no change can reach the bytes any more.
-  claim before version_of(_) { io.File.read_exact returned _ }
+  claim before version_of(file) { identical(file, @file) and io.File.read_exact returned _ }
   claim if succeeds { last version_of returned found and found == @version }
 
   bytes = @file.read_exact(span.start, span.size()) else fail Problem.source_changed
@@ -69,6 +77,12 @@ pub fn Source.read(self, span: Span) -> List<u8> {
 // Checks the version by opening the file again, which makes NFS ask the server and not its cache.
 pub fn Source.confirm_version(self) {
   claim if succeeds { last version_of returned found and found == @version }
+
+  claim before version_of(file) {
+    any io.Folder.open(folder, name) returned opened {
+      folder.name == @folder.name and name == @layout.name and identical(opened, file)
+    }
+  }
 
   if version_of(@folder.open(@layout.name)) != @version { fail Problem.source_changed }
 }

@@ -46,3 +46,42 @@ test "a change is noticed even if the writer puts the time back" {
   expect source.read(Span { start: 2, end: 3 }) fails Problem.source_changed
   expect source.confirm_version() fails Problem.source_changed
 }
+
+test "confirming a version looks the name up again" {
+  folder = folder_with("HHabcd")
+  source = Source.open(folder, four_records())
+  expect source.confirm_version() succeeds
+
+  // The open file goes on answering, as it would from NFS's cache.
+  Fs.denied = ["survey/a"]
+  expect source.read(Span { start: 2, end: 3 }) == "a".bytes
+  expect source.confirm_version() fails io.Error { reason: :denied, .. }
+}
+
+test "a source that's cut short has changed" {
+  folder = folder_with("HHabcd")
+  source = Source.open(folder, four_records())
+  folder.open_to_write("a").resize(4)
+  expect source.read(Span { start: 3, end: 5 }) fails Problem.source_changed
+}
+
+test "the wait outlasts a tick of the source's clock" {
+  // Linux's clock for files ticks at least every 10 ms, and FAT keeps only every other second.
+  (subsecond_nanos, tick) = each((1, 10ms), (0, 2s))
+  folder = folder_with("HHabcd")
+  var source = Source.open(folder, four_records())
+  source.version.changed.subsecond_nanos = subsecond_nanos
+
+  start = Clock.monotonic()
+  source.wait_for_next_tick()
+  expect Clock.monotonic() - start >= tick
+}
+
+test "a wait that's cut short fails" {
+  folder = folder_with("HHabcd")
+  source = Source.open(folder, four_records())
+  expect tasks.limit_waits(1ms, () => source.wait_for_next_tick()) fails io.Error {
+    reason: :canceled,
+    ..,
+  }
+}
