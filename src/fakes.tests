@@ -31,3 +31,14 @@ fn FakeHoles.write_zeros(self, name: Str, freed: [Span]) {
     }
   }
 }
+
+// A disk that can't punch holes. As with a real one, that only shows if there's a hole to punch.
+pub data NoHoles {}
+
+pub NoHoles is Holes {
+  fn punch(self, _folder: grants.Writable, _name: Str, _inode: Int, freed: [Span]) {
+    if not freed.is_empty() {
+      fail glue.LibraryError { message: "Operation not supported" }
+    }
+  }
+}

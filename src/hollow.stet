@@ -36,14 +36,17 @@ pub fn create(folder: io.Folder, grant: grants.Writable, from: Source) -> Covera
   claim before Holes.punch(_, _, _, _) { not io.File.write_at called }
   claim before io.File.resize(_, size) { size == from.layout.file_size() }
 
+  // On a disk with no holes, such as exFAT, it fails before the resize can fill that with zeros.
+  claim before io.File.resize(_, _) {
+    any Holes.punch(_, _, _, freed) returned _ { spans.covers(freed, 0) }
+  }
+
   // A write to the source that comes after a read is late enough to show in its times.
   claim before Source.read(_, _) { Source.wait_for_next_tick returned _ }
 
   draft_name = from.layout.name + layout.draft_suffix
   folder.remove(draft_name)
   draft = folder.create_new(draft_name, replacing: none, mode: from.mode_for_copy())
-
-  // On a disk with no holes, such as exFAT, this fails before the resize can fill it with zeros.
   Holes.punch(grant, draft_name, draft.stat().inode, [Span { start: 0, end: 1 }])
   draft.resize(from.layout.file_size())
   from.wait_for_next_tick()

@@ -1,5 +1,6 @@
+import glue
 import system { FakeDisk }
-import ./fakes { FakeHoles }
+import ./fakes { FakeHoles, NoHoles }
 import ./layout { Axis, Layout }
 
 with Fs, Disk, FileInfo, FileControl = FakeDisk.new(), Holes = FakeHoles { skips_zeros: true }
@@ -71,4 +72,14 @@ test "a full disk keeps the batches that were done, and gets back the one that w
 
   expect coverage.load(copies, "a")?.records == records(0, 2)
   expect copies.read("a").count(byte => byte == 7) == 4 + 200_000
+}
+
+test "a disk with no holes is refused before the draft is given its size" {
+  (survey, copies) = (io.Folder.open_or_create("survey"), io.Folder.open_or_create("copies"))
+  from = source_of(survey, "HHaabbccddeeffTT")
+  with Holes = NoHoles {} {
+    expect create(copies, grants.fake_folder(), from) fails glue.LibraryError { .. }
+  }
+
+  expect copies.list_names() == ["a.hollow-draft"] and copies.read("a.hollow-draft").is_empty()
 }
