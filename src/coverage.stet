@@ -44,6 +44,19 @@ fn Coverage.describes(self, file: io.File) -> Bool {
 // Returns what the copy with this name holds, or none if there's no such file. It fails if there's
 // a file that no map vouches for.
 pub fn load(folder: io.Folder, name: Str) -> Coverage? {
+  // It returns the map that it read, and only if that lists no record past the end of the file.
+  claim if succeeds and result is some(map) {
+    last json.decode_saved<Coverage> returned decoded and decoded == map and map.layout.name == name
+  }
+
+  claim if succeeds and result is some(map) {
+    last io.File.size returned size and size == map.layout.file_size() and every n: Int {
+      if map.records.has(n) {
+        map.layout.header_bytes + (n + 1) * map.layout.record_bytes <= size
+      }
+    }
+  }
+
   file = folder.open(name) catch io.Error { reason: :missing, .. } { return none }
   text = folder.read(name + layout.map_suffix) catch io.Error { reason: :missing, .. } {
     fail Problem.not_a_copy

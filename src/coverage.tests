@@ -1,3 +1,4 @@
+import file_details
 import system { FakeDisk }
 import tasks
 import ./layout { Axis }
@@ -58,4 +59,13 @@ test "a damaged map is refused" {
   (good, bad) = each((`"end":3`, `"end":5`), (`"end":3`, `"end":0`), (`"a"`, `"b"`), (`]}}`, ""))
   folder.save(map_name, folder.read_text(map_name).replace(good, bad))
   expect load(folder, "a") fails Problem.damaged_map
+}
+
+test "a map doesn't vouch for a copy of another size, even if its time was put back" {
+  folder = io.Folder.open_or_create("copies")
+  _ = save_copy(folder, each(true, false))
+  time = folder.open("a").stat().modified
+  folder.open_to_write("a").resize(each(0, 5, 7))
+  file_details.set_times("copies/a", time, time)
+  expect load(folder, "a") fails Problem.copy_altered
 }

@@ -7,6 +7,8 @@ import server/scenarios {
 import tasks
 import ./fakes { FakeHoles }
 import ./holes { Holes }
+import ./hollow { Update }
+import ./spans { Span, SpanSet }
 
 // Three inlines of four records. The second record is all zeros, so it looks just like a hole.
 const original = "HHHaa\0\0ccddeeffgghhiijjkkllT"
@@ -173,6 +175,29 @@ test "status claims nothing for a copy that's been edited or removed" with scena
       == CommandResult { exit_code: 1, stderr: "hollow: a: the copy is missing\n" }
     expect run_command("status --copies survey")
       == CommandResult { exit_code: 2, stderr: "hollow: survey has no hollow copies\n" }
+  })
+}
+
+// Begins to trim the copy to its first row, and stops there.
+fn interrupt_a_trim() {
+  copies = io.Folder.open_to_edit("copies")
+  first_row = SpanSet.of([Span { start: 0, end: 4 }])
+  with Holes = FakeHoles {} {
+    _ = Update.begin(copies, grants.fake_folder(), coverage.load_existing(copies, "a"), first_row)
+  }
+}
+
+test "status says that a change was interrupted, until a sync or a trim finishes it"
+    with scenarios {
+  with_survey(() => {
+    _ = output_of("{sync} west")
+    main_host().run_function(() => interrupt_a_trim() catch _ { panic("can't begin the trim") })
+    expect output_of("status --copies copies")
+      == "a: holds 2 of 12 records; its last change was interrupted\n"
+
+    write_file("kept", rectangle(1, 1, 10, 20))
+    _ = output_of("{each(sync, trim)} kept")
+    expect output_of("status --copies copies") == "a: holds 2 of 12 records\n"
   })
 }
 
