@@ -36,7 +36,7 @@ pub fn updating_stamp(file: io.File) -> Stamp {
   :updating(file.stat().inode, created)
 }
 
-fn Coverage.describes(self, file: io.File) -> Bool {
+pub fn Coverage.describes(self, file: io.File) -> Bool {
   stamp = if @stamp is :finished(_) { finished_stamp(file) } else { updating_stamp(file) }
   stamp == @stamp and file.size() == @layout.file_size()
 }

@@ -9,13 +9,14 @@ import ./spans { Span }
 pub data FakeHoles { skips_zeros: Bool = false }
 
 pub FakeHoles is Holes {
-  fn punch(self, _folder: grants.Writable, name: Str, _inode: Int, freed: [Span]) {
-    @write_zeros(name, freed) catch e { fail glue.LibraryError { message: "{e}" } }
+  fn punch(self, _folder: grants.Writable, name: Str, inode: Int, freed: [Span]) {
+    @write_zeros(name, inode, freed) catch e { fail glue.LibraryError { message: "{e}" } }
   }
 }
 
-fn FakeHoles.write_zeros(self, name: Str, freed: [Span]) {
+fn FakeHoles.write_zeros(self, name: Str, inode: Int, freed: [Span]) {
   file = io.Folder.open_to_edit("copies").open_to_write(name, create: false)
+  if file.stat().inode != inode { fail file.error(:changed) }
   contents = file.read_exact(0, file.size()) else panic("the copy shrank")
   for hole in freed {
     bytes = contents.first_items(hole.end)[hole.start..]

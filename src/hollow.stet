@@ -4,6 +4,7 @@ import io
 import ./coverage { Coverage }
 import ./holes { Holes }
 import ./layout { Positive }
+import ./problem { Problem }
 import ./source { Source }
 import ./spans { Span, SpanSet }
 
@@ -92,7 +93,11 @@ pub fn Update.begin(
     last coverage.save(_, saved) returned _ and frees_just_unused(saved, freed)
   }
 
+  // Another file may have taken the copy's place since its map was loaded.
+  claim before coverage.save(_, _) { Coverage.describes(held) returned true }
+
   file = folder.open_to_write(held.layout.name, create: false)
+  if not held.describes(file) { fail Problem.copy_altered }
   map = Coverage {
     ..held,
     stamp: coverage.updating_stamp(file),

@@ -300,26 +300,42 @@ test "whatever fails in a trim, the map is true" with scenarios {
   })
 }
 
+// Runs a command once for each of its file operations, and does `meanwhile` just before that one.
+// Returns the command's result, and none for the other if the command had ended by then.
+fn at_each_moment<T: Owned>(command: Str, meanwhile: concurrent fn() -> T) -> (CommandResult, T?) {
+  operation = each(1..=150)
+  results = sim.pause_at_file_operation(operation, 1m, () => run_command(command), _ => meanwhile())
+  if operation == 150 { expect results.1 is none }  // So no operation was left out.
+  results
+}
+
 test "a source that's overwritten at any moment of a sync isn't mixed in" with scenarios {
   with_survey(() => {
     if each(true, false) { _ = output_of("{sync} west") }
-    operation = each(1..=150)
-    (result, overwritten) = sim.pause_at_file_operation(
-      operation,
-      1m,
-      () => run_command("{sync} east"),
-      _ => main_host().run_function(() => {
-        io.open_to_write("survey/a").write_at(0, revised) catch e { panic("can't overwrite: {e}") }
-      }),
-    )
+    (result, _) = at_each_moment("{sync} east", () => main_host().run_function(() => {
+      io.open_to_write("survey/a").write_at(0, revised) catch e { panic("can't overwrite: {e}") }
+    }))
 
-    if operation == 150 { expect overwritten is none }  // So no operation was left out.
     expect is_true_to(original) or is_true_to(revised)
     if result.exit_code == 0 {
       expect claimed_records().size == 6
     } else {
       expect result.stderr.contains("the source has changed")
     }
+  })
+}
+
+test "a file that takes a copy's place mid-run isn't changed, or vouched for" with scenarios {
+  with_survey(() => {
+    _ = output_of("{sync} west")
+    (_, replaced) = at_each_moment("{each(sync, trim)} east", () => main_host().run_function(() => {
+      _ = tasks.sleep(1s)  // With the copy's exact size and time, it would pass for a moved copy.
+      io.save("copies/a", revised) catch e { panic("can't replace the copy: {e}") }
+    }))
+
+    if replaced is none { return }
+    expect read_file("copies/a") == revised
+    expect is_refused("status --copies copies", "isn't the file that its coverage map describes")
   })
 }
 
