@@ -26,10 +26,16 @@ pub fn sync(
   claim before Update.grow(growing, _, reading, _, _) { growing.map.source == reading.version }
 
   // A file is only replaced on request, and never if it has no map.
-  claim before hollow.create(_, _, _) { refresh or coverage.load returned none }
-  claim before hollow.create(_, _, _) { not coverage.load failed Problem.not_a_copy }
+  claim before hollow.create(_, _, _, _) { refresh or coverage.load returned none }
+  claim before hollow.create(_, _, _, _) { not coverage.load failed Problem.not_a_copy }
+  claim before io.Folder.rename(_, _, _, _, _) { refresh and not coverage.load returned none }
 
-  held = reusable_map(from, copies, refresh) else hollow.create(copies, grant, from)
+  held = match find_copy(from, copies, refresh) {
+    :reusable(map) => map
+    :missing => hollow.create(copies, grant, from)
+    :to_replace => hollow.create(copies, grant, from, may_replace: true)
+  }
+
   if is_up_to_date(held, wanted) { return Change { had: wanted, map: held } }
 
   var update = Update.begin(copies, grant, held, wanted)
@@ -37,16 +43,17 @@ pub fn sync(
   Change { had: held.records, map: update.finish() }
 }
 
-// Returns none if the copy has to be made from the start.
-fn reusable_map(from: Source, copies: io.Folder, refresh: Bool) -> Coverage? {
+type FoundCopy = reusable(Coverage) | missing | to_replace
+
+fn find_copy(from: Source, copies: io.Folder, refresh: Bool) -> FoundCopy {
   found = coverage.load(copies, from.layout.name) catch Problem(problem) {
-    if refresh and problem is :damaged_map | :copy_altered { return none }
+    if refresh and problem is :damaged_map | :copy_altered { return :to_replace }
     fail problem
   }
 
-  held = try found
-  if held.is_copy_of(from) { return held }
-  if refresh { return none }
+  held = found else return :missing
+  if held.is_copy_of(from) { return :reusable(held) }
+  if refresh { return :to_replace }
   fail if held.source != from.version { Problem.source_changed } else { Problem.layout_changed }
 }
 

@@ -91,3 +91,5 @@ pub fn list(folder: io.Folder) -> List<Text> {
 pub fn save(folder: io.Folder, map: Coverage) {
   folder.save(map.layout.name + layout.map_suffix, json.encode(map) + "\n")
 }
+
+pub fn remove(folder: io.Folder, name: Str) { folder.remove(name + layout.map_suffix) }

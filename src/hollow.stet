@@ -11,11 +11,17 @@ import ./spans { Span, SpanSet }
 // The map is saved after each batch, so an interruption loses no more work than this.
 pub const default_batch_bytes = 256 << 20
 
-// Makes a copy that has only the headers, in place of any file of that name, and returns its map.
-// It's a new file, so none of an earlier version's bytes can be left in it.
-pub fn create(folder: io.Folder, grant: grants.Writable, from: Source) -> Coverage {
+// Makes a copy that has only the headers, and returns its map. It's a new file, so none of an
+// earlier version's bytes can be left in it.
+pub fn create(
+  folder: io.Folder,
+  grant: grants.Writable,
+  from: Source,
+  may_replace: Bool = false,
+) -> Coverage {
   claim before coverage.save(_, map) { map.records.is_empty() and io.File.sync returned _ }
   claim before io.Folder.rename(_, _, _, _, _) { coverage.save returned _ }
+  claim before io.Folder.rename_new(_, _, _, _, _) { coverage.save returned _ }
   claim if succeeds { result.records.is_empty() and result.is_copy_of(from) }
 
   // The file that takes the copy's name was given every byte of the headers, and then synced.
@@ -25,13 +31,13 @@ pub fn create(folder: io.Folder, grant: grants.Writable, from: Source) -> Covera
     }
   }
 
-  claim before io.Folder.rename(_, renamed, name, _, _) {
+  claim before put_in_place(_, renamed, name, _) {
     name == from.layout.name and any io.Folder.create_new(_, created) returned draft {
       created == renamed and was_synced(draft)
     }
   }
 
-  claim if succeeds { io.Folder.rename returned _ }
+  claim if succeeds { put_in_place returned _ }
 
   // Nothing wipes the headers once they're written.
   claim before Holes.punch(_, _, _, _) { not io.File.write_at called }
@@ -62,8 +68,22 @@ pub fn create(folder: io.Folder, grant: grants.Writable, from: Source) -> Covera
   }
 
   coverage.save(folder, map)
-  folder.rename(draft_name, from.layout.name)
+  put_in_place(folder, draft_name, from.layout.name, may_replace)
   map
+}
+
+fn put_in_place(folder: io.Folder, draft_name: Str, name: Str, may_replace: Bool) {
+  claim if succeeds {
+    io.Folder.rename(from: draft_name, to: name) returned _
+      or io.Folder.rename_new(from: draft_name, to: name) returned _
+  }
+
+  if may_replace { return folder.rename(draft_name, name) }
+  folder.rename_new(draft_name, name) catch io.Error { reason: :exists, .. } {
+    // Someone else's file has arrived. With a map beside it, a refresh would replace it.
+    coverage.remove(folder, name)
+    fail Problem.not_a_copy
+  }
 }
 
 // A copy that's being changed. Until it's finished, its map has an `updating` stamp.

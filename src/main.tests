@@ -339,6 +339,21 @@ test "a file that takes a copy's place mid-run isn't changed, or vouched for" wi
   })
 }
 
+test "a file that arrives during a first sync isn't replaced" with scenarios {
+  with_survey(() => {
+    (result, has_arrived) = at_each_moment("{sync} east {each("", "--refresh")}", () => {
+      is_free = read_file("copies/a") is none
+      if is_free { write_file("copies/a", revised) }
+      is_free
+    })
+
+    if has_arrived != true { return }
+    expect result.exit_code == 1 and result.stderr.contains("isn't a hollow copy")
+    expect is_refused("{sync} east --refresh", "isn't a hollow copy")
+    expect read_file("copies/a") == revised
+  })
+}
+
 test "syncs at the same time take turns" with scenarios {
   with_survey(() => {
     results = simulate(only: [], () => {
