@@ -81,14 +81,58 @@ fn is_up_to_date(held: Coverage, wanted: SpanSet) -> Bool {
 pub fn verify(held: Coverage, copies: io.Folder, from: Source) {
   claim never uses files except [files.read]
 
+  // If it succeeds, both files have the same byte at each of those offsets.
+  claim if succeeds {
+    any io.Folder.open(folder, name) returned file {
+      folder.name == copies.name and name == held.layout.name and every offset: Int {
+        if held.layout.is_header(offset) or held.layout.is_in(held.records.spans, offset) {
+          is_same_at(from, file, offset)
+        }
+      }
+    }
+  }
+
   if not held.is_copy_of(from) { fail Problem.source_changed }
   file = copies.open(held.layout.name)
-  for header in held.layout.headers() { compare_bytes(from, file, header) }
-  for records in held.records.spans { compare_bytes(from, file, held.layout.bytes_of(records)) }
+  headers = held.layout.headers()
+  for at, header in headers {
+    invariant every offset: Int {
+      if spans.covers(headers[..at], offset) { is_same_at(from, file, offset) }
+    }
+
+    compare_bytes(from, file, header)
+  }
+
+  for at, records in held.records.spans {
+    invariant every offset: Int {
+      if held.layout.is_header(offset) or held.layout.is_in(held.records.spans[..at], offset) {
+        is_same_at(from, file, offset)
+      }
+    }
+
+    compare_bytes(from, file, held.layout.bytes_of(records))
+  }
+}
+
+// Whether the reads so far show that both files have the same byte at this offset.
+spec fn is_same_at(from: Source, file: io.File, offset: Int) -> Bool {
+  every original: List<u8> {
+    every copied: List<u8> {
+      if from.holds(original) and io.holds(file.name, copied) {
+        copied.get(offset) is some(byte) and original.get(offset) == byte
+      }
+    }
+  }
 }
 
 fn compare_bytes(from: Source, file: io.File, span: Span) {
+  claim if succeeds {
+    every offset in span.start..span.end { is_same_at(from, file, offset) }
+  }
+
   for start in span.start..span.end by source.piece_bytes {
+    invariant every offset in span.start..min(start, span.end) { is_same_at(from, file, offset) }
+
     expected = from.read(Span { start, end: min(start + source.piece_bytes, span.end) })
     found = file.read_exact(start, expected.size) else fail Problem.copy_altered
     if found == expected { continue }

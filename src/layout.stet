@@ -62,6 +62,11 @@ pub fn Layout.file_size(self) -> Size { @offset_of(@record_count()) + @trailer_b
 
 pub spec fn Layout.record_at(self, offset: Int) -> Int { (offset - @header_bytes) / @record_bytes }
 
+// Whether the byte at this offset is part of one of these records.
+pub spec fn Layout.is_in(self, records: [Span], offset: Int) -> Bool {
+  offset >= @header_bytes and spans.covers(records, @record_at(offset))
+}
+
 pub spec fn Layout.is_placed_at(self, records: Span, bytes: Span) -> Bool {
   bytes.start == @header_bytes + records.start * @record_bytes
     and bytes.end == @header_bytes + records.end * @record_bytes

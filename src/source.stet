@@ -59,10 +59,19 @@ pub fn Source.wait_for_next_tick(self) {
   }
 }
 
+// Whether every read of the file has agreed with these contents.
+pub spec fn Source.holds(self, contents: [u8]) -> Bool { io.holds(@file.name, contents) }
+
 pub fn Source.read(self, span: Span) -> List<u8> {
   claim if succeeds {
     result.size == span.size()
       and any io.File.read_exact(_, at, _) returned bytes { at == span.start and bytes == result }
+  }
+
+  claim every contents: List<u8> {
+    if succeeds and @holds(contents) {
+      every i, byte in result { contents.get(span.start + i) == byte }
+    }
   }
 
   // The version is checked after the read, when no change can reach the bytes any more.

@@ -37,3 +37,15 @@ check_inlines 75 75 trim_area
 
 # Others couldn't read the source, so they can't read the copy.
 [ $((0$(stat -c %a copies/a.sgy) & 7)) = 0 ]
+
+# verify reads all of a stretch that's several MiB long, and finds a wrong byte at its very end.
+verify() { "$PROGRAM" verify --source survey --copies copies; }
+
+check_inlines 70 89 sync_area
+verify
+last=$((start + size - 1))
+touch --reference copies/a.sgy time
+dd if=survey/a.sgy bs=1 skip=$last count=1 status=none | LC_ALL=C tr '\0-\377' '\1-\377\0' |
+  dd of=copies/a.sgy bs=1 seek=$last conv=notrunc status=none
+touch --reference time copies/a.sgy
+verify 2>&1 | grep "differs from the source at byte $last;"
