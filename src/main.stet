@@ -14,6 +14,15 @@ import ./problem { Problem }
 import ./report
 import ./source { Source }
 
+// A map is read only after its folder was locked, and changed only after it was locked for writing.
+claim before coverage.load(folder, _) {
+  any io.Folder.lock(locked) returned _ { locked.name == folder.name }
+}
+
+claim before coverage.save(folder, _) {
+  any io.Folder.lock(locked, _, shared) returned _ { locked.name == folder.name and not shared }
+}
+
 // Keeps sparse copies that hold one area of a survey.
 type Command =
   | sync(Sync)      // make the copies hold just the outlined area

@@ -19,6 +19,8 @@ const entry = `{"name":"a","header_bytes":3,"record_bytes":2,"trailer_bytes":1,`
 
 const sync = "sync --source survey --copies copies --layout layout --outline"
 const trim = "trim --copies copies --outline"
+const status = "status --copies copies"
+const verify = "verify --source survey --copies copies"
 
 fn layout_of(entries: Str) -> Text { "\{\"files\":[{entries}]}" }
 
@@ -219,7 +221,6 @@ fn decay(offset: Size) {
 
 test "verify finds any wrong byte that's claimed, and a changed source" with scenarios {
   with_survey(() => {
-    verify = "verify --source survey --copies copies"
     _ = output_of("{sync} west")
     offset = each(0..original.size)
     main_host().run_function(() => decay(offset) catch e { panic("can't change the copy: {e}") })
@@ -304,7 +305,9 @@ test "whatever fails in a trim, the map is true" with scenarios {
 // Returns the command's result, and none for the other if the command had ended by then.
 fn at_each_moment<T: Owned>(command: Str, meanwhile: concurrent fn() -> T) -> (CommandResult, T?) {
   operation = each(1..=150)
-  results = sim.pause_at_file_operation(operation, 1m, () => run_command(command), _ => meanwhile())
+
+  // The pause outlasts a first try at the lock, but isn't so long that the operation times out.
+  results = sim.pause_at_file_operation(operation, 3s, () => run_command(command), _ => meanwhile())
   if operation == 150 { expect results.1 is none }  // So no operation was left out.
   results
 }
@@ -363,5 +366,36 @@ test "syncs at the same time take turns" with scenarios {
     expect results.all(result => result.exit_code == 0) and is_true_to(original)
     expect (shown(), claimed_records().size) is (some("HHHaa......eeff............T"), 4)
       | (some("HHH..........ffgghh..jjkkllT"), 6)
+  })
+}
+
+test "a trim waits for a sync, wherever that has got to" with scenarios {
+  with_survey(() => {
+    _ = output_of("{sync} west")
+    (synced, some(trimmed)) =
+      at_each_moment("{sync} east", () => run_command("{trim} west")) else return
+    expect (synced.exit_code, trimmed.exit_code) == (0, 0) and is_true_to(original)
+    expect claimed_records() == if has_waited(trimmed) { [5] } else { [5, 6, 7, 9, 10, 11] }
+  })
+}
+
+fn has_waited(result: CommandResult) -> Bool { result.stderr.contains("waiting for another run") }
+
+test "status and verify never see a change that's half made" with scenarios {
+  with_survey(() => {
+    _ = output_of("{sync} west")
+    ((change, kept), (look, ending)) =
+      each(((sync, 6), (status, "")), ((trim, 1), (verify, "; matches the source")))
+    (_, some(seen)) = at_each_moment("{change} east", () => run_command(look)) else return
+    expect seen.stdout
+      == "a: holds {if has_waited(seen) { kept } else { 4 }} of 12 records{ending}\n"
+  })
+}
+
+test "status and verify don't wait for each other" with scenarios {
+  with_survey(() => {
+    _ = output_of("{sync} west")
+    (_, some(seen)) = at_each_moment(verify, () => run_command(status)) else return
+    expect seen == CommandResult { stdout: "a: holds 4 of 12 records\n" }
   })
 }
