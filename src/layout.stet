@@ -54,6 +54,10 @@ pub fn Layout.columns(self) -> Axis {
   if @sorted_by is :inline { @crosslines } else { @inlines }
 }
 
+pub spec fn Layout.row_of(self, record: Int) -> Int { record / @columns().count() }
+
+pub spec fn Layout.column_of(self, record: Int) -> Int { record % @columns().count() }
+
 pub fn Layout.record_count(self) -> Size { @inlines.count() * @crosslines.count() }
 
 pub fn Layout.offset_of(self, record: Size) -> Size { @header_bytes + record * @record_bytes }

@@ -1,5 +1,8 @@
 // Outlines, and the records that they select.
+part proofs/outline
+
 import json { Json }
+import ./geometry { Offset }
 import ./layout { Layout }
 import ./spans { Span, SpanSet }
 
@@ -17,7 +20,25 @@ pub fn parse(text: [u8]) -> Outline { json.decode_strict<Outline>(text) }
 
 // Returns the records whose nodes are inside any of the polygons, or on an edge.
 pub fn Outline.select(self, file: Layout) -> SpanSet {
-  SpanSet.of(@polygons.flat_map(polygon => select_polygon(polygon, file)))
+  claim every n: Size {
+    result.has(n)
+      == (n < file.record_count()
+        and any polygon in @polygons { geometry.holds_origin(corners_seen_from(polygon, file, n)) })
+  }
+
+  var selected = List<Span>()
+  for at, polygon in @polygons {
+    invariant every n: Size {
+      spans.covers(selected, n)
+        == (n < file.record_count() and any earlier in @polygons[..at] {
+          geometry.holds_origin(corners_seen_from(earlier, file, n))
+        })
+    }
+
+    selected.append(select_polygon(polygon, file))
+  }
+
+  SpanSet.of(selected)
 }
 
 // A place as its distances from the grid's first row (y) and first column (x), in line numbers.
@@ -37,42 +58,171 @@ type Marks {
 
 // The work depends on how many rows the edges cross, and not on how many records they enclose.
 fn select_polygon(polygon: Polygon, file: Layout) -> List<Span> {
+  claim every n: Size {
+    spans.covers(result, n)
+      == (is_on_grid(file, n) and geometry.holds_origin(corners_seen_from(polygon, file, n)))
+  }
+
   points = polygon.map(corner => point_of(corner, file))
   var marks = Marks {}
   for i, from in points {
+    invariant every n: Size {
+      spans.covers(marks.touched, n)
+        == (is_on_grid(file, n) and geometry.is_on_an_edge(corners_seen_from(polygon, file, n), i))
+    }
+
+    // The crossings of earlier rows pair up once the edges are back at the first corner.
+    invariant every n: Size {
+      unpaired =
+        points[0].rows_before(file, n) + (points.get(i) else points[0]).rows_before(file, n)
+      in_row = if is_on_grid(file, n) {
+        geometry.ray_crossings(corners_seen_from(polygon, file, n), i)
+      } else {
+        0
+      }
+
+      (count_up_to(marks.crossings, n) + unpaired) % 2 == in_row % 2
+    }
+
     to = points[(i + 1) % points.size]
+    prove to == (points.get(i + 1) else points[0])
+    prove every n: Size {
+      geometry.corner_at(corners_seen_from(polygon, file, n), i) == from.seen_from(file, n)
+    }
+
+    prove every n: Size {
+      geometry.corner_at(corners_seen_from(polygon, file, n), i + 1) == to.seen_from(file, n)
+    }
+
     if from.y <= to.y { marks.add_edge(from, to, file) } else { marks.add_edge(to, from, file) }
   }
 
-  // Each row is crossed an even number of times, so the crossings enter and leave by turns.
-  crossings = marks.crossings.sorted()
-  marks.touched + crossings.chunks(2).map(pair => Span { start: pair[0], end: pair[1] })
+  marks.touched + between_pairs(marks.crossings)
+}
+
+// Each row is crossed an even number of times, so the crossings enter and leave by turns.
+fn between_pairs(crossings: [Size]) -> List<Span> {
+  claim every n: Size {
+    spans.covers(result, n) == (count_up_to(crossings, n) % 2 == 1)
+  }
+
+  rising = crossings.sorted()
+  inside = rising.chunks(2).map(pair => Span { start: pair[0], end: pair[1] })
+  prove inside.size * 2 == rising.size
+  prove every i, span in inside {
+    span.start == rising[2 * i] and span.end == rising[2 * i + 1]
+  }
+
+  prove every n: Size {
+    spans.covers(inside, n) == (count_up_to(crossings, n) % 2 == 1)
+  } by {
+    prove count_up_to(crossings, n) == count_up_to(rising, n)
+    odd_counts_are_inside(rising, inside, n)
+  }
+
+  inside
 }
 
 fn Marks.add_edge(edit self, low: Point, high: Point, file: Layout) {
-  rows = file.rows()
-  height = high.y - low.y
+  proved require low.y <= high.y
+  claim every n: Size {
+    is_touched = is_on_grid(file, n)
+      and geometry.touches_origin(low.seen_from(file, n), high.seen_from(file, n))
+    spans.covers(@touched, n) == (spans.covers(old @touched, n) or is_touched)
+  }
+
+  claim every n: Size {
+    is_crossed =
+      is_on_grid(file, n) and geometry.crosses_ray(low.seen_from(file, n), high.seen_from(file, n))
+    earlier_rows = high.rows_before(file, n) - low.rows_before(file, n)
+    count_up_to(@crossings, n) == count_up_to(old @crossings, n) + earlier_rows + Int(is_crossed)
+  }
 
   // An outline may reach past the grid, where there's nothing to select.
-  for row in max(low.y.ceil_div(rows.step), 0)..min(high.y.floor_div(rows.step) + 1, rows.count()) {
-    if height == 0 {
-      @touched.push(records_between(file, row, min(low.x, high.x), max(low.x, high.x), 1))
-      continue
+  rows = file.rows()
+  first_row = max(low.y.ceil_div(rows.step), 0)
+  end_row = min(high.y.floor_div(rows.step) + 1, rows.count())
+  prove every n: Size {
+    (first_row <= file.row_of(n) < end_row)
+      == (is_on_grid(file, n) and low.seen_from(file, n).y <= 0 <= high.seen_from(file, n).y)
+  }
+
+  for row in first_row..end_row {
+    invariant every n: Size {
+      is_touched = first_row <= file.row_of(n) < row
+        and geometry.touches_origin(low.seen_from(file, n), high.seen_from(file, n))
+      spans.covers(@touched, n) == (spans.covers(old @touched, n) or is_touched)
     }
 
-    y = row * rows.step
-    scaled_x = i128(low.x) * height + i128(high.x - low.x) * (y - low.y)
-    met = records_between(file, row, scaled_x, scaled_x, height)
-    if met.size() > 0 { @touched.push(met) }
+    invariant every n: Size {
+      is_crossed = first_row <= file.row_of(n) < row
+        and geometry.crosses_ray(low.seen_from(file, n), high.seen_from(file, n))
+      earlier_rows = max(min(high.rows_before(file, n), row) - first_row, 0)
+      count_up_to(@crossings, n) == count_up_to(old @crossings, n) + earlier_rows + Int(is_crossed)
+    }
 
-    // Leaving out the high end counts a corner once if the outline passes through its row there.
-    if y < high.y { @crossings.push(met.start) }
+    @add_row(low, high, file, row)
   }
+}
+
+// Marks where an edge meets one of the rows that it reaches.
+fn Marks.add_row(edit self, low: Point, high: Point, file: Layout, row: Int) {
+  proved require low.y <= row * file.rows().step <= high.y
+  claim every n: Size {
+    is_touched = file.row_of(n) == row
+      and geometry.touches_origin(low.seen_from(file, n), high.seen_from(file, n))
+    spans.covers(@touched, n) == (spans.covers(old @touched, n) or is_touched)
+  }
+
+  claim every n: Size {
+    is_crossed = file.row_of(n) == row
+      and geometry.crosses_ray(low.seen_from(file, n), high.seen_from(file, n))
+    is_earlier = row < min(file.row_of(n), high.y.ceil_div(file.rows().step))
+    count_up_to(@crossings, n) == count_up_to(old @crossings, n) + Int(is_earlier or is_crossed)
+  }
+
+  height = high.y - low.y
+  if height == 0 {
+    @touched.push(records_between(file, row, min(low.x, high.x), max(low.x, high.x), 1))
+    return
+  }
+
+  y = row * file.rows().step
+  scaled_x = i128(low.x) * height + i128(high.x - low.x) * (y - low.y)
+  met = records_between(file, row, scaled_x, scaled_x, height)
+  prove every n: Size {
+    if file.row_of(n) == row {
+      (a, b) = (low.seen_from(file, n), high.seen_from(file, n))
+      met.has(n) == geometry.touches_origin(a, b)
+        and (met.start <= n) == (geometry.cross_product(a, b) <= 0)
+    }
+  } by {
+    geometry.touches_if_in_line(low.seen_from(file, n), high.seen_from(file, n))
+    prove geometry.cross_product(low.seen_from(file, n), high.seen_from(file, n))
+      == scaled_x - file.column_of(n) * file.columns().step * height
+  }
+
+  if met.size() > 0 { @touched.push(met) }
+
+  // Leaving out the high end counts a corner once if the outline passes through its row there.
+  if y < high.y { @crossings.push(met.start) }
 }
 
 // Returns a row's records with left / scale <= x <= right / scale. The fractions are kept exact, so
 // that no rounding decides whether a node is on an edge.
 fn records_between(file: Layout, row: Int, left: i128, right: i128, scale: Int) -> Span {
+  proved require scale > 0
+  claim every n: Size {
+    scaled_x = file.column_of(n) * file.columns().step * scale
+    (result.start <= n)
+      == if file.row_of(n) == row { left <= scaled_x } else { row < file.row_of(n) }
+  }
+
+  claim every n: Size {
+    scaled_x = file.column_of(n) * file.columns().step * scale
+    (n < result.end) == if file.row_of(n) == row { scaled_x <= right } else { file.row_of(n) < row }
+  }
+
   width = file.columns().count()
   step = i128(file.columns().step) * scale
   first = (left + step - 1).floor_div(step).clamp(0, width)

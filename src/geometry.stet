@@ -1,0 +1,49 @@
+// What it means for a polygon to hold a point. Only claims use this.
+
+// Where a corner is, as seen from the point in question. So that point is the origin.
+pub spec data Offset { x: Int, y: Int }
+
+// The even-odd rule, with the edges included.
+pub spec fn holds_origin(corners: [Offset]) -> Bool {
+  is_on_an_edge(corners, corners.size) or ray_crossings(corners, corners.size) % 2 == 1
+}
+
+// Whether the origin is on one of the polygon's first `edges` edges.
+pub spec fn is_on_an_edge(corners: [Offset], edges: Int) -> Bool {
+  any i in 0..edges {
+    touches_origin(corner_at(corners, i), corner_at(corners, i + 1))
+  }
+}
+
+// How many of those edges cross the ray.
+pub spec fn ray_crossings(corners: [Offset], edges: Int) -> Int {
+  claim result >= 0
+
+  if edges <= 0 { return 0 }
+  ray_crossings(corners, edges - 1)
+    + Int(crosses_ray(corner_at(corners, edges - 1), corner_at(corners, edges)))
+}
+
+// The first corner comes again after the last.
+pub spec fn corner_at(corners: [Offset], i: Int) -> Offset {
+  corners.get(i) else corners.first() else Offset { x: 0, y: 0 }
+}
+
+// This is 0 if the line through a and b meets the origin. Its sign says which side that's on.
+pub spec fn cross_product(a: Offset, b: Offset) -> Int { a.x * b.y - b.x * a.y }
+
+pub spec fn touches_origin(a: Offset, b: Offset) -> Bool {
+  cross_product(a, b) == 0
+    and min(a.x, b.x) <= 0 <= max(a.x, b.x)
+    and min(a.y, b.y) <= 0 <= max(a.y, b.y)
+}
+
+// The ray runs from the origin toward lower x. A corner that's level with it counts as below it.
+pub spec fn crosses_ray(a: Offset, b: Offset) -> Bool {
+  (a.y <= 0 < b.y and cross_product(a, b) <= 0) or (b.y <= 0 < a.y and cross_product(b, a) <= 0)
+}
+
+// If a sloping edge reaches the origin's level, and its line meets the origin, then so does it.
+pub proof fn touches_if_in_line(a: Offset, b: Offset) {
+  claim if a.y <= 0 <= b.y and a.y < b.y { touches_origin(a, b) == (cross_product(a, b) == 0) }
+}

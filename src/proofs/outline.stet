@@ -1,0 +1,58 @@
+// The terms and lemmas for proving which records an outline selects.
+part of outline
+
+// Where a place is, as seen from a record's node.
+spec fn Point.seen_from(self, file: Layout, record: Int) -> Offset {
+  Offset {
+    x: @x - file.column_of(record) * file.columns().step,
+    y: @y - file.row_of(record) * file.rows().step,
+  }
+}
+
+spec fn corners_seen_from(polygon: [Corner], file: Layout, record: Int) -> [Offset] {
+  polygon.map(corner => point_of(corner, file).seen_from(file, record))
+}
+
+// How many of the grid's rows come before both this place and a record's row.
+spec fn Point.rows_before(self, file: Layout, record: Int) -> Int {
+  max(min(@y.ceil_div(file.rows().step), min(file.row_of(record), file.rows().count())), 0)
+}
+
+spec fn is_on_grid(file: Layout, record: Int) -> Bool {
+  claim result == (record < file.inlines.count() * file.crosslines.count())
+
+  file.row_of(record) < file.rows().count()
+}
+
+spec fn count_up_to(crossings: [Size], record: Int) -> Int {
+  crossings.count(crossing => crossing <= record)
+}
+
+// The crossings up to n are the first ones in the list.
+proof fn count_splits(rising: [Size], n: Int) {
+  require every j in 0..rising.size {
+    every i in 0..j { rising[i] <= rising[j] }
+  }
+
+  claim 0 <= count_up_to(rising, n) <= rising.size
+  claim every i, crossing in rising { (crossing <= n) == (i < count_up_to(rising, n)) }
+
+  if rising.size > 0 { count_splits(rising[..rising.size - 1], n) }
+}
+
+proof fn odd_counts_are_inside(rising: [Size], inside: [Span], n: Int) {
+  require every j in 0..rising.size {
+    every i in 0..j { rising[i] <= rising[j] }
+  }
+
+  require inside.size * 2 == rising.size
+  require every i, span in inside {
+    span.start == rising[2 * i] and span.end == rising[2 * i + 1]
+  }
+
+  claim spans.covers(inside, n) == (count_up_to(rising, n) % 2 == 1)
+
+  count_splits(rising, n)
+  prove every i, span in inside { span.has(n) == (count_up_to(rising, n) == 2 * i + 1) }
+  if count_up_to(rising, n) % 2 == 1 { prove inside[count_up_to(rising, n) / 2].has(n) }
+}
