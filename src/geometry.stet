@@ -1,4 +1,5 @@
 // What it means for a polygon to hold a point. Only claims use this.
+part proofs/geometry
 
 // Where a corner is, as seen from the point in question. So that point is the origin.
 pub spec data Offset { x: Int, y: Int }
@@ -41,9 +42,4 @@ pub spec fn touches_origin(a: Offset, b: Offset) -> Bool {
 // The ray runs from the origin toward lower x. A corner that's level with it counts as below it.
 pub spec fn crosses_ray(a: Offset, b: Offset) -> Bool {
   (a.y <= 0 < b.y and cross_product(a, b) <= 0) or (b.y <= 0 < a.y and cross_product(b, a) <= 0)
-}
-
-// If a sloping edge reaches the origin's level, and its line meets the origin, then so does it.
-pub proof fn touches_if_in_line(a: Offset, b: Offset) {
-  claim if a.y <= 0 <= b.y and a.y < b.y { touches_origin(a, b) == (cross_product(a, b) == 0) }
 }

@@ -17,7 +17,15 @@ pub type Positive = Size where it > 0
 pub data Axis { first: i32, last: i32, step: Positive = 1 }
   where (Int(last) - first) % step == 0, "first and last must be a whole number of steps apart"
 
-pub fn Axis.count(self) -> Positive { (Int(@last) - @first).abs() / @step + 1 }
+pub spec fn Axis.line(self, index: Int) -> Int {
+  @first + index * if @last < @first { -@step } else { @step }
+}
+
+pub fn Axis.count(self) -> Positive {
+  claim @line(result - 1) == @last
+
+  (Int(@last) - @first).abs() / @step + 1
+}
 
 // How far a line number is from the first, toward the last. It's negative if it comes before it.
 pub fn Axis.distance_to(self, number: i32) -> Int {
@@ -52,6 +60,19 @@ pub fn Layout.rows(self) -> Axis {
 
 pub fn Layout.columns(self) -> Axis {
   if @sorted_by is :inline { @crosslines } else { @inlines }
+}
+
+// The line numbers of a record's node.
+pub spec fn Layout.inline_of(self, record: Int) -> Int {
+  @inlines.line(
+    if @sorted_by is :inline { record / @crosslines.count() } else { record % @inlines.count() }
+  )
+}
+
+pub spec fn Layout.crossline_of(self, record: Int) -> Int {
+  @crosslines.line(
+    if @sorted_by is :inline { record % @crosslines.count() } else { record / @inlines.count() }
+  )
 }
 
 pub spec fn Layout.row_of(self, record: Int) -> Int { record / @columns().count() }

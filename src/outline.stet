@@ -18,21 +18,35 @@ pub Outline is Json
 
 pub fn parse(text: [u8]) -> Outline { json.decode_strict<Outline>(text) }
 
-// Returns the records whose nodes are inside any of the polygons, or on an edge.
+// Whether the file has this record, and its node is inside any of the polygons or on an edge.
+pub spec fn Outline.selects(self, file: Layout, record: Int) -> Bool {
+  any polygon in @polygons { holds_record(polygon, file, record) }
+}
+
+spec fn holds_record(polygon: [Corner], file: Layout, record: Int) -> Bool {
+  0 <= record < file.inlines.count() * file.crosslines.count()
+    and geometry.holds_origin(
+      offsets_from(polygon, file.inline_of(record), file.crossline_of(record))
+    )
+}
+
+spec fn offsets_from(polygon: [Corner], inline: Int, crossline: Int) -> [Offset] {
+  polygon.map(corner => Offset { y: corner[0] - inline, x: corner[1] - crossline })
+}
+
 pub fn Outline.select(self, file: Layout) -> SpanSet {
-  claim every n: Size {
-    result.has(n)
-      == (n < file.record_count()
-        and any polygon in @polygons { geometry.holds_origin(corners_seen_from(polygon, file, n)) })
-  }
+  claim every n: Int { result.has(n) == @selects(file, n) }
 
   var selected = List<Span>()
   for at, polygon in @polygons {
     invariant every n: Size {
-      spans.covers(selected, n)
-        == (n < file.record_count() and any earlier in @polygons[..at] {
-          geometry.holds_origin(corners_seen_from(earlier, file, n))
-        })
+      spans.covers(selected, n) == any earlier in @polygons[..at] { holds_record(earlier, file, n) }
+    }
+
+    prove every n: Size {
+      holds_on_grid(polygon, file, n) == holds_record(polygon, file, n)
+    } by {
+      grid_agrees_with_lines(polygon, file, n)
     }
 
     selected.append(select_polygon(polygon, file))
@@ -58,10 +72,7 @@ type Marks {
 
 // The work depends on how many rows the edges cross, and not on how many records they enclose.
 fn select_polygon(polygon: Polygon, file: Layout) -> List<Span> {
-  claim every n: Size {
-    spans.covers(result, n)
-      == (is_on_grid(file, n) and geometry.holds_origin(corners_seen_from(polygon, file, n)))
-  }
+  claim every n: Size { spans.covers(result, n) == holds_on_grid(polygon, file, n) }
 
   points = polygon.map(corner => point_of(corner, file))
   var marks = Marks {}

@@ -24,6 +24,25 @@ spec fn is_on_grid(file: Layout, record: Int) -> Bool {
   file.row_of(record) < file.rows().count()
 }
 
+// Like `holds_record`, but in the grid's own rows and columns, as the code works.
+spec fn holds_on_grid(polygon: [Corner], file: Layout, record: Int) -> Bool {
+  is_on_grid(file, record) and geometry.holds_origin(corners_seen_from(polygon, file, record))
+}
+
+proof fn grid_agrees_with_lines(polygon: [Corner], file: Layout, record: Size) {
+  claim holds_on_grid(polygon, file, record) == holds_record(polygon, file, record)
+
+  geometry.turning_changes_nothing(
+    offsets_from(polygon, file.inline_of(record), file.crossline_of(record)),
+    corners_seen_from(polygon, file, record),
+    geometry.Turn {
+      flips_x: file.crosslines.last < file.crosslines.first,
+      flips_y: file.inlines.last < file.inlines.first,
+      swaps_axes: file.sorted_by is :crossline,
+    },
+  )
+}
+
 spec fn count_up_to(crossings: [Size], record: Int) -> Int {
   crossings.count(crossing => crossing <= record)
 }
