@@ -8,11 +8,37 @@ import printf
 import system
 import ./commands
 import ./coverage { Coverage }
-import ./layout
+import ./layout { Layout }
 import ./outline
 import ./problem { Problem }
 import ./report
 import ./source { Source }
+import ./spans { SpanSet }
+
+// The records that are asked for are those that the outline on the command line selects.
+claim before commands.sync(from, _, _, wanted, refresh) {
+  any cli.read<Command> returned :sync(options) {
+    is_outlined(options.outline, from.layout, wanted) and refresh == options.refresh
+  }
+}
+
+claim before commands.trim(held, _, _, wanted) {
+  any cli.read<Command> returned :trim(options) {
+    is_outlined(options.outline, held.layout, wanted)
+      and last coverage.load returned loaded
+      and loaded == held
+  }
+}
+
+spec fn is_outlined(given: cli.File, file: Layout, wanted: SpanSet) -> Bool {
+  any outline.parse(text) returned area {
+    was_read(given, text) and every n: Int { wanted.has(n) == area.selects(file, n) }
+  }
+}
+
+spec fn was_read(given: cli.File, text: [u8]) -> Bool {
+  any io.read(path, _) returned contents { path == given.path() and contents == text }
+}
 
 // A map is read only after its folder was locked, and changed only after it was locked for writing.
 claim before coverage.load(folder, _) {
@@ -120,6 +146,13 @@ fn handle_copies(
 }
 
 fn run_sync(options: Sync) -> u8 {
+  // It returns 0 only if it has synced every file in the layout.
+  claim if succeeds and result == 0 {
+    any layout.parse(text) returned files {
+      was_read(options.layout, text) and every file in files { was_synced(file) }
+    }
+  }
+
   files = read_input(options.layout.path(), layout.parse)
   area = read_input(options.outline.path(), outline.parse)
   survey = io.Folder.open_to_read(options.source.path())
@@ -128,7 +161,9 @@ fn run_sync(options: Sync) -> u8 {
   _lock = lock(copies, shared: false)
 
   var exit_code: u8 = 0
-  for file in files {
+  for at, file in files {
+    invariant exit_code != 0 or every earlier in files[..at] { was_synced(earlier) }
+
     exit_code |= handle_file(file.name, () => {
       from = Source.open(survey, file)
       report.change(commands.sync(from, copies, grant, area.select(file), options.refresh))
@@ -136,6 +171,10 @@ fn run_sync(options: Sync) -> u8 {
   }
 
   exit_code
+}
+
+spec fn was_synced(file: Layout) -> Bool {
+  any commands.sync returned change { change.map.layout == file }
 }
 
 fn run_trim(options: Trim) -> u8 {

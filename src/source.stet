@@ -35,6 +35,15 @@ pub type Source {
 }
 
 pub fn Source.open(folder: io.Folder, take described: Layout) -> Source {
+  // The source is the file that the layout names, and it has the size that the layout describes.
+  claim if succeeds {
+    result.layout == old described and result.version.size == result.layout.file_size()
+  }
+
+  claim before io.Folder.open(opened, name) {
+    opened.name == folder.name and name == (old described).name
+  }
+
   // A hollow copy's holes would be taken for records.
   if folder.exists(described.name + layout.map_suffix) { fail Problem.source_is_hollow }
 
