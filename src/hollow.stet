@@ -109,8 +109,10 @@ pub fn Update.begin(
     }
   }
 
-  claim before Holes.punch(_, _, _, freed) {
-    last coverage.save(_, saved) returned _ and frees_just_unused(saved, freed)
+  claim before Holes.punch(_, name, _, freed) {
+    name == held.layout.name
+      and last coverage.save(_, saved) returned _
+      and frees_just_unused(saved, freed)
   }
 
   // Another file may have taken the copy's place since its map was loaded.
@@ -164,6 +166,8 @@ pub fn Update.grow(
     }
   }
 
+  claim never uses files except [Update.fetch]
+
   loop {
     invariant @map.is_copy_of(from)
     invariant every n: Int {
@@ -186,18 +190,8 @@ fn Update.fetch(edit self, grant: grants.Writable, from: Source, batch: SpanSet)
   }
 
   // A map only gains records that have been copied, and then synced.
-  claim before coverage.save(_, map) {
-    every n: Int {
-      if map.records.has(n) and not (old @map).records.has(n) {
-        any copy_records(_, _, records) returned _ { records.has(n) }
-      }
-    }
-  }
-
-  claim before coverage.save(_, _) {
-    io.File.sync returned _ and Source.confirm_version returned _
-  }
-
+  claim before coverage.save(_, map) { are_gains_written(old @file, old @map.records, map) }
+  claim before coverage.save(_, _) { was_synced(old @file) and Source.confirm_version returned _ }
   claim before io.File.write_at(_, _, _) { not io.File.sync called }
   claim before Holes.punch(_, _, _, freed) {
     frees_just_unused(old @map, freed) and not coverage.save called
@@ -244,14 +238,27 @@ fn copy_headers(from: Source, to: io.File) {
 
 fn copy_records(from: Source, to: io.File, records: SpanSet) {
   claim if succeeds {
-    every span in records.spans {
-      any copy_bytes(_, file, bytes) returned _ {
-        file.name == to.name and from.layout.is_placed_at(span, bytes)
-      }
+    every offset: Int {
+      if from.layout.is_in(records.spans, offset) { was_written(to, offset) }
     }
   }
 
-  for span in records.spans { copy_bytes(from, to, from.layout.bytes_of(span)) }
+  for at, span in records.spans {
+    invariant every offset: Int {
+      if from.layout.is_in(records.spans[..at], offset) { was_written(to, offset) }
+    }
+
+    copy_bytes(from, to, from.layout.bytes_of(span))
+  }
+}
+
+// Whether the file was given every byte of the records that the map has gained.
+spec fn are_gains_written(to: io.File, had: SpanSet, map: Coverage) -> Bool {
+  every offset: Int {
+    if map.layout.is_in(map.records.spans, offset) {
+      map.layout.is_in(had.spans, offset) or was_written(to, offset)
+    }
+  }
 }
 
 spec fn was_synced(file: io.File) -> Bool {

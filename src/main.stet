@@ -8,6 +8,8 @@ import printf
 import system
 import ./commands
 import ./coverage { Coverage }
+import ./holes { Holes }
+import ./hollow { Update }
 import ./layout { Layout }
 import ./outline
 import ./problem { Problem }
@@ -48,6 +50,20 @@ claim before coverage.load(folder, _) {
 claim before coverage.save(folder, _) {
   any io.Folder.lock(locked, _, shared) returned _ { locked.name == folder.name and not shared }
 }
+
+// These are the only ways to change a file, so no command can go round their claims.
+claim never uses files except [
+  files.read,
+  io.Folder.open_or_create,
+  io.Folder.open_to_edit,
+  io.Folder.lock,
+  hollow.create,
+  Update.begin,
+  Update.grow,
+  Update.finish,
+]
+
+claim never uses Holes except [hollow.create, Update.begin, Update.grow]
 
 // Keeps sparse copies that hold one area of a survey.
 type Command =
