@@ -235,6 +235,30 @@ test "verify finds any wrong byte that's claimed, and a changed source" with sce
   })
 }
 
+test "a copy that fails doesn't stop the others, and still sets the exit code" with scenarios {
+  with_survey(() => {
+    write_file("survey/b", revised)
+    write_file("layout", layout_of(entry + "," + entry.replace(`"a"`, `"b"`)))
+    _ = output_of("{sync} west")
+    (broken, sound) = each(("a", "b"), ("b", "a"))
+    write_file("copies/{broken}.coverage.json", "")
+
+    result = run_command(each("{sync} west", "{trim} west", copy status, copy verify))
+    expect result.exit_code == 1 and result.stderr.starts_with("hollow: {broken}: ")
+    expect result.stdout.starts_with("{sound}: holds 4 of 12 records")
+  })
+}
+
+test "sync leaves alone a copy that its layout doesn't list" with scenarios {
+  with_survey(() => {
+    _ = output_of("{sync} west")
+    write_file("survey/b", revised)
+    write_file("layout", layout_of(entry.replace(`"a"`, `"b"`)))
+    _ = output_of("{sync} east --refresh")
+    expect shown() == "HHHaa......eeff............T" and claimed_records() == [0, 1, 4, 5]
+  })
+}
+
 // The records that the map lists, read as another program would, without this one's checks.
 fn claimed_records() -> List<Int> {
   map = json.parse(read_file("copies/a.coverage.json") else return [])
@@ -397,5 +421,102 @@ test "status and verify don't wait for each other" with scenarios {
     _ = output_of("{sync} west")
     (_, some(seen)) = at_each_moment(verify, () => run_command(status)) else return
     expect seen == CommandResult { stdout: "a: holds 4 of 12 records\n" }
+  })
+}
+
+type Line = Int where 0 <= it <= 5
+type Length = Int where 0 <= it <= 2
+
+// A rectangle, by two opposite corners. Its crosslines are in tens.
+data Area { inlines: [Line; 2], crosslines: [Line; 2] }
+
+type Step = sync_to(Area, refresh: Bool) | trim_to(Area) | rewrite_source | remove_copy
+type Steps = List<Step> where it.size <= 12
+
+fn Area.has(self, record: Int) -> Bool {
+  (down, across) = (@inlines.sorted(), @crosslines.sorted())
+  down[0] <= record / 4 + 1 <= down[1] and across[0] <= record % 4 + 1 <= across[1]
+}
+
+fn Area.outline(self) -> Text {
+  rectangle(@inlines[0], @inlines[1], @crosslines[0] * 10, @crosslines[1] * 10)
+}
+
+// What the source and its copy should hold. A version's bytes all differ from every other's.
+data Model {
+  header_bytes: Int,
+  record_bytes: Int,
+  trailer_bytes: Int,
+  version: Int = 0,
+  copied_version: Int? = none,
+  records: List<Int> = [],
+}
+
+fn Model.contents(self, version: Int, records: [Int]) -> List<u8> {
+  List.filled_by(@header_bytes + 12 * @record_bytes + @trailer_bytes, at => {
+    record = (at - @header_bytes).floor_div(@record_bytes)
+    u8(if 0 <= record < 12 and not records.has(record) { 0 } else { 1 + at + version })
+  })
+}
+
+const all_records = List.filled_by(12, record => Int(record))
+
+// Takes the step in both the model and the program.
+fn Model.follow(edit self, step: Step) {
+  match step {
+    :sync_to(area, refresh) => {
+      write_file("area", area.outline())
+      if @copied_version is some(copied) and copied != @version and not refresh {
+        expect is_refused("{sync} area", "the source has changed")
+        return
+      }
+
+      wanted = all_records.filter(record => area.has(record))
+      fetched = wanted.count(record => @copied_version != @version or not @records.has(record))
+      expect output_of("{sync} area {if refresh { "--refresh" } else { "" }}")
+        .contains("fetched {fetched} ")
+      (@copied_version, @records) = (@version, wanted)
+    }
+    :trim_to(area) => {
+      write_file("area", area.outline())
+      expect (run_command("{trim} area").exit_code == 0) == (@copied_version is not none)
+      @records.retain(record => area.has(record))
+    }
+    :rewrite_source => {
+      @version += 1
+      write_file("survey/a", @contents(@version, all_records))
+    }
+    :remove_copy => if @copied_version.take() is not none { remove_file("copies/a") }
+  }
+}
+
+test "any series of commands agrees with a plain model" (lengths: [Length; 3], steps: Steps)
+    with scenarios {
+  with_survey(() => {
+    var model = Model {
+      header_bytes: lengths[0],
+      record_bytes: lengths[1] + 1,
+      trailer_bytes: lengths[2],
+    }
+
+    write_file("survey/a", model.contents(0, all_records))
+    write_file(
+      "layout",
+      layout_of(
+        entry
+          .replace(`header_bytes":3`, "header_bytes\":{model.header_bytes}")
+          .replace(`record_bytes":2`, "record_bytes\":{model.record_bytes}")
+          .replace(`trailer_bytes":1`, "trailer_bytes\":{model.trailer_bytes}")
+      ),
+    )
+
+    for step in steps {
+      model.follow(step)
+      expect (run_command(verify).exit_code == 0) == (model.copied_version == model.version)
+      expect read_file_bytes("survey/a") == model.contents(model.version, all_records)
+      expect read_file_bytes("copies/a")
+        == model.copied_version.map(version => model.contents(version, model.records))
+      if model.copied_version is not none { expect claimed_records() == model.records }
+    }
   })
 }

@@ -85,3 +85,10 @@ test "a wait that's cut short fails" {
     ..,
   }
 }
+
+test "a symbolic link can't be a source" {
+  _ = folder_with("HHabcd")
+  links = io.Folder.open_or_create("links")
+  file_details.make_symlink("../survey/a", "links/a")
+  expect Source.open(links, four_records()) fails io.Error { reason: :link, .. }
+}

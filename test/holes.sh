@@ -38,6 +38,10 @@ check_inlines 75 75 trim_area
 # Others couldn't read the source, so they can't read the copy.
 [ $((0$(stat -c %a copies/a.sgy) & 7)) = 0 ]
 
+# A copy that's moved with its map and its exact time is still trusted.
+cp -a copies moved
+"$PROGRAM" verify --source survey --copies moved
+
 # verify reads all of a stretch that's several MiB long, and finds a wrong byte at its very end.
 verify() { "$PROGRAM" verify --source survey --copies copies; }
 
