@@ -36,6 +36,7 @@ spec fn offsets_from(polygon: [Corner], inline: Int, crossline: Int) -> [Offset]
 
 pub fn Outline.select(self, file: Layout) -> SpanSet {
   claim every n: Int { result.has(n) == @selects(file, n) }
+  claim never panics
 
   var selected = List<Span>()
   for at, polygon in @polygons {
@@ -55,8 +56,11 @@ pub fn Outline.select(self, file: Layout) -> SpanSet {
   SpanSet.of(selected)
 }
 
+// How far apart two line numbers can be.
+type Distance = Int where -(1 << 32) < it < 1 << 32
+
 // A place as its distances from the grid's first row (y) and first column (x), in line numbers.
-data Point { x: Int, y: Int }
+data Point { x: Distance, y: Distance }
 
 fn point_of(corner: Corner, file: Layout) -> Point {
   (a, b) = (file.inlines.distance_to(corner[0]), file.crosslines.distance_to(corner[1]))
@@ -108,11 +112,15 @@ fn select_polygon(polygon: Polygon, file: Layout) -> List<Span> {
     if from.y <= to.y { marks.add_edge(from, to, file) } else { marks.add_edge(to, from, file) }
   }
 
+  // Every crossing comes before this record, which is past the grid. So they all pair up.
+  prove not is_on_grid(file, 1 << 56)
+    and count_up_to(marks.crossings, 1 << 56) == marks.crossings.size
   marks.touched + between_pairs(marks.crossings)
 }
 
 // Each row is crossed an even number of times, so the crossings enter and leave by turns.
 fn between_pairs(crossings: [Size]) -> List<Span> {
+  require crossings.size % 2 == 0
   claim every n: Size {
     spans.covers(result, n) == (count_up_to(crossings, n) % 2 == 1)
   }
@@ -178,7 +186,7 @@ fn Marks.add_edge(edit self, low: Point, high: Point, file: Layout) {
 
 // Marks where an edge meets one of the rows that it reaches.
 fn Marks.add_row(edit self, low: Point, high: Point, file: Layout, row: Int) {
-  proved require low.y <= row * file.rows().step <= high.y
+  require 0 <= row < file.rows().count(), low.y <= row * file.rows().step <= high.y
   claim every n: Size {
     is_touched = file.row_of(n) == row
       and geometry.touches_origin(low.seen_from(file, n), high.seen_from(file, n))
@@ -222,7 +230,8 @@ fn Marks.add_row(edit self, low: Point, high: Point, file: Layout, row: Int) {
 // Returns a row's records with left / scale <= x <= right / scale. The fractions are kept exact, so
 // that no rounding decides whether a node is on an edge.
 fn records_between(file: Layout, row: Int, left: i128, right: i128, scale: Int) -> Span {
-  proved require scale > 0
+  require 0 <= row < file.rows().count(), 0 < scale <= 1 << 33
+  require -(1 << 68) < left < 1 << 68, -(1 << 68) < right < 1 << 68
   claim every n: Size {
     scaled_x = file.column_of(n) * file.columns().step * scale
     (result.start <= n)
