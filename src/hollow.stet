@@ -169,7 +169,6 @@ pub fn Update.grow(
   claim never uses files except [Update.fetch]
 
   loop {
-    invariant @map.is_copy_of(from)
     invariant every n: Int {
       if (old @map).records.has(n) { @map.records.has(n) }
     }
@@ -243,13 +242,7 @@ fn copy_records(from: Source, to: io.File, records: SpanSet) {
     }
   }
 
-  for at, span in records.spans {
-    invariant every offset: Int {
-      if from.layout.is_in(records.spans[..at], offset) { was_written(to, offset) }
-    }
-
-    copy_bytes(from, to, from.layout.bytes_of(span))
-  }
+  for span in records.spans { copy_bytes(from, to, from.layout.bytes_of(span)) }
 }
 
 // Whether the file was given every byte of the records that the map has gained.

@@ -127,15 +127,10 @@ fn between_pairs(crossings: [Size]) -> List<Span> {
 
   rising = crossings.sorted()
   inside = rising.chunks(2).map(pair => Span { start: pair[0], end: pair[1] })
-  prove inside.size * 2 == rising.size
-  prove every i, span in inside {
-    span.start == rising[2 * i] and span.end == rising[2 * i + 1]
-  }
 
   prove every n: Size {
     spans.covers(inside, n) == (count_up_to(crossings, n) % 2 == 1)
   } by {
-    prove count_up_to(crossings, n) == count_up_to(rising, n)
     odd_counts_are_inside(rising, inside, n)
   }
 

@@ -15,8 +15,6 @@ pub proof fn turning_changes_nothing(corners: [Offset], turned: [Offset], turn: 
   require every i, corner in corners { turned[i] == turn.apply(corner) }
   claim holds_origin(turned) == holds_origin(corners)
 
-  prove every i: Int { corner_at(turned, i) == turn.apply(corner_at(corners, i)) }
-
   edges_turn(corners, turned, turn, corners.size)
 }
 

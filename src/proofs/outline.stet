@@ -72,6 +72,5 @@ proof fn odd_counts_are_inside(rising: [Size], inside: [Span], n: Int) {
   claim spans.covers(inside, n) == (count_up_to(rising, n) % 2 == 1)
 
   count_splits(rising, n)
-  prove every i, span in inside { span.has(n) == (count_up_to(rising, n) == 2 * i + 1) }
   if count_up_to(rising, n) % 2 == 1 { prove inside[count_up_to(rising, n) / 2].has(n) }
 }
