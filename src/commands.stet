@@ -22,8 +22,18 @@ pub fn sync(
     result.map.is_copy_of(from) and every n: Int { result.map.records.has(n) == wanted.has(n) }
   }
 
-  // Records never join those of another version.
+  // The map that it reports is the last one that it saved, or else the one that it found.
+  claim if succeeds and coverage.save called {
+    last coverage.save(_, saved) returned _ and saved == result.map
+  }
+
+  claim if succeeds and not coverage.save called {
+    last coverage.load returned found and found == result.map
+  }
+
+  // Records never join those of another version, or those that another layout placed.
   claim before Update.grow(growing, _, reading, _, _) { growing.map.source == reading.version }
+  claim before Update.grow(growing, _, reading, _, _) { growing.map.layout == reading.layout }
 
   // A file is only replaced on request, and never if it has no map.
   claim before hollow.create(_, _, _, _) { refresh or coverage.load returned none }
