@@ -5,6 +5,8 @@
   full rectangle, so a survey with missing traces has to be padded first.
 - Should a changed source be fetched again without asking? For now it's refused until the user
   passes `--refresh`, since they may be in the middle of work on the old version.
+- Should a finished copy be known by more than its size and mtime? That lets `cp -a` move it, but a
+  file of the same size that's written in the clock tick of the copy's last write passes for it.
 
 ## Rules that must always hold
 1. Every record in my outline, and every header, is at its original offset with its original bytes.
@@ -20,6 +22,7 @@
 - A source counts as changed even if it was only touched, moved or given another mode.
 - A changed layout, an altered copy or a damaged map also needs `--refresh`. That flag leaves sound
   copies alone. A copy that was removed is fetched again without it.
+- A file that arrives under a copy's name during its first sync is refused, and left with no map.
 - To move copies, keep their maps, holes and exact times, as `cp -a` does.
 - A file that fails doesn't stop the others. `sync` leaves alone the copies that its layout doesn't
   list, and the other commands work on every copy in the folder.

@@ -50,24 +50,41 @@ that are present, numbered from 0 in the file's order, with each `end` left out.
 zeros, so only the map can tell it from a dead trace.
 
 ## What's proved
-- A sync that succeeds returns a map of exactly the selected records. It fetches none that was
+- An outline selects exactly the nodes that are inside one of its polygons or on an edge, however
+  the file is sorted or numbered. No outline or layout can make that calculation panic.
+- `sync` and `trim` ask for exactly the records that your `--outline` selects. `sync` reports
+  success only if it has synced every file in your `--layout`.
+- A sync that succeeds ends with a map of exactly the selected records. It fetches none that was
   present or isn't selected. A trim keeps exactly the selected records that were present.
-- A record is added to a map only after its bytes were written and the copy was synced. Each write
-  puts the bytes that were just read at the offset that they came from.
-- The bytes that it asks to free are exactly those of the records outside the map, and never a
-  header's. A record leaves the saved map before it's freed.
+- A new copy takes its name only after every byte of the header and trailer was written and synced.
+- A record is added to a map only after every byte of it was written and synced. Each write puts
+  the bytes that were just read at the offset that they came from.
+- The bytes that it asks to free in a copy are exactly those of the records outside the map, and
+  never a header's. A record leaves the saved map before it's freed.
 - Bytes are used only if the source's size, inode and times were unchanged after the read, and are
-  added only to a copy whose map has that same version.
-- If sync finds a file under a copy's name, it's replaced only with `--refresh`, and never if it
-  was found to have no map.
+  added only to a copy whose map has that same version and layout. Before a map gains records, the
+  source is opened again by name and checked once more.
+- A file under a copy's name is replaced only with `--refresh`, and never if it was found to have
+  no map, or arrived after sync found the name free.
+- If `verify` passes a copy, every byte of its headers and of the records in its map equals the
+  source's, provided that neither file changes meanwhile.
+- A map is read only after the lock on its folder was taken, and saved only after it was taken for
+  writing. That the lock is then kept is only tested.
+
+The proofs start from the outline, layout or map that was parsed, and stop at the calls that read,
+write, sync and punch. They cover one run, and not what a crash leaves for the next.
 
 ## What's only tested
-- Which records an outline selects (against a plain model), copying the headers, reading layouts,
-  saving and loading maps, finding a source's size, inode and times, recognizing a copy that was
-  altered, `status` and `verify`.
+- Parsing outlines and layouts, writing and parsing maps, and using the folders that you named.
+- Recognizing a copy that was edited or replaced. Only the check of its size is proved.
+- That the wait before a new copy's first read outlasts a tick of the source's clock, so that a
+  later write shows. It's proved only that the wait comes first.
+- That good input is accepted, what the commands print, and the other exit codes. Random series of
+  commands are compared with a plain model.
 - That a map stays true through a kill, a power cut, a failing or full disk, a source that's
-  overwritten during a sync, and several runs at once. These are simulated.
-- The few lines of C that punch holes, on a real disk, with files of up to 1 TB.
+  overwritten or a copy that's replaced mid-run, and several runs at once. These are simulated.
+- The few lines of C that punch holes, on a real disk, with files of up to 1 TB. Their errors are
+  injected, and a disk with no holes is simulated. No test runs on NFS.
 
 At run time, the program is kept from writing anywhere but the `--copies` folder.
 
@@ -76,4 +93,5 @@ At run time, the program is kept from writing anywhere but the `--copies` folder
 - A change to a source shows in its size, inode, mtime or ctime. A write that's already under way
   on another machine, or by another user, may not. `verify` compares the bytes themselves.
 - An outside edit to a copy shows in its mtime or size. One that's made in place during a sync or
-  a trim, or after an interrupted one, is found only by `verify`.
+  a trim, or after an interrupted one, is found only by `verify`. So is another file that takes the
+  copy's place with the same size and mtime.
