@@ -381,6 +381,19 @@ test "a file that arrives during a first sync isn't replaced" with scenarios {
   })
 }
 
+test "a hollow copy that arrives in the source folder mid-run isn't read" with scenarios {
+  with_survey(() => {
+    remove_file("survey/a")
+    (result, _) = at_each_moment("{sync} east", () => {
+      // A sync into that folder would make these two, in this order.
+      write_file("survey/a.coverage.json", "")
+      write_file("survey/a", "HHH{"\0".repeat(24)}T")
+    })
+
+    expect result.exit_code == 1 and claimed_records().is_empty()
+  })
+}
+
 test "syncs at the same time take turns" with scenarios {
   with_survey(() => {
     results = simulate(only: [], () => {
