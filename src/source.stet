@@ -44,6 +44,16 @@ pub fn Source.open(folder: io.Folder, take described: Layout) -> Source {
     opened.name == folder.name and name == (old described).name
   }
 
+  // The file has no map. A copy gets its map before its name, so only a look that comes after the
+  // open can show that.
+  claim if succeeds {
+    after io.Folder.open returned _ {
+      any io.Folder.exists(searched, name) returned false {
+        searched.name == folder.name and name == (old described).name + layout.map_suffix
+      }
+    }
+  }
+
   // A hollow copy's holes would be taken for records.
   if folder.exists(described.name + layout.map_suffix) { fail Problem.source_is_hollow }
 
