@@ -54,10 +54,11 @@ pub fn Source.open(folder: io.Folder, take described: Layout) -> Source {
     }
   }
 
+  file = folder.open(described.name)
+
   // A hollow copy's holes would be taken for records.
   if folder.exists(described.name + layout.map_suffix) { fail Problem.source_is_hollow }
 
-  file = folder.open(described.name)
   version = version_of(file)
 
   // A write that's already under way, or goes through a mapping, may not move the file's times.
