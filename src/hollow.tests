@@ -1,3 +1,4 @@
+import file_details
 import glue
 import system { FakeDisk }
 import ./fakes { FakeHoles, NoHoles }
@@ -82,4 +83,17 @@ test "a disk with no holes is refused before the draft is given its size" {
   }
 
   expect copies.list_names() == ["a.hollow-draft"] and copies.read("a.hollow-draft").is_empty()
+}
+
+// The mode that a copy gets, if its source has this mode and belongs to another group.
+fn mode_of_copy(source_mode: Int) -> Int {
+  (survey, copies) = (io.Folder.open_or_create("survey"), io.Folder.open_or_create("copies"))
+  saved = source_of(survey, "HHaabbccddeeffTT")
+  file_details.set_metadata(survey, "a", mode: source_mode, group: 1234)
+  _ = create(copies, grants.fake_folder(), Source.open(survey, saved.layout))
+  file_details.metadata_of(copies.open("a")).mode
+}
+
+test "a source that only its own group can read isn't opened to the copy's group" {
+  expect mode_of_copy(0o640) == 0o600
 }
