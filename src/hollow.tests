@@ -97,3 +97,22 @@ fn mode_of_copy(source_mode: Int) -> Int {
 test "a source that only its own group can read isn't opened to the copy's group" {
   expect mode_of_copy(0o640) == 0o600
 }
+
+test "everyone can read the copy of a source that everyone can read" {
+  expect mode_of_copy(0o444) == 0o644
+}
+
+test "nobody has a right to a copy that they don't have to its source" {
+  Fs.default_umask = 0
+  (group, others, has_acl) = (each(0..8), each(0..8), each(true, false))
+  if has_acl {
+    FileInfo.read_attributes.answer_next(:ok([copy "system.posix_acl_access".bytes]))
+  }
+
+  mode = mode_of_copy(0o400 | (group << 3) | others)
+
+  // Someone may be in either file's group, in both or in neither. An ACL may shut them out.
+  for to_source in if has_acl { [0, 0] } else { [group, others] } {
+    for to_copy in [(mode >> 3) & 7, mode & 7] { expect to_copy & ~to_source == 0 }
+  }
+}
