@@ -30,7 +30,8 @@
 - Corners are whole line numbers. A polygon that crosses itself is filled by the even-odd rule.
 - Runs on one folder of copies take turns. `status` and `verify` wait for a sync, but not each other.
 - Progress is saved every 256 MiB. Freeing records needs enough room to save the map first.
-- A new copy gives its group and others no more access than its source does.
+- A new copy gives its group and others only the rights that its source's mode gives to both, and
+  none if the source has an ACL. The permissions of the source's folder aren't looked at.
 - Every command creates the `--copies` folder if it's missing, since the C code's sandbox needs it.
 - Names that end in .coverage.json or .hollow-draft are reserved. A draft that a failed sync leaves
   is removed by the next sync that makes that copy.

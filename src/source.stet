@@ -117,5 +117,14 @@ pub fn Source.confirm_version(self) {
 }
 
 // The mode for a copy, which is open to no more people than its source, but which its owner can
-// edit.
-pub fn Source.mode_for_copy(self) -> Int { (file_details.metadata_of(@file).mode & 0o066) | 0o600 }
+// edit. It won't have the source's group or ACL, so the rest get only the rights that everyone has.
+pub fn Source.mode_for_copy(self) -> Int {
+  mode = file_details.metadata_of(@file).mode
+  everyone = if may_have_acl(@file) { 0 } else { (mode >> 3) & mode & 0o6 }
+  0o600 | (everyone << 3) | everyone
+}
+
+fn may_have_acl(file: io.File) -> Bool {
+  names = file_details.attributes(file) catch e { return e.reason is not :unsupported }
+  names.any(name => name.starts_with("system.") and name.contains("acl"))
+}
