@@ -29,12 +29,12 @@ fn fetched_bytes() -> Int {
   total
 }
 
-// Opens a source of six records. Each is larger than a map.
+// Opens a source of a header and six records. Each is larger than a map.
 fn six_records(survey: io.Folder) -> Source {
-  survey.save("a", List.filled(6 * 1000, sample))
+  survey.save("a", List.filled(7 * 1000, sample))
   Source.open(survey, Layout {
     name: "a",
-    header_bytes: 0,
+    header_bytes: 1000,
     record_bytes: 1000,
     inlines: Axis { first: 1, last: 2 },
     crosslines: Axis { first: 1, last: 3 },
@@ -51,4 +51,37 @@ test "a copy can be trimmed after a sync whose records just filled the disk" {
   expect sync(from, copies, grant, first(6), refresh: false) fails io.Error { reason: :full, .. }
 
   expect trim(coverage.load_existing(copies, "a"), copies, grant, first(1)).map.records == first(1)
+}
+
+test "wherever a sync stops, the space that it wasted lets the copy shrink on a full disk" {
+  (survey, copies) = (io.Folder.open_or_create("survey"), io.Folder.open_or_create("copies"))
+  (from, grant) = (six_records(survey), grants.fake_folder())
+  _ = sync(from, copies, grant, first(3), refresh: false)
+
+  // Every later change fails too, so that it can't clean up, as if it had been killed.
+  passed = each(0..=60)
+  Fs.failing_changes = List.filled_by(20, i => if i == 0 { passed } else { 0 })
+  _ = sync(from, copies, grant, first(each(2, 6)), refresh: false) catch _ { expect passed < 60 }
+  Fs.failing_changes = []
+
+  held = coverage.load_existing(copies, "a")
+  wasted = fetched_bytes() - 1000 * (1 + held.records.count())
+  Fs.free_bytes = max(1000 - wasted, 0)
+  shrunk = if each(true, false) {
+    trim(held, copies, grant, first(1))
+  } else {
+    sync(from, copies, grant, first(1), refresh: false)
+  }
+
+  expect shrunk.map.records == first(1) and fetched_bytes() == 2000
+  expect verify(shrunk.map, copies, from) succeeds
+}
+
+test "a sync that fails to make a copy keeps no space for it" {
+  (survey, copies) = (io.Folder.open_or_create("survey"), io.Folder.open_or_create("copies"))
+  (from, grant) = (six_records(survey), grants.fake_folder())
+  passed = each(0..=60)
+  Fs.failing_changes = [passed]
+  _ = sync(from, copies, grant, first(0), refresh: false) catch _ { expect passed < 60 }
+  expect fetched_bytes() == if copies.exists("a") { 1000 } else { 0 }
 }
