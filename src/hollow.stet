@@ -111,15 +111,29 @@ pub fn Update.begin(
 
   claim before Holes.punch(_, name, _, freed) {
     name == held.layout.name
-      and last coverage.save(_, saved) returned _
-      and frees_just_unused(saved, freed)
+      and if coverage.save called {
+        last coverage.save(_, saved) returned _ and frees_just_unused(saved, freed)
+      } else {
+        frees_just_unused(held, freed) and any io.Folder.sync(synced, path) returned _ {
+          synced.name == folder.name and path == ""
+        }
+      }
   }
 
   // Another file may have taken the copy's place since its map was loaded.
   claim before coverage.save(_, _) { Coverage.describes(held) returned true }
+  claim before Holes.punch(_, _, _, _) { Coverage.describes(held) returned true }
 
   file = folder.open_to_write(held.layout.name, create: false)
   if not held.describes(file) { fail Problem.copy_altered }
+
+  // What an interrupted run left unclaimed may have taken the room that a new map needs. That run's
+  // last map has to reach the disk first, since the one before it may claim more.
+  if held.stamp is not :finished(_) {
+    folder.sync()
+    free_unused(grant, file, held)
+  }
+
   map = Coverage {
     ..held,
     stamp: coverage.updating_stamp(file),
@@ -127,9 +141,8 @@ pub fn Update.begin(
   }
 
   coverage.save(folder, map)
-  update = Update { folder, file, map }
-  update.free_unused(grant)
-  update
+  free_unused(grant, file, map)
+  Update { folder, file, map }
 }
 
 spec fn frees_just_unused(map: Coverage, freed: [Span]) -> Bool {
@@ -140,8 +153,8 @@ spec fn frees_just_unused(map: Coverage, freed: [Span]) -> Bool {
 
 // This punches every gap whole, and not just the records that were given up. That frees the blocks
 // which they shared with older holes, and whatever an interrupted run wrote but never claimed.
-fn Update.free_unused(self, grant: grants.Writable) {
-  Holes.punch(grant, @map.layout.name, @file.stat().inode, @map.layout.unused_bytes(@map.records))
+fn free_unused(grant: grants.Writable, file: io.File, map: Coverage) {
+  Holes.punch(grant, map.layout.name, file.stat().inode, map.layout.unused_bytes(map.records))
 }
 
 // Copies the wanted records that aren't there yet.
@@ -197,8 +210,8 @@ fn Update.fetch(edit self, grant: grants.Writable, from: Source, batch: SpanSet)
   }
 
   copy_records(from, @file, batch) catch e {
-    // A disk that was left full would have no room for the map that shrinks the copy.
-    @free_unused(grant)
+    // The batch may have filled the disk, which the other copies need too.
+    free_unused(grant, @file, @map)
     fail e
   }
 
