@@ -33,5 +33,5 @@
 - A new copy gives its group and others only the rights that its source's mode gives to both, and
   none if the source has an ACL. The permissions of the source's folder aren't looked at.
 - Every command creates the `--copies` folder if it's missing, since the C code's sandbox needs it.
-- Names that end in .coverage.json or .hollow-draft are reserved. A draft that a failed sync leaves
+- Names that end in .coverage.json or .hollow-draft are reserved. A draft that a killed sync leaves
   is removed by the next sync that makes that copy.

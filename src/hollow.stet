@@ -54,22 +54,28 @@ pub fn create(
   draft_name = from.layout.name + layout.draft_suffix
   folder.remove(draft_name)
   draft = folder.create_new(draft_name, replacing: none, mode: from.mode_for_copy())
-  Holes.punch(grant, draft_name, draft.stat().inode, [Span { start: 0, end: 1 }])
-  draft.resize(from.layout.file_size())
-  from.wait_for_next_tick()
-  copy_headers(from, draft)
-  draft.sync()
 
-  map = Coverage {
-    layout: from.layout,
-    source: from.version,
-    stamp: coverage.updating_stamp(draft),
-    records: SpanSet.empty(),
+  {
+    Holes.punch(grant, draft_name, draft.stat().inode, [Span { start: 0, end: 1 }])
+    draft.resize(from.layout.file_size())
+    from.wait_for_next_tick()
+    copy_headers(from, draft)
+    draft.sync()
+
+    map = Coverage {
+      layout: from.layout,
+      source: from.version,
+      stamp: coverage.updating_stamp(draft),
+      records: SpanSet.empty(),
+    }
+
+    coverage.save(folder, map)
+    put_in_place(folder, draft_name, from.layout.name, may_replace)
+    map
+  } catch e {
+    folder.remove(draft_name) catch _ {}  // The first failure is the one to report.
+    fail e
   }
-
-  coverage.save(folder, map)
-  put_in_place(folder, draft_name, from.layout.name, may_replace)
-  map
 }
 
 fn put_in_place(folder: io.Folder, draft_name: Str, name: Str, may_replace: Bool) {

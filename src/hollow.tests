@@ -82,7 +82,8 @@ test "a disk with no holes is refused before the draft is given its size" {
     expect create(copies, grants.fake_folder(), from) fails glue.LibraryError { .. }
   }
 
-  expect copies.list_names() == ["a.hollow-draft"] and copies.read("a.hollow-draft").is_empty()
+  expect Disk.resize never called
+  expect copies.list_names().is_empty()
 }
 
 // The mode that a copy gets, if its source has this mode and belongs to another group.
