@@ -9,9 +9,9 @@ with Fs, Disk, FileInfo, FileControl = FakeDisk.new(), Holes = FreeingHoles {}
 data FreeingHoles {}
 
 FreeingHoles is Holes {
-  fn punch(self, folder: grants.Writable, name: Str, inode: Int, freed: [Span]) {
+  fn punch(self, folder: grants.Writable, path: [u8], inode: Int, freed: [Span]) {
     had = fetched_bytes()
-    with Holes = FakeHoles { skips_zeros: true } { Holes.punch(folder, name, inode, freed) }
+    with Holes = FakeHoles { skips_zeros: true } { Holes.punch(folder, path, inode, freed) }
     Fs.free_bytes += had - fetched_bytes()
   }
 }

@@ -9,7 +9,8 @@ import ./spans { Span }
 pub data FakeHoles { skips_zeros: Bool = false }
 
 pub FakeHoles is Holes {
-  fn punch(self, _folder: grants.Writable, name: Str, inode: Int, freed: [Span]) {
+  fn punch(self, _folder: grants.Writable, path: [u8], inode: Int, freed: [Span]) {
+    name = path.utf8()?.strip_prefix("copies/") else panic("not in the folder of copies")
     @write_zeros(name, inode, freed) catch e { fail glue.LibraryError { message: "{e}" } }
   }
 }
@@ -37,7 +38,7 @@ fn FakeHoles.write_zeros(self, name: Str, inode: Int, freed: [Span]) {
 pub data NoHoles {}
 
 pub NoHoles is Holes {
-  fn punch(self, _folder: grants.Writable, _name: Str, _inode: Int, freed: [Span]) {
+  fn punch(self, _folder: grants.Writable, _path: [u8], _inode: Int, freed: [Span]) {
     if not freed.is_empty() {
       fail glue.LibraryError { message: "Operation not supported" }
     }

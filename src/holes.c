@@ -1,6 +1,7 @@
 // The C side of holes.stet.
 #include <errno.h>
 #include <fcntl.h>
+#include <stdlib.h>
 #include <string.h>
 #include <sys/stat.h>
 #include <unistd.h>
@@ -23,14 +24,15 @@ static int punch_open_file(int file, int64_t inode, SpanList holes) {
   return 0;
 }
 
-static StetOutcome holes_punch(Text folder, Text name, int64_t inode, SpanList holes,
+static StetOutcome holes_punch(Text folder, Bytes path, int64_t inode, SpanList holes,
                                StetOutcome ok(void)) {
-  int parent = open(folder.data, O_PATH | O_DIRECTORY | O_CLOEXEC);
-  if (parent < 0) return stet_fail("%s", strerror(errno));
+  (void)folder;  // It only tells the sandbox where writes are allowed.
+  char *terminated = strndup((const char *)path.data, path.size);
+  if (terminated == NULL) return stet_fail("%s", strerror(errno));
 
-  int file = openat(parent, name.data, O_WRONLY | O_NOFOLLOW | O_NONBLOCK | O_CLOEXEC);
+  int file = open(terminated, O_WRONLY | O_NOFOLLOW | O_NONBLOCK | O_CLOEXEC);
   int error = file < 0 ? errno : punch_open_file(file, inode, holes);
   if (file >= 0 && close(file) != 0 && error == 0) error = errno;
-  close(parent);
+  free(terminated);
   return error == 0 ? ok() : stet_fail("%s", strerror(error));
 }

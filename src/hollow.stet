@@ -56,7 +56,7 @@ pub fn create(
   draft = folder.create_new(draft_name, replacing: none, mode: from.mode_for_copy())
 
   {
-    Holes.punch(grant, draft_name, draft.stat().inode, [Span { start: 0, end: 1 }])
+    holes.punch(grant, draft, [Span { start: 0, end: 1 }])
     draft.resize(from.layout.file_size())
     from.wait_for_next_tick()
     copy_headers(from, draft)
@@ -115,15 +115,20 @@ pub fn Update.begin(
     }
   }
 
-  claim before Holes.punch(_, name, _, freed) {
-    name == held.layout.name
-      and if coverage.save called {
-        last coverage.save(_, saved) returned _ and frees_just_unused(saved, freed)
-      } else {
-        frees_just_unused(held, freed) and any io.Folder.sync(synced, path) returned _ {
-          synced.name == folder.name and path == ""
-        }
+  claim before Holes.punch(_, _, _, freed) {
+    if coverage.save called {
+      last coverage.save(_, saved) returned _ and frees_just_unused(saved, freed)
+    } else {
+      frees_just_unused(held, freed) and any io.Folder.sync(synced, path) returned _ {
+        synced.name == folder.name and path == ""
       }
+    }
+  }
+
+  claim before holes.punch(_, punched, _) {
+    any io.Folder.open_to_write(parent, name) returned opened {
+      parent.name == folder.name and name == held.layout.name and identical(opened, punched)
+    }
   }
 
   // Another file may have taken the copy's place since its map was loaded.
@@ -160,7 +165,7 @@ spec fn frees_just_unused(map: Coverage, freed: [Span]) -> Bool {
 // This punches every gap whole, and not just the records that were given up. That frees the blocks
 // which they shared with older holes, and whatever an interrupted run wrote but never claimed.
 fn free_unused(grant: grants.Writable, file: io.File, map: Coverage) {
-  Holes.punch(grant, map.layout.name, file.stat().inode, map.layout.unused_bytes(map.records))
+  holes.punch(grant, file, map.layout.unused_bytes(map.records))
 }
 
 // Copies the wanted records that aren't there yet.

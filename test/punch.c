@@ -10,6 +10,7 @@
 
 // Stand-ins for stet.h. An outcome is the failure's message, or "ok".
 typedef struct { const char *data; } Text;
+typedef struct { const uint8_t *data; size_t size; } Bytes;
 typedef struct { int64_t start, end; } Span;
 typedef struct { const Span *data; size_t size; } SpanList;
 typedef const char *StetOutcome;
@@ -51,36 +52,37 @@ static bool copy_is(const char *expected) {
 }
 
 // Whether punching two holes ends with this error, or succeeds if it's 0.
-static bool punch_gives(int error, const char *folder, const char *name, int64_t inode) {
+static bool punch_gives(int error, const char *path, int64_t inode) {
   SpanList holes = {(Span[]){{1, 3}, {5, 6}}, 2};
-  StetOutcome outcome = holes_punch((Text){folder}, (Text){name}, inode, holes, ok);
+  Bytes bytes = {(const uint8_t *)path, strlen(path)};
+  StetOutcome outcome = holes_punch((Text){"."}, bytes, inode, holes, ok);
   return strcmp(outcome, error == 0 ? ok() : strerror(error)) == 0;
 }
 
 static void test_another_file_is_left_alone(void) {
   int64_t inode = fill_copy();
   assert(symlink("copy", "link") == 0);
-  assert(punch_gives(ESTALE, ".", "copy", inode + 1));
-  assert(punch_gives(ELOOP, ".", "link", inode));
-  assert(punch_gives(ENOENT, ".", "missing", inode));
-  assert(punch_gives(ENOENT, "missing", "copy", inode));
+  assert(punch_gives(ESTALE, "copy", inode + 1));
+  assert(punch_gives(ELOOP, "link", inode));
+  assert(punch_gives(ENOENT, "missing", inode));
+  assert(punch_gives(ENOENT, "missing/copy", inode));
   assert(copy_is("abcdefgh"));
 
-  assert(punch_gives(0, ".", "copy", inode));
+  assert(punch_gives(0, "copy", inode));
   assert(copy_is("a..de.gh"));
 }
 
 static void test_an_error_is_reported(int error, int holes_before, const char *expected) {
   planned_error = error;
   calls_before_error = holes_before;
-  assert(punch_gives(error, ".", "copy", fill_copy()));
+  assert(punch_gives(error, "copy", fill_copy()));
   assert(copy_is(expected));
 }
 
 static void test_an_interrupted_call_is_repeated(void) {
   planned_error = EINTR;
   calls_before_error = 1;
-  assert(punch_gives(0, ".", "copy", fill_copy()));
+  assert(punch_gives(0, "copy", fill_copy()));
   assert(copy_is("a..de.gh"));
 }
 
