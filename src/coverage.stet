@@ -89,6 +89,12 @@ pub fn list(folder: io.Folder) -> List<Text> {
 
 // Replaces the map in one step, which has reached the disk when this returns.
 pub fn save(folder: io.Folder, map: Coverage) {
+  claim never uses files except [io.Folder.save]
+  claim if succeeds { io.Folder.save returned _ }
+  claim before io.Folder.save(parent, name, _, _, durable) {
+    parent.name == folder.name and name == map.layout.name + layout.map_suffix and durable
+  }
+
   folder.save(map.layout.name + layout.map_suffix, json.encode(map) + "\n")
 }
 

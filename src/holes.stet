@@ -16,6 +16,7 @@ pub port Holes {
 // the grant, those that aren't UTF-8 are escaped.
 pub fn punch(folder: grants.Writable, file: io.File, holes: [Span]) {
   claim before Holes.punch(_, path, _, _) { path == system.raw_name_bytes(file.name) }
+  claim never uses files except [files.read, Holes]
 
   Holes.punch(folder, system.raw_name_bytes(file.name), file.stat().inode, holes)
 }

@@ -51,6 +51,21 @@ pub fn create(
   // A write to the source that comes after a read is late enough to show in its times.
   claim before Source.read(_, _) { Source.wait_for_next_tick returned _ }
 
+  // It changes files in no other way, and removes nothing that's under the copy's own name.
+  claim before io.Folder.remove(_, removed) { removed != from.layout.name }
+  claim never uses files except [
+    files.read,
+    io.Folder.remove,
+    io.Folder.create_new,
+    io.File.resize,
+    io.File.sync,
+    io.Folder.rename,
+    io.Folder.rename_new,
+    copy_bytes,
+    coverage.save,
+    holes.punch,
+  ]
+
   draft_name = from.layout.name + layout.draft_suffix
   folder.remove(draft_name)
   draft = folder.create_new(draft_name, replacing: none, mode: from.mode_for_copy())
@@ -130,6 +145,23 @@ pub fn Update.begin(
       parent.name == folder.name and name == held.layout.name and identical(opened, punched)
     }
   }
+
+  // It always frees what the new map leaves out, and changes the copy in no other way.
+  claim if succeeds {
+    last coverage.save(_, saved) returned _ and saved == result.map
+  }
+
+  claim if succeeds {
+    after coverage.save returned _ { Holes.punch returned _ }
+  }
+
+  claim never uses files except [
+    files.read,
+    io.Folder.open_to_write,
+    io.Folder.sync,
+    coverage.save,
+    holes.punch,
+  ]
 
   // Another file may have taken the copy's place since its map was loaded.
   claim before coverage.save(_, _) { Coverage.describes(held) returned true }
@@ -216,6 +248,8 @@ fn Update.fetch(edit self, grant: grants.Writable, from: Source, batch: SpanSet)
   claim before coverage.save(_, map) { are_gains_written(old @file, old @map.records, map) }
   claim before coverage.save(_, _) { was_synced(old @file) and Source.confirm_version returned _ }
   claim before io.File.write_at(_, _, _) { not io.File.sync called }
+  claim before Source.read(_, _) { not Source.confirm_version called }
+  claim never uses files except [files.read, copy_bytes, io.File.sync, coverage.save, holes.punch]
   claim before Holes.punch(_, _, _, freed) {
     frees_just_unused(old @map, freed) and not coverage.save called
   }
@@ -235,6 +269,7 @@ fn Update.fetch(edit self, grant: grants.Writable, from: Source, batch: SpanSet)
 pub fn Update.finish(take self) -> Coverage {
   claim before coverage.save(_, saved) { saved == Coverage { ..old @map, stamp: saved.stamp } }
   claim if succeeds { last coverage.save(_, saved) returned _ and saved == result }
+  claim never uses files except [files.read, io.File.sync, coverage.save]
 
   @file.sync()
   map = Coverage { ..@map, stamp: coverage.finished_stamp(@file) }
@@ -291,6 +326,7 @@ spec fn was_written(to: io.File, offset: Int) -> Bool {
 // The bytes pass through memory, and not by copy_file_range, so that those of a changed source are
 // stopped before they reach the copy.
 fn copy_bytes(from: Source, to: io.File, span: Span) {
+  claim never uses files except [files.read, io.File.write_at]
   claim before io.File.write_at(_, at, written) {
     last Source.read(_, piece) returned bytes and piece.start == at and bytes == written
   }
