@@ -40,6 +40,13 @@ pub fn sync(
   claim before hollow.create(_, _, _, _) { not coverage.load failed Problem.not_a_copy }
   claim before io.Folder.rename(_, _, _, _, _) { refresh and not coverage.load returned none }
 
+  // Even with --refresh, a sound copy's records aren't thrown away and fetched again.
+  claim before hollow.create(_, _, _, _) {
+    not any coverage.load returned some(found) {
+      found.source == from.version and found.layout == from.layout
+    }
+  }
+
   held = match find_copy(from, copies, refresh) {
     :reusable(map) => map
     :missing => hollow.create(copies, grant, from)

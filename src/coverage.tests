@@ -69,3 +69,15 @@ test "a map doesn't vouch for a copy of another size, even if its time was put b
   file_details.set_times("copies/a", time, time)
   expect load(folder, "a") fails Problem.copy_altered
 }
+
+test "a map keeps the format that's already on users' disks" {
+  stamp = each(`{"finished":"1799357663020808002"}`, `{"updating":[5,17]}`)
+  sample = `{"layout":{"name":"a","header_bytes":3600,"record_bytes":124,"trailer_bytes":0,`
+    + `"inlines":{"first":0,"last":99,"step":1},"crosslines":{"first":0,"last":199,"step":1},`
+    + `"sorted_by":"inline"},"source":{"size":2483600,"inode":9978104,`
+    + `"modified":"13569465600000000000","changed":"1799357662985830607"},"stamp":`
+    + stamp
+    + `,"records":{"spans":[{"start":10000,"end":20000}]}}`
+
+  expect json.encode(json.decode_saved<Coverage>(sample)) == sample
+}

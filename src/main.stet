@@ -219,6 +219,11 @@ fn run_verify(options: Verify) -> u8 {
   copies = io.Folder.open_to_read(options.copies.path())
   _lock = lock(copies, shared: true)
   handle_copies(copies, map => {
+    // It says that a copy matches only if it compared that copy.
+    claim if succeeds {
+      any commands.verify(held, folder, _) returned _ { held == map and folder.name == copies.name }
+    }
+
     commands.verify(map, copies, Source.open(survey, map.layout))
     "{report.status(map)}; matches the source"
   })
