@@ -325,6 +325,18 @@ test "whatever fails in a trim, the map is true" with scenarios {
   })
 }
 
+test "whatever fails in a run that follows a failed one, the map is true" with scenarios {
+  with_survey(() => {
+    _ = output_of("{sync} west")
+    simulate(() => {
+      _ = run_command("{sync} east")
+      _ = run_command("{sync} west")
+    })
+
+    expect is_true_to(original) and claimed_records().has(5)
+  })
+}
+
 // Runs a command once for each of its file operations, and does `meanwhile` just before that one.
 // Returns the command's result, and none for the other if the command had ended by then.
 fn at_each_moment<T: Owned>(command: Str, meanwhile: concurrent fn() -> T) -> (CommandResult, T?) {
