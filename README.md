@@ -59,13 +59,14 @@ zeros, so only the map can tell it from a dead trace.
 - A new copy takes its name only after every byte of the header and trailer was written and synced.
 - A record is added to a map only after every byte of it was written and synced. Each write puts
   the bytes that were just read at the offset that they came from.
-- The bytes that it asks to free in a copy are exactly those of the records outside the map, and
-  never a header's. A record leaves the saved map before it's freed.
+- An update that succeeds has asked to free exactly the bytes of the records that it doesn't keep,
+  and never a header's. A record leaves the saved map before it's freed.
+- A source is read only if no map was found beside it after it was opened.
 - Bytes are used only if the source's size, inode and times were unchanged after the read, and are
   added only to a copy whose map has that same version and layout. Before a map gains records, the
   source is opened again by name and checked once more.
 - A file under a copy's name is replaced only with `--refresh`, and never if it was found to have
-  no map, or arrived after sync found the name free.
+  no map, or arrived after sync found the name free. A copy that was found sound is never replaced.
 - If `verify` passes a copy, every byte of its headers and of the records in its map equals the
   source's, provided that neither file changes meanwhile.
 - A map is read only after the lock on its folder was taken, and saved only after it was taken for
@@ -79,6 +80,9 @@ write, sync and punch. They cover one run, and not what a crash leaves for the n
 - Recognizing a copy that was edited or replaced. Only the check of its size is proved.
 - That the wait before a new copy's first read outlasts a tick of the source's clock, so that a
   later write shows. It's proved only that the wait comes first.
+- That a copy's mode gives nobody more access than its source's, and that the space which a failed
+  run wasted doesn't keep its copy from shrinking.
+- That `trim`, `status` and `verify` visit every copy in the folder.
 - That good input is accepted, what the commands print, and the other exit codes. Random series of
   commands are compared with a plain model.
 - That a map stays true through a kill, a power cut, a failing or full disk, a source that's
@@ -91,7 +95,9 @@ At run time, the program is kept from writing anywhere but the `--copies` folder
 ## What it relies on
 - The copies' disk can punch holes, as ext4, XFS and Btrfs can. One that can't is refused.
 - A change to a source shows in its size, inode, mtime or ctime. A write that's already under way
-  on another machine, or by another user, may not. `verify` compares the bytes themselves.
+  on another machine, or by another user, may not, and nor may one through a mapping on tmpfs.
+  `verify` compares the bytes themselves.
+- A hollow copy stays with its map. Without one, it would be accepted as a source.
 - An outside edit to a copy shows in its mtime or size. One that's made in place during a sync or
   a trim, or after an interrupted one, is found only by `verify`. So is another file that takes the
   copy's place with the same size and mtime.
