@@ -93,19 +93,94 @@ test "a changed source is refused, until a refresh replaces the whole copy" with
   })
 }
 
-test "a changed layout, an edited copy or a damaged map needs a refresh too" with scenarios {
+test "a changed layout needs a refresh too" with scenarios {
   with_survey(() => {
     _ = output_of("{sync} west")
-    (path, contents, reason) = each(
-      ("layout", layout_of(entry.replace(`1,"last":3`, `3,"last":1`)), "another layout"),
-      ("copies/a", copy revised, "isn't the file that its coverage map describes"),
-      ("copies/a.coverage.json", copy "\{", "can't be understood"),
-    )
-
-    write_file(path, contents)
+    write_file("layout", layout_of(entry.replace(`1,"last":3`, `3,"last":1`)))
     untouched = shown()
-    expect is_refused("{sync} east", reason) and shown() == untouched
+    expect is_refused("{sync} east", "another layout") and shown() == untouched
     expect output_of("{sync} east --refresh").contains("fetched 6")
+  })
+}
+
+const altered = "the copy isn't the file that its coverage map describes"
+const damaged = "the coverage map can't be understood"
+
+// How a command ends if the file named a is in its way.
+fn refusal(reason: Str, stdout: Str = "") -> CommandResult {
+  stderr = "hollow: a: {reason}; move or remove the file and sync again\n"
+  CommandResult { exit_code: 1, stdout, stderr }
+}
+
+fn copy_and_map() -> (Text?, Text?) { (shown(), read_file("copies/a.coverage.json")) }
+
+// Writes into the copy, which keeps its inode, as it does under `cp -a`.
+fn edit_copy(offset: Size, bytes: [u8]) {
+  main_host().run_function(() => {
+    io.open_to_write("copies/a").write_at(offset, bytes) catch e { panic("can't edit: {e}") }
+  })
+}
+
+type Mishap = corrected_header | own_file | damaged_map
+
+test "every command refuses a file that its map doesn't recognize, until it's gone" with scenarios {
+  with_survey(() => {
+    _ = output_of("{sync} west")
+    mishap = each(Mishap.all)
+    match mishap {
+      :corrected_header => edit_copy(1, "!")
+      :own_file => {
+        remove_file("copies/a")
+        write_file("copies/a", each("my notes", revised))
+      }
+      :damaged_map => write_file("copies/a.coverage.json", "\{")
+    }
+
+    if each(true, false) { write_file("survey/a", revised) }
+    untouched = copy_and_map()
+    for command in ["{sync} east --refresh", "{sync} east", "{trim} east", status, verify] {
+      expect run_command(command) == refusal(if mishap is :damaged_map { damaged } else { altered })
+      expect copy_and_map() == untouched
+    }
+
+    remove_file("copies/a")
+    expect output_of("{sync} east").contains("fetched 6")
+  })
+}
+
+test "a refresh does the other files, and leaves the user's own alone" with scenarios {
+  with_survey(() => {
+    small = `{"name":"a","header_bytes":2,"record_bytes":2,`
+      + `"inlines":{"first":1,"last":2},"crosslines":{"first":1,"last":2}}`
+    write_file("survey/a", "HHa1a2a3a4")
+    write_file("survey/b", "HHb1b2b3b4")
+    write_file("layout", layout_of(small + "," + small.replace(`"a"`, `"b"`)))
+    write_file("area", `{"polygons":[[[1,1],[1,2]]]}`)
+    fetched = "holds 2 of 4 records; fetched 2 (4 B), freed 0 (0 B)\n"
+    expect output_of("{sync} area") == "a: {fetched}b: {fetched}"
+
+    write_file("copies/a", `{"polygons":[[[1,1]]]}`)
+    write_file("survey/b", "HHB1B2B3B4")
+    expect run_command("{sync} area --refresh") == refusal(altered, "b: {fetched}")
+    expect run_command("{trim} copies/a")
+      == refusal(altered, "b: holds 1 of 4 records; fetched 0 (0 B), freed 1 (2 B)\n")
+
+    write_file("survey/a", "HHA1A2A3A4")
+    expect run_command("{sync} area --refresh")
+      == refusal(altered, "b: holds 2 of 4 records; fetched 1 (2 B), freed 0 (0 B)\n")
+
+    write_file("layout", layout_of(small))
+    write_file("copies/a", "my notes")
+    write_file("copies/a.coverage.json", "not a map")
+    expect run_command("{sync} area --refresh") == refusal(damaged)
+
+    remove_file("copies/a")
+    expect output_of("{sync} area") == "a: {fetched}"
+
+    finer = small.replace(`record_bytes":2`, `record_bytes":1`).replace("2}}", "4}}")
+    write_file("layout", layout_of(finer))
+    expect output_of("{sync} area --refresh")
+      == "a: holds 2 of 8 records; fetched 2 (2 B), freed 0 (0 B)\n"
   })
 }
 
@@ -390,6 +465,23 @@ test "a file that arrives during a first sync isn't replaced" with scenarios {
     expect result.exit_code == 1 and result.stderr.contains("isn't a hollow copy")
     expect is_refused("{sync} east --refresh", "isn't a hollow copy")
     expect read_file("copies/a") == revised
+  })
+}
+
+test "work that's saved while a refresh makes its new copy isn't lost" with scenarios {
+  with_survey(() => {
+    _ = output_of("{sync} west")
+    write_file("survey/a", revised)
+    (result, has_saved) = at_each_moment("{sync} east --refresh", () => {
+      // This leaves out the moment of the old copy's removal, which no check can be one step with.
+      is_in_time = claimed_records() == [0, 1, 4, 5] or shown() is none
+      if is_in_time { edit_copy(0, original) }
+      is_in_time
+    })
+
+    if has_saved != true { return }
+    expect result.exit_code == 1 and run_command("{sync} east --refresh").exit_code == 1
+    expect read_file("copies/a") == original
   })
 }
 
