@@ -35,9 +35,12 @@ pub fn sync(
   claim before Update.grow(growing, _, reading, _, _) { growing.map.source == reading.version }
   claim before Update.grow(growing, _, reading, _, _) { growing.map.layout == reading.layout }
 
-  // A file is only replaced on request, and never if it has no map.
+  // A file is only replaced on request, and only if its map recognizes it.
   claim before hollow.create(_, _, _, _) { refresh or coverage.load returned none }
-  claim before hollow.create(_, _, _, _) { not coverage.load failed Problem.not_a_copy }
+  claim before hollow.create(folder, _, copied, _) {
+    coverage.was_loaded(folder, copied.layout.name)
+  }
+
   claim before io.Folder.rename(_, _, _, _, _) { refresh and not coverage.load returned none }
 
   // Even with --refresh, a sound copy's records aren't thrown away and fetched again.

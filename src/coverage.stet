@@ -41,6 +41,17 @@ pub fn Coverage.describes(self, file: io.File) -> Bool {
   stamp == @stamp and file.size() == @layout.file_size()
 }
 
+// Whether the file under the copy's name was opened, and found to be the one that this describes.
+pub spec fn Coverage.has_recognized_copy(self, folder: io.Folder) -> Bool {
+  any io.Folder.open(parent, name) returned opened {
+    parent.name == folder.name
+      and name == @layout.name
+      and any Coverage.describes(map, file) returned true {
+        map == self and identical(file, opened)
+      }
+  }
+}
+
 // Returns what the copy with this name holds, or none if there's no such file. It fails if there's
 // a file that no map vouches for.
 pub fn load(folder: io.Folder, name: Str) -> Coverage? {
@@ -57,6 +68,10 @@ pub fn load(folder: io.Folder, name: Str) -> Coverage? {
     }
   }
 
+  // It succeeds only if there's no file, or the map recognizes the file that's there.
+  claim if succeeds and result is none { io.Folder.open failed io.Error { reason: :missing, .. } }
+  claim if succeeds and result is some(map) { map.has_recognized_copy(folder) }
+
   file = folder.open(name) catch io.Error { reason: :missing, .. } { return none }
   text = folder.read(name + layout.map_suffix) catch io.Error { reason: :missing, .. } {
     fail Problem.not_a_copy
@@ -70,6 +85,11 @@ pub fn load(folder: io.Folder, name: Str) -> Coverage? {
 
   if not map.describes(file) { fail Problem.copy_altered }
   map
+}
+
+// Whether the latest load was of this copy, and didn't refuse it.
+pub spec fn was_loaded(folder: io.Folder, name: Str) -> Bool {
+  last load(searched, sought) returned _ and searched.name == folder.name and sought == name
 }
 
 // Like `load`, for a copy that has to be there.

@@ -51,6 +51,9 @@ claim before coverage.save(folder, _) {
   any io.Folder.lock(locked, _, shared) returned _ { locked.name == folder.name and not shared }
 }
 
+// Whatever the flags, a copy is made only if its name was free, or had a file that its map knew.
+claim before hollow.create(folder, _, from, _) { coverage.was_loaded(folder, from.layout.name) }
+
 // These are the only ways to change a file, so no command can go round their claims.
 claim never uses files except [
   files.read,

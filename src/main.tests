@@ -121,21 +121,24 @@ fn edit_copy(offset: Size, bytes: [u8]) {
   })
 }
 
-type Mishap = corrected_header | own_file | damaged_map
+type Mishap = edited | own_file | own_file_of_same_size | damaged_map
+
+fn Mishap.happen(self) {
+  match self {
+    :edited => edit_copy(1, "!")
+    :own_file | :own_file_of_same_size => {
+      remove_file("copies/a")
+      write_file("copies/a", if self is :own_file { "my notes" } else { revised })
+    }
+    :damaged_map => write_file("copies/a.coverage.json", "\{")
+  }
+}
 
 test "every command refuses a file that its map doesn't recognize, until it's gone" with scenarios {
   with_survey(() => {
     _ = output_of("{sync} west")
     mishap = each(Mishap.all)
-    match mishap {
-      :corrected_header => edit_copy(1, "!")
-      :own_file => {
-        remove_file("copies/a")
-        write_file("copies/a", each("my notes", revised))
-      }
-      :damaged_map => write_file("copies/a.coverage.json", "\{")
-    }
-
+    mishap.happen()
     if each(true, false) { write_file("survey/a", revised) }
     untouched = copy_and_map()
     for command in ["{sync} east --refresh", "{sync} east", "{trim} east", status, verify] {
@@ -547,7 +550,13 @@ type Length = Int where 0 <= it <= 2
 // A rectangle, by two opposite corners. Its crosslines are in tens.
 data Area { inlines: [Line; 2], crosslines: [Line; 2] }
 
-type Step = sync_to(Area, refresh: Bool) | trim_to(Area) | rewrite_source | remove_copy
+type Step =
+  | sync_to(Area, refresh: Bool)
+  | trim_to(Area)
+  | rewrite_source
+  | remove_copy
+  | spoil(Mishap)
+
 type Steps = List<Step> where it.size <= 12
 
 fn Area.has(self, record: Int) -> Bool {
@@ -567,6 +576,8 @@ data Model {
   version: Int = 0,
   copied_version: Int? = none,
   records: List<Int> = [],
+  // The file under the copy's name and its map, for as long as that map doesn't recognize it.
+  unrecognized: (Text?, Text?)? = none,
 }
 
 fn Model.contents(self, version: Int, records: [Int]) -> List<u8> {
@@ -583,6 +594,12 @@ fn Model.follow(edit self, step: Step) {
   match step {
     :sync_to(area, refresh) => {
       write_file("area", area.outline())
+      command = "{sync} area {if refresh { "--refresh" } else { "" }}"
+      if @unrecognized is not none {
+        expect is_refused(command, "move or remove the file")
+        return
+      }
+
       if @copied_version is some(copied) and copied != @version and not refresh {
         expect is_refused("{sync} area", "the source has changed")
         return
@@ -590,20 +607,27 @@ fn Model.follow(edit self, step: Step) {
 
       wanted = all_records.filter(record => area.has(record))
       fetched = wanted.count(record => @copied_version != @version or not @records.has(record))
-      expect output_of("{sync} area {if refresh { "--refresh" } else { "" }}")
-        .contains("fetched {fetched} ")
+      expect output_of(command).contains("fetched {fetched} ")
       (@copied_version, @records) = (@version, wanted)
     }
     :trim_to(area) => {
       write_file("area", area.outline())
-      expect (run_command("{trim} area").exit_code == 0) == (@copied_version is not none)
+      expect (run_command("{trim} area").exit_code == 0)
+        == (@copied_version is not none and @unrecognized is none)
       @records.retain(record => area.has(record))
     }
     :rewrite_source => {
       @version += 1
       write_file("survey/a", @contents(@version, all_records))
     }
-    :remove_copy => if @copied_version.take() is not none { remove_file("copies/a") }
+    :remove_copy => if @copied_version.take() is not none {
+      remove_file("copies/a")
+      @unrecognized = none
+    }
+    :spoil(mishap) => if @copied_version is not none {
+      mishap.happen()
+      @unrecognized = copy_and_map()
+    }
   }
 }
 
@@ -629,8 +653,14 @@ test "any series of commands agrees with a plain model" (lengths: [Length; 3], s
 
     for step in steps {
       model.follow(step)
-      expect (run_command(verify).exit_code == 0) == (model.copied_version == model.version)
+      expect (run_command(verify).exit_code == 0)
+        == (model.copied_version == model.version and model.unrecognized is none)
       expect read_file_bytes("survey/a") == model.contents(model.version, all_records)
+      if model.unrecognized is some(untouched) {
+        expect copy_and_map() == untouched
+        continue
+      }
+
       expect read_file_bytes("copies/a")
         == model.copied_version.map(version => model.contents(version, model.records))
       if model.copied_version is not none { expect claimed_records() == model.records }
