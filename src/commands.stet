@@ -41,7 +41,9 @@ pub fn sync(
     coverage.was_loaded(folder, copied.layout.name)
   }
 
-  claim before io.Folder.rename(_, _, _, _, _) { refresh and not coverage.load returned none }
+  claim before io.Folder.remove(_, removed) {
+    if removed == from.layout.name { refresh and not coverage.load returned none }
+  }
 
   // Even with --refresh, a sound copy's records aren't thrown away and fetched again.
   claim before hollow.create(_, _, _, _) {
@@ -50,10 +52,12 @@ pub fn sync(
     }
   }
 
-  held = match find_copy(from, copies, refresh) {
-    :reusable(map) => map
-    :missing => hollow.create(copies, grant, from)
-    :to_replace => hollow.create(copies, grant, from, may_replace: true)
+  held = match coverage.load(copies, from.layout.name) {
+    none => hollow.create(copies, grant, from)
+    some(found) if found.is_copy_of(from) => found
+    some(found) if refresh => hollow.create(copies, grant, from, replacing: found)
+    some(found) if found.source != from.version => fail Problem.source_changed
+    some(_) => fail Problem.layout_changed
   }
 
   if is_up_to_date(held, wanted) { return Change { had: wanted, map: held } }
@@ -61,20 +65,6 @@ pub fn sync(
   var update = Update.begin(copies, grant, held, wanted)
   update.grow(grant, from, wanted)
   Change { had: held.records, map: update.finish() }
-}
-
-type FoundCopy = reusable(Coverage) | missing | to_replace
-
-fn find_copy(from: Source, copies: io.Folder, refresh: Bool) -> FoundCopy {
-  found = coverage.load(copies, from.layout.name) catch Problem(problem) {
-    if refresh and problem is :damaged_map | :copy_altered { return :to_replace }
-    fail problem
-  }
-
-  held = found else return :missing
-  if held.is_copy_of(from) { return :reusable(held) }
-  if refresh { return :to_replace }
-  fail if held.source != from.version { Problem.source_changed } else { Problem.layout_changed }
 }
 
 // Frees the records that aren't wanted. It fetches nothing, so it works away from the source.

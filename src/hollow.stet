@@ -12,16 +12,18 @@ import ./spans { Span, SpanSet }
 pub const default_batch_bytes = 256 << 20
 
 // Makes a copy that has only the headers, and returns its map. It's a new file, so none of an
-// earlier version's bytes can be left in it.
+// earlier version's bytes can be left in it. `replacing` is the map of the copy that it replaces.
 pub fn create(
   folder: io.Folder,
   grant: grants.Writable,
   from: Source,
-  may_replace: Bool = false,
+  replacing: Coverage? = none,
 ) -> Coverage {
   claim before coverage.save(_, map) { map.records.is_empty() and io.File.sync returned _ }
-  claim before io.Folder.rename(_, _, _, _, _) { coverage.save returned _ }
-  claim before io.Folder.rename_new(_, _, _, _, _) { coverage.save returned _ }
+  claim before io.Folder.rename_new(_, _, _, _, _) {
+    last coverage.save(_, saved) returned _ and saved.is_copy_of(from)
+  }
+
   claim if succeeds { result.records.is_empty() and result.is_copy_of(from) }
 
   // The file that takes the copy's name was given every byte of the headers, and then synced.
@@ -31,7 +33,7 @@ pub fn create(
     }
   }
 
-  claim before put_in_place(_, renamed, name, _) {
+  claim before put_in_place(_, renamed, name) {
     name == from.layout.name and any io.Folder.create_new(_, created) returned draft {
       created == renamed and was_synced(draft)
     }
@@ -51,15 +53,17 @@ pub fn create(
   // A write to the source that comes after a read is late enough to show in its times.
   claim before Source.read(_, _) { Source.wait_for_next_tick returned _ }
 
-  // It changes files in no other way, and removes nothing that's under the copy's own name.
-  claim before io.Folder.remove(_, removed) { removed != from.layout.name }
+  // It changes files in no other way, and takes the name only from a copy that it replaces.
+  claim before io.Folder.remove(_, removed) {
+    if removed == from.layout.name { replacing is not none }
+  }
+
   claim never uses files except [
     files.read,
     io.Folder.remove,
     io.Folder.create_new,
     io.File.resize,
     io.File.sync,
-    io.Folder.rename,
     io.Folder.rename_new,
     copy_bytes,
     coverage.save,
@@ -84,8 +88,10 @@ pub fn create(
       records: SpanSet.empty(),
     }
 
+    // The old copy goes first, since a stop could leave it beside a map that doesn't recognize it.
+    if replacing is some(outdated) { discard(folder, outdated) }
     coverage.save(folder, map)
-    put_in_place(folder, draft_name, from.layout.name, may_replace)
+    put_in_place(folder, draft_name, from.layout.name)
     map
   } catch e {
     folder.remove(draft_name) catch _ {}  // The first failure is the one to report.
@@ -93,15 +99,21 @@ pub fn create(
   }
 }
 
-fn put_in_place(folder: io.Folder, draft_name: Str, name: Str, may_replace: Bool) {
-  claim if succeeds {
-    io.Folder.rename(from: draft_name, to: name) returned _
-      or io.Folder.rename_new(from: draft_name, to: name) returned _
+// Removes a copy, and leaves it a map with no records.
+fn discard(folder: io.Folder, held: Coverage) {
+  claim before io.Folder.remove(_, _) {
+    last coverage.save(_, saved) returned _ and saved.records.is_empty()
   }
 
-  if may_replace { return folder.rename(draft_name, name) }
+  coverage.save(folder, Coverage { ..held, records: SpanSet.empty() })
+  folder.remove(held.layout.name)
+}
+
+fn put_in_place(folder: io.Folder, draft_name: Str, name: Str) {
+  claim if succeeds { io.Folder.rename_new(from: draft_name, to: name) returned _ }
+
   folder.rename_new(draft_name, name) catch io.Error { reason: :exists, .. } {
-    // Someone else's file has arrived. With a map beside it, a refresh would replace it.
+    // Someone else's file has arrived. With a map beside it, it would look like a hollow copy.
     coverage.remove(folder, name)
     fail Problem.not_a_copy
   }

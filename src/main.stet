@@ -81,7 +81,7 @@ data Sync {
   copies: cli.File,   // the folder of the hollow copies
   layout: cli.File,   // which files to copy, and how they're laid out
   outline: cli.File,  // the area to hold
-  refresh: Bool,      // start a copy again if it, its source or its layout has changed
+  refresh: Bool,      // start a copy again if its source or its layout has changed
 }
 
 data Trim {

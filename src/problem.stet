@@ -13,6 +13,7 @@ pub type Problem =
   | differs(offset: Int)
 
 const start_again = "sync with --refresh to start the copy again"
+const clear_the_way = "move or remove the file and sync again"
 
 pub fn Problem.message(self) -> Text {
   match self {
@@ -23,8 +24,8 @@ pub fn Problem.message(self) -> Text {
     :layout_changed => "the copy was made with another layout; {start_again}"
     :no_copy => "the copy is missing"
     :not_a_copy => "a file of that name has no coverage map, so it isn't a hollow copy"
-    :damaged_map => "the coverage map can't be understood; {start_again}"
-    :copy_altered => "the copy isn't the file that its coverage map describes; {start_again}"
+    :damaged_map => "the coverage map can't be understood; {clear_the_way}"
+    :copy_altered => "the copy isn't the file that its coverage map describes; {clear_the_way}"
     :differs(offset) =>
       "the copy differs from the source at byte {offset}; remove it and sync again"
   }
