@@ -52,6 +52,11 @@ pub spec fn Coverage.has_recognized_copy(self, folder: io.Folder) -> Bool {
   }
 }
 
+// Checks that the file under the copy's name is still the one that this describes.
+pub fn Coverage.confirm_copy(self, folder: io.Folder) {
+  if not @describes(folder.open(@layout.name)) { fail Problem.copy_altered }
+}
+
 // Returns what the copy with this name holds, or none if there's no such file. It fails if there's
 // a file that no map vouches for.
 pub fn load(folder: io.Folder, name: Str) -> Coverage? {

@@ -55,7 +55,9 @@ pub fn create(
 
   // It changes files in no other way, and takes the name only from a copy that it replaces.
   claim before io.Folder.remove(_, removed) {
-    if removed == from.layout.name { replacing is not none }
+    if removed == from.layout.name {
+      replacing is some(outdated) and outdated.has_recognized_copy(folder)
+    }
   }
 
   claim never uses files except [
@@ -101,11 +103,19 @@ pub fn create(
 
 // Removes a copy, and leaves it a map with no records.
 fn discard(folder: io.Folder, held: Coverage) {
-  claim before io.Folder.remove(_, _) {
-    last coverage.save(_, saved) returned _ and saved.records.is_empty()
+  claim before coverage.save(_, saved) { saved.records.is_empty() }
+  claim before io.Folder.remove(_, _) { coverage.save returned _ }
+
+  // The user may have saved work while the headers were fetched, or even while the map was saved.
+  claim before coverage.save(_, _) { held.has_recognized_copy(folder) }
+  claim before io.Folder.remove(_, removed) {
+    removed == held.layout.name
+      and after coverage.save returned _ { held.has_recognized_copy(folder) }
   }
 
+  held.confirm_copy(folder)
   coverage.save(folder, Coverage { ..held, records: SpanSet.empty() })
+  held.confirm_copy(folder)
   folder.remove(held.layout.name)
 }
 
