@@ -77,7 +77,15 @@ pub fn load(folder: io.Folder, name: Str) -> Coverage? {
   claim if succeeds and result is none { io.Folder.open failed io.Error { reason: :missing, .. } }
   claim if succeeds and result is some(map) { map.has_recognized_copy(folder) }
 
-  file = folder.open(name) catch io.Error { reason: :missing, .. } { return none }
+  file = folder.open(name) catch e {
+    if e.reason is :missing { return none }
+    if e.reason is :link | :is_folder | :not_file and folder.exists(name + layout.map_suffix) {
+      fail Problem.copy_altered
+    }
+
+    fail e
+  }
+
   text = folder.read(name + layout.map_suffix) catch io.Error { reason: :missing, .. } {
     fail Problem.not_a_copy
   }

@@ -40,6 +40,19 @@ test "a map doesn't vouch for a file that replaced its copy" {
   expect load(folder, "a") fails Problem.copy_altered
 }
 
+test "a map doesn't recognize a link or a folder in its copy's place" {
+  folder = io.Folder.open_or_create("copies")
+  _ = save_copy(folder, true)
+  folder.rename("a", "moved")
+  if each(true, false) {
+    file_details.make_symlink("moved", "copies/a")
+  } else {
+    folder.make_folders("a")
+  }
+
+  expect load(folder, "a") fails Problem.copy_altered
+}
+
 test "a map doesn't vouch for a finished copy that has been edited" {
   folder = io.Folder.open_or_create("copies")
   _ = save_copy(folder, true)
