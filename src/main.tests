@@ -267,8 +267,7 @@ fn interrupt_a_trim() {
   }
 }
 
-test "status says that a change was interrupted, until a sync or a trim finishes it"
-    with scenarios {
+test "status says that a change was interrupted, until a sync finishes it" with scenarios {
   with_survey(() => {
     _ = output_of("{sync} west")
     main_host().run_function(() => interrupt_a_trim() catch _ { panic("can't begin the trim") })
@@ -276,8 +275,37 @@ test "status says that a change was interrupted, until a sync or a trim finishes
       == "a: holds 2 of 12 records; its last change was interrupted\n"
 
     write_file("kept", rectangle(1, 1, 10, 20))
-    _ = output_of("{each(sync, trim)} kept")
+    unchanged = "a: holds 2 of 12 records; fetched 0 (0 B), freed 0 (0 B)\n"
+    expect output_of("{trim} kept") == unchanged
+    expect output_of(status) == "a: holds 2 of 12 records; its last change was interrupted\n"
+    expect output_of("{sync} kept") == unchanged
     expect output_of("status --copies copies") == "a: holds 2 of 12 records\n"
+  })
+}
+
+const lost = "the copy has lost a header, a trailer or a record that its coverage map claims"
+
+test "a backup that's put over an interrupted copy isn't passed off as that copy" with scenarios {
+  with_survey(() => {
+    _ = output_of("{sync} east")
+    backup = read_file_bytes("copies/a") else panic("there's no copy")
+    _ = output_of("{sync} west")
+    main_host().run_function(() => interrupt_a_trim() catch _ { panic("can't begin the trim") })
+    edit_copy(0, backup)
+    if each(false, true) { _ = output_of("{trim} west") }
+
+    untouched = copy_and_map()
+    expect run_command("{sync} {each("west", "east")} {each("", "--refresh")}") == refusal(lost)
+    expect copy_and_map() == untouched
+
+    // With another source or layout it can't be checked, and a refresh replaces it.
+    (path, contents) = each(
+      ("survey/a", copy revised),
+      ("layout", layout_of(entry.replace(`1,"last":3`, `3,"last":1`))),
+    )
+
+    write_file(path, contents)
+    expect output_of("{sync} east --refresh").contains("fetched 6")
   })
 }
 
