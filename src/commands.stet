@@ -3,6 +3,7 @@ import grants
 import io
 import ./coverage { Coverage }
 import ./hollow { Update }
+import ./losses
 import ./problem { Problem }
 import ./source { Source }
 import ./spans { Span, SpanSet }
@@ -52,6 +53,15 @@ pub fn sync(
     }
   }
 
+  // An interrupted copy is neither changed nor reported as synced if it has lost anything.
+  claim before Update.begin(_, _, resumed, _) {
+    resumed.stamp is :finished(_)
+      or hollow.create returned _
+      or losses.are_ruled_out(resumed, copies, from)
+  }
+
+  claim if succeeds { result.map.stamp is :finished(_) }
+
   held = match coverage.load(copies, from.layout.name) {
     none => hollow.create(copies, grant, from)
     some(found) if found.is_copy_of(from) => found
@@ -73,6 +83,11 @@ pub fn trim(held: Coverage, copies: io.Folder, grant: grants.Writable, wanted: S
     every n: Int {
       result.map.records.has(n) == (held.records.has(n) and wanted.has(n))
     }
+  }
+
+  // It can't check an interrupted copy, so it never marks one as finished.
+  claim before coverage.save(_, saved) {
+    if saved.stamp is :finished(_) { held.stamp is :finished(_) }
   }
 
   if is_up_to_date(held, held.records.intersection(wanted)) {

@@ -85,3 +85,55 @@ test "a sync that fails to make a copy keeps no space for it" {
   _ = sync(from, copies, grant, first(0), refresh: false) catch _ { expect passed < 60 }
   expect fetched_bytes() == if copies.exists("a") { 1000 } else { 0 }
 }
+
+type Length = Int where 0 <= it <= 2
+
+// A header, a record or a trailer. Each Bool says whether one of its bytes is zero.
+data Part { in_source: [Bool; 3], in_copy: [Bool; 3]?, is_held: Bool }
+
+fn bytes_for(zeros: [Bool], size: Int) -> List<u8> {
+  zeros[..size].map(is_zero => if is_zero { u8(0) } else { sample })
+}
+
+test "an interrupted copy is refused just if a part that it claims has become all zeros" (
+  lengths: [Length; 3],
+  parts: [Part; 8],
+  refresh: Bool,
+) {
+  var original = List<u8>(), changed = List<u8>(), claimed = List<Span>(), has_lost = false
+  for at, part in parts {
+    size = if at == 0 { lengths[0] } else if at == 7 { lengths[2] } else { lengths[1] + 1 }
+    before = bytes_for(part.in_source, size)
+    after = bytes_for(part.in_copy else part.in_source, size)
+    original.extend(before)
+    changed.extend(after)
+    if at is 1..=6 {
+      if not part.is_held { continue }
+      claimed.push(Span { start: at - 1, end: at })
+    }
+
+    if before.has(sample) and not after.has(sample) { has_lost = true }
+  }
+
+  (survey, copies) = (io.Folder.open_or_create("survey"), io.Folder.open_or_create("copies"))
+  described = Layout {
+    ..six_records(survey).layout,
+    header_bytes: lengths[0],
+    record_bytes: lengths[1] + 1,
+    trailer_bytes: lengths[2],
+  }
+
+  survey.save("a", original)
+  (from, grant) = (Source.open(survey, described), grants.fake_folder())
+  var interrupted = Update.begin(copies, grant, hollow.create(copies, grant, from), first(0))
+  interrupted.grow(grant, from, SpanSet.of(claimed))
+  copies.open_to_write("a").write_at(0, changed)
+
+  if has_lost {
+    changes = Fs.changes_tried
+    expect sync(from, copies, grant, first(3), refresh) fails Problem
+    expect Fs.changes_tried == changes
+  } else {
+    expect sync(from, copies, grant, first(3), refresh).had == SpanSet.of(claimed)
+  }
+}

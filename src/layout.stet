@@ -106,10 +106,13 @@ pub fn Layout.bytes_of(self, records: Span) -> Span {
   Span { start: @offset_of(records.start), end: @offset_of(records.end) }
 }
 
+pub spec fn Layout.trailer_start(self) -> Int {
+  @header_bytes + @inlines.count() * @crosslines.count() * @record_bytes
+}
+
 // Whether the byte at this offset comes before the file's first record, or after its last.
 pub spec fn Layout.is_header(self, offset: Int) -> Bool {
-  trailer_start = @header_bytes + @inlines.count() * @crosslines.count() * @record_bytes
-  0 <= offset < @header_bytes or trailer_start <= offset < trailer_start + @trailer_bytes
+  0 <= offset < @header_bytes or @trailer_start() <= offset < @trailer_start() + @trailer_bytes
 }
 
 // The header and the trailer, which every copy holds.

@@ -68,6 +68,7 @@ claim never uses files except [
 
 claim never uses Holes except [hollow.create, Update.begin, Update.grow]
 claim never uses Holes except [holes.punch]
+claim never uses Update.finish except [commands.sync, commands.trim]
 
 // Keeps sparse copies that hold one area of a survey.
 type Command =
