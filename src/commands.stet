@@ -61,10 +61,18 @@ pub fn sync(
   }
 
   claim if succeeds { result.map.stamp is :finished(_) }
+  claim before losses.check(checked, _, _) { checked.stamp is not :finished(_) }
 
   held = match coverage.load(copies, from.layout.name) {
     none => hollow.create(copies, grant, from)
-    some(found) if found.is_copy_of(from) => found
+    some(found) if found.is_copy_of(from) => {
+      if found.stamp is not :finished(_) {
+        losses.check(found, copies, from)
+        prove losses.are_ruled_out(found, copies, from)
+      }
+
+      found
+    }
     some(found) if refresh => hollow.create(copies, grant, from, replacing: found)
     some(found) if found.source != from.version => fail Problem.source_changed
     some(_) => fail Problem.layout_changed
@@ -94,7 +102,9 @@ pub fn trim(held: Coverage, copies: io.Folder, grant: grants.Writable, wanted: S
     return Change { had: held.records, map: held }
   }
 
-  Change { had: held.records, map: Update.begin(copies, grant, held, wanted).finish() }
+  update = Update.begin(copies, grant, held, wanted)
+  map = if held.stamp is :finished(_) { update.finish() } else { update.leave_unfinished() }
+  Change { had: held.records, map }
 }
 
 // A copy whose last change was interrupted may still have space to give back.

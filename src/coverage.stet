@@ -52,9 +52,11 @@ pub spec fn Coverage.has_recognized_copy(self, folder: io.Folder) -> Bool {
   }
 }
 
-// Checks that the file under the copy's name is still the one that this describes.
-pub fn Coverage.confirm_copy(self, folder: io.Folder) {
-  if not @describes(folder.open(@layout.name)) { fail Problem.copy_altered }
+// Opens the file under the copy's name, which has to be still the one that this describes.
+pub fn Coverage.open_copy(self, folder: io.Folder) -> io.File {
+  file = folder.open(@layout.name)
+  if not @describes(file) { fail Problem.copy_altered }
+  file
 }
 
 // Returns what the copy with this name holds, or none if there's no such file. It fails if there's

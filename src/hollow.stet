@@ -113,9 +113,9 @@ fn discard(folder: io.Folder, held: Coverage) {
       and after coverage.save returned _ { held.has_recognized_copy(folder) }
   }
 
-  held.confirm_copy(folder)
+  _ = held.open_copy(folder)
   coverage.save(folder, Coverage { ..held, records: SpanSet.empty() })
-  held.confirm_copy(folder)
+  _ = held.open_copy(folder)
   folder.remove(held.layout.name)
 }
 
@@ -297,6 +297,14 @@ pub fn Update.finish(take self) -> Coverage {
   map = Coverage { ..@map, stamp: coverage.finished_stamp(@file) }
   coverage.save(@folder, map)
   map
+}
+
+// Makes the holes durable, but leaves the copy marked as interrupted.
+pub fn Update.leave_unfinished(take self) -> Coverage {
+  claim never uses files except [io.File.sync]
+
+  @file.sync()
+  @map
 }
 
 fn copy_headers(from: Source, to: io.File) {

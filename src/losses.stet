@@ -6,7 +6,97 @@
 import io
 import ./coverage { Coverage }
 import ./layout { Layout }
+import ./problem { Problem }
 import ./source { Source }
+import ./spans { Span }
+
+// Fails if the copy has lost a part.
+pub fn check(held: Coverage, copies: io.Folder, from: Source) {
+  claim never uses files except [files.read]
+  claim if succeeds { are_ruled_out(held, copies, from) }
+
+  file = held.open_copy(copies)
+  for header in held.layout.headers() { check_part(from, file, header) }
+  for at, records in held.records.spans {
+    invariant every n: Int {
+      if spans.covers(held.records.spans[..at], n) { is_record_kept(from, file, held.layout, n) }
+    }
+
+    check_records(from, file, held.layout, records)
+  }
+}
+
+fn check_records(from: Source, file: io.File, described: Layout, records: Span) {
+  claim if succeeds {
+    every n in records.start..records.end { is_record_kept(from, file, described, n) }
+  }
+
+  per_piece = source.piece_bytes.ceil_div(described.record_bytes)
+  var start = records.start
+  while start < records.end {
+    invariant every n in records.start..start { is_record_kept(from, file, described, n) }
+
+    piece = Span { start, end: min(start + per_piece, records.end) }
+    if piece.size() == 1 {
+      check_part(from, file, described.bytes_of(piece))
+    } else {
+      check_together(from, file, described, piece)
+    }
+
+    start = piece.end
+  }
+}
+
+// Checks one part, which may be too large for memory.
+fn check_part(from: Source, file: io.File, bytes: Span) {
+  claim if succeeds { is_kept(from, file, bytes.start, bytes.size()) }
+
+  for start in bytes.start..bytes.end by source.piece_bytes {
+    size = min(source.piece_bytes, bytes.end - start)
+    found = file.read_exact(start, size) else fail Problem.copy_altered
+    if not is_blank(found) { return }
+  }
+
+  confirm_blank(from, bytes)
+}
+
+// Checks records with one read of the copy. It asks the source about each run of blank ones as a
+// whole, since a read may be a round trip.
+fn check_together(from: Source, file: io.File, described: Layout, records: Span) {
+  claim if succeeds {
+    every n in records.start..records.end { is_record_kept(from, file, described, n) }
+  }
+
+  bytes = described.bytes_of(records)
+  found = file.read_exact(bytes.start, bytes.size()) else fail Problem.copy_altered
+  var first_blank = records.start
+  for record in records.start..records.end {
+    invariant records.start <= first_blank
+    invariant every n in records.start..first_blank { is_record_kept(from, file, described, n) }
+
+    at = described.offset_of(record) - bytes.start
+    if is_blank(found[at..at + described.record_bytes]) { continue }
+    prove is_record_kept(from, file, described, record)
+    confirm_blank(from, described.bytes_of(Span { start: first_blank, end: record }))
+    prove every n in first_blank..record { is_record_kept(from, file, described, n) }
+    first_blank = record + 1
+  }
+
+  confirm_blank(from, described.bytes_of(Span { start: first_blank, end: records.end }))
+}
+
+fn confirm_blank(from: Source, bytes: Span) {
+  claim every original: List<u8> {
+    if succeeds and from.holds(original) { are_zeros(original, bytes.start, bytes.end) }
+  }
+
+  for start in bytes.start..bytes.end by source.piece_bytes {
+    piece = Span { start, end: min(start + source.piece_bytes, bytes.end) }
+    if not is_blank(from.read(piece)) { fail Problem.part_lost }
+  }
+}
+
+fn is_blank(bytes: [u8]) -> Bool { bytes.all(byte => byte == 0) }
 
 // Whether the reads so far show that the copy has lost no part.
 pub spec fn are_ruled_out(held: Coverage, copies: io.Folder, from: Source) -> Bool {

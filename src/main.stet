@@ -64,6 +64,7 @@ claim never uses files except [
   Update.begin,
   Update.grow,
   Update.finish,
+  Update.leave_unfinished,
 ]
 
 claim never uses Holes except [hollow.create, Update.begin, Update.grow]

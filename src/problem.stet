@@ -10,6 +10,7 @@ pub type Problem =
   | not_a_copy
   | damaged_map
   | copy_altered
+  | part_lost
   | differs(offset: Int)
 
 const start_again = "sync with --refresh to start the copy again"
@@ -26,6 +27,7 @@ pub fn Problem.message(self) -> Text {
     :not_a_copy => "a file of that name has no coverage map, so it isn't a hollow copy"
     :damaged_map => "the coverage map can't be understood; {clear_the_way}"
     :copy_altered => "the copy isn't the file that its coverage map describes; {clear_the_way}"
+    :part_lost => "the copy has lost a header, a trailer or a record that its coverage map claims; {clear_the_way}"
     :differs(offset) =>
       "the copy differs from the source at byte {offset}; remove it and sync again"
   }
