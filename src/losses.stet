@@ -15,6 +15,15 @@ pub fn check(held: Coverage, copies: io.Folder, from: Source) {
   claim never uses files except [files.read]
   claim if succeeds { are_ruled_out(held, copies, from) }
 
+  // The link may be slow, so the source is only asked for bytes that are zeros in the copy.
+  claim before Source.read(_, asked) {
+    any io.Folder.open(folder, name) returned file {
+      folder.name == copies.name
+        and name == held.layout.name
+        and is_blank_in(file, asked.start, asked.end)
+    }
+  }
+
   file = held.open_copy(copies)
   for header in held.layout.headers() { check_part(from, file, header) }
   for at, records in held.records.spans {
@@ -30,6 +39,8 @@ fn check_records(from: Source, file: io.File, described: Layout, records: Span) 
   claim if succeeds {
     every n in records.start..records.end { is_record_kept(from, file, described, n) }
   }
+
+  claim before Source.read(_, asked) { is_blank_in(file, asked.start, asked.end) }
 
   per_piece = source.piece_bytes.ceil_div(described.record_bytes)
   var start = records.start
@@ -50,8 +61,11 @@ fn check_records(from: Source, file: io.File, described: Layout, records: Span) 
 // Checks one part, which may be too large for memory.
 fn check_part(from: Source, file: io.File, bytes: Span) {
   claim if succeeds { is_kept(from, file, bytes.start, bytes.size()) }
+  claim before Source.read(_, asked) { is_blank_in(file, asked.start, asked.end) }
 
   for start in bytes.start..bytes.end by source.piece_bytes {
+    invariant is_blank_in(file, bytes.start, min(start, bytes.end))
+
     size = min(source.piece_bytes, bytes.end - start)
     found = file.read_exact(start, size) else fail Problem.copy_altered
     if not is_blank(found) { return }
@@ -67,11 +81,14 @@ fn check_together(from: Source, file: io.File, described: Layout, records: Span)
     every n in records.start..records.end { is_record_kept(from, file, described, n) }
   }
 
+  claim before Source.read(_, asked) { is_blank_in(file, asked.start, asked.end) }
+
   bytes = described.bytes_of(records)
   found = file.read_exact(bytes.start, bytes.size()) else fail Problem.copy_altered
   var first_blank = records.start
   for record in records.start..records.end {
     invariant records.start <= first_blank
+    invariant is_blank_in(file, described.offset_of(first_blank), described.offset_of(record))
     invariant every n in records.start..first_blank { is_record_kept(from, file, described, n) }
 
     at = described.offset_of(record) - bytes.start
@@ -124,6 +141,12 @@ spec fn is_kept(from: Source, file: io.File, start: Int, size: Int) -> Bool {
         are_zeros(original, start, start + size)
       }
     }
+  }
+}
+
+spec fn is_blank_in(file: io.File, start: Int, end: Int) -> Bool {
+  every copied: List<u8> {
+    if io.holds(file.name, copied) { are_zeros(copied, start, end) }
   }
 }
 
