@@ -24,7 +24,7 @@ hollow sync --source survey --copies laptop --layout layout.json --outline area.
 ```
 
 Edit the outline and run `sync` again to grow, shrink or move the area. If a run is interrupted,
-run it again, and it carries on. There are three more commands:
+run `sync`, and it carries on. There are three more commands:
 
 ```sh
 echo '{"polygons": [[[1020, 90], [1020, 110], [1022, 100]]]}' > well.json
@@ -33,14 +33,23 @@ hollow status --copies laptop --lines            # shows what's really present
 hollow verify --source survey --copies laptop    # compares that with the source
 ```
 
-If a source has changed, `sync` leaves its copy alone and says so. Add `--refresh` to replace the
-copy with one of the new version. The exit code is 1 if any file was refused or failed, and 2 if
-the command couldn't start.
+If a source or its layout has changed, `sync` leaves the copy alone and says so. Add `--refresh` to
+replace it. A file that isn't the one its map describes, such as a copy that you edited, or whose
+map is damaged, is refused even with that flag. Move or remove the file, and sync again.
+
+Before it carries on with an interrupted copy, `sync` reads what that holds. If the header, the
+trailer or a claimed record is all zeros there but not in the source, the copy is refused in the
+same way. Only those that are all zeros are read from the source again. `trim` frees space in an
+interrupted copy, but leaves it for `sync` to check and finish.
+
+The exit code is 1 if any file was refused or failed, and 2 if the command couldn't start.
 
 **A layout** lists files in the source folder. Each is a header, then a record for every node of
 the grid, then an optional trailer (`trailer_bytes`). For SEG-Y, a record is a trace with its
 240-byte header, or a whole gather of them. Line numbers may rise or fall. Add
 `"sorted_by": "crossline"` if a crossline's records are stored together, and not an inline's.
+A grid is a full rectangle, so pad a survey that has missing traces. Layouts, outlines and maps are
+always JSON.
 
 **An outline** is any number of polygons, whose corners are `[inline, crossline]`. It selects the
 nodes inside any of them, or on an edge. Two corners make a line, and one a point.
@@ -65,8 +74,13 @@ zeros, so only the map can tell it from a dead trace.
 - Bytes are used only if the source's size, inode and times were unchanged after the read, and are
   added only to a copy whose map has that same version and layout. Before a map gains records, the
   source is opened again by name and checked once more.
-- A file under a copy's name is replaced only with `--refresh`, and never if it was found to have
-  no map, or arrived after sync found the name free. A copy that was found sound is never replaced.
+- A file under a copy's name is replaced only with `--refresh`, only if its source or layout has
+  changed, and only if its map recognized it, both at first and again before its removal. One that
+  arrives while the name is free is never replaced.
+- `sync` carries on with an interrupted copy only if its header, its trailer and each claimed record
+  is either not all zeros, or all zeros in the source too. That check writes nothing, and asks the
+  source only for bytes that are zeros in the copy. Both hold if neither file changes meanwhile.
+- `trim` never marks an interrupted copy as finished.
 - If `verify` passes a copy, every byte of its headers and of the records in its map equals the
   source's, provided that neither file changes meanwhile.
 - A map is read only after the lock on its folder was taken, and saved only after it was taken for
@@ -78,6 +92,7 @@ write, sync and punch. They cover one run, and not what a crash leaves for the n
 ## What's only tested
 - Parsing outlines and layouts, writing and parsing maps, and using the folders that you named.
 - Recognizing a copy that was edited or replaced. Only the check of its size is proved.
+- That resuming reads nothing from the source for a held record that's only partly zeros.
 - That the wait before a new copy's first read outlasts a tick of the source's clock, so that a
   later write shows. It's proved only that the wait comes first.
 - That a copy's mode gives nobody more access than its source's, and that the space which a failed
@@ -96,8 +111,13 @@ At run time, the program is kept from writing anywhere but the `--copies` folder
 - The copies' disk can punch holes, as ext4, XFS and Btrfs can. One that can't is refused.
 - A change to a source shows in its size, inode, mtime or ctime. A write that's already under way
   on another machine, or by another user, may not, and nor may one through a mapping on tmpfs.
-  `verify` compares the bytes themselves.
-- A hollow copy stays with its map. Without one, it would be accepted as a source.
-- An outside edit to a copy shows in its mtime or size. One that's made in place during a sync or
-  a trim, or after an interrupted one, is found only by `verify`. So is another file that takes the
-  copy's place with the same size and mtime.
+  A source on tmpfs is still accepted. `verify` compares the bytes themselves.
+- A hollow copy stays with its map. Without one it would pass for a source, which may have holes.
+- A finished copy is known by its size and mtime, so that `cp -a` can move it. Another file with the
+  same ones passes for it, and only `verify` can tell.
+- An interrupted copy is known by its size and inode. A change in place that leaves no header,
+  trailer or claimed record all zeros is found only by `verify`. If its source or layout has
+  changed, it can't be checked, and `--refresh` replaces it along with any such change.
+- You don't write to a copy while a sync or a trim works on it. A change in place may then be found
+  only by `verify`, and work that's saved just as a refresh removes the old copy is lost.
+- `trim` keeps no room in reserve. If something else has filled the disk, first free enough for a map.
