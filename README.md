@@ -120,4 +120,5 @@ At run time, the program is kept from writing anywhere but the `--copies` folder
   changed, it can't be checked, and `--refresh` replaces it along with any such change.
 - You don't write to a copy while a sync or a trim works on it. A change in place may then be found
   only by `verify`, and work that's saved just as a refresh removes the old copy is lost.
-- `trim` keeps no room in reserve. If something else has filled the disk, first free enough for a map.
+- `trim` keeps no room in reserve. If something else has filled the disk, first free enough for a
+  map.

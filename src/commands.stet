@@ -42,6 +42,10 @@ pub fn sync(
     coverage.was_loaded(folder, copied.layout.name)
   }
 
+  claim before hollow.create(_, _, _, replacing) {
+    last coverage.load returned found and found == replacing
+  }
+
   claim before io.Folder.remove(_, removed) {
     if removed == from.layout.name { refresh and not coverage.load returned none }
   }
