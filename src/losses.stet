@@ -5,13 +5,18 @@
 // zeros in the copy, but not in the source.
 import io
 import ./coverage { Coverage }
-import ./layout { Layout }
+import ./layout { Layout, Positive }
 import ./problem { Problem }
 import ./source { Source }
 import ./spans { Span }
 
 // Fails if the copy has lost a part.
-pub fn check(held: Coverage, copies: io.Folder, from: Source) {
+pub fn check(
+  held: Coverage,
+  copies: io.Folder,
+  from: Source,
+  piece_bytes: Positive = source.piece_bytes,
+) {
   claim never uses files except [files.read]
   claim if succeeds { are_ruled_out(held, copies, from) }
 
@@ -25,33 +30,39 @@ pub fn check(held: Coverage, copies: io.Folder, from: Source) {
   }
 
   file = held.open_copy(copies)
-  for header in held.layout.headers() { check_part(from, file, header) }
+  for header in held.layout.headers() { check_part(from, file, header, piece_bytes) }
   for at, records in held.records.spans {
     invariant every n: Int {
       if spans.covers(held.records.spans[..at], n) { is_record_kept(from, file, held.layout, n) }
     }
 
-    check_records(from, file, held.layout, records)
+    check_records(from, file, held.layout, records, piece_bytes)
   }
 }
 
-fn check_records(from: Source, file: io.File, described: Layout, records: Span) {
+fn check_records(
+  from: Source,
+  file: io.File,
+  described: Layout,
+  records: Span,
+  piece_bytes: Positive,
+) {
   claim if succeeds {
     every n in records.start..records.end { is_record_kept(from, file, described, n) }
   }
 
   claim before Source.read(_, asked) { is_blank_in(file, asked.start, asked.end) }
 
-  per_piece = source.piece_bytes.ceil_div(described.record_bytes)
+  per_piece = piece_bytes.ceil_div(described.record_bytes)
   var start = records.start
   while start < records.end {
     invariant every n in records.start..start { is_record_kept(from, file, described, n) }
 
     piece = Span { start, end: min(start + per_piece, records.end) }
     if piece.size() == 1 {
-      check_part(from, file, described.bytes_of(piece))
+      check_part(from, file, described.bytes_of(piece), piece_bytes)
     } else {
-      check_together(from, file, described, piece)
+      check_together(from, file, described, piece, piece_bytes)
     }
 
     start = piece.end
@@ -59,24 +70,30 @@ fn check_records(from: Source, file: io.File, described: Layout, records: Span) 
 }
 
 // Checks one part, which may be too large for memory.
-fn check_part(from: Source, file: io.File, bytes: Span) {
+fn check_part(from: Source, file: io.File, bytes: Span, piece_bytes: Positive) {
   claim if succeeds { is_kept(from, file, bytes.start, bytes.size()) }
   claim before Source.read(_, asked) { is_blank_in(file, asked.start, asked.end) }
 
-  for start in bytes.start..bytes.end by source.piece_bytes {
+  for start in bytes.start..bytes.end by piece_bytes {
     invariant is_blank_in(file, bytes.start, min(start, bytes.end))
 
-    size = min(source.piece_bytes, bytes.end - start)
+    size = min(piece_bytes, bytes.end - start)
     found = file.read_exact(start, size) else fail Problem.copy_altered
     if not is_blank(found) { return }
   }
 
-  confirm_blank(from, bytes)
+  confirm_blank(from, bytes, piece_bytes)
 }
 
 // Checks records with one read of the copy. It asks the source about each run of blank ones as a
 // whole, since a read may be a round trip.
-fn check_together(from: Source, file: io.File, described: Layout, records: Span) {
+fn check_together(
+  from: Source,
+  file: io.File,
+  described: Layout,
+  records: Span,
+  piece_bytes: Positive,
+) {
   claim if succeeds {
     every n in records.start..records.end { is_record_kept(from, file, described, n) }
   }
@@ -94,21 +111,25 @@ fn check_together(from: Source, file: io.File, described: Layout, records: Span)
     at = described.offset_of(record) - bytes.start
     if is_blank(found[at..at + described.record_bytes]) { continue }
     prove is_record_kept(from, file, described, record)
-    confirm_blank(from, described.bytes_of(Span { start: first_blank, end: record }))
+    confirm_blank(from, described.bytes_of(Span { start: first_blank, end: record }), piece_bytes)
     prove every n in first_blank..record { is_record_kept(from, file, described, n) }
     first_blank = record + 1
   }
 
-  confirm_blank(from, described.bytes_of(Span { start: first_blank, end: records.end }))
+  confirm_blank(
+    from,
+    described.bytes_of(Span { start: first_blank, end: records.end }),
+    piece_bytes,
+  )
 }
 
-fn confirm_blank(from: Source, bytes: Span) {
+fn confirm_blank(from: Source, bytes: Span, piece_bytes: Positive) {
   claim every original: List<u8> {
     if succeeds and from.holds(original) { are_zeros(original, bytes.start, bytes.end) }
   }
 
-  for start in bytes.start..bytes.end by source.piece_bytes {
-    piece = Span { start, end: min(start + source.piece_bytes, bytes.end) }
+  for start in bytes.start..bytes.end by piece_bytes {
+    piece = Span { start, end: min(start + piece_bytes, bytes.end) }
     if not is_blank(from.read(piece)) { fail Problem.part_lost }
   }
 }

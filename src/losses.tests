@@ -31,8 +31,10 @@ fn interrupted_copy(from: Source, copies: io.Folder) -> Coverage {
   update.map
 }
 
+const small_piece = 16
+
 // Records that share one piece, that spill into a second, and that each take two.
-const part_sizes: [Size; 3] = [3, source.piece_bytes / 3 + 1, source.piece_bytes + 1]
+const part_sizes: [Size; 3] = [3, small_piece / 3 + 1, small_piece + 1]
 
 fn bytes_read() -> Int {
   Disk.read_at.calls.sum(call => if call.result is :ok(count) { count } else { 0 })
@@ -46,7 +48,7 @@ test "a check reads the copy once, and of the source only the parts that are all
   held = interrupted_copy(from, copies)
 
   earlier = bytes_read()
-  check(held, copies, from)
+  check(held, copies, from, small_piece)
   expect bytes_read() - earlier == (5 + ends.count(end => end == 0)) * part_bytes
 }
 
@@ -59,5 +61,5 @@ test "a part is lost even if only its last byte wasn't zero" {
   held = interrupted_copy(from, copies)
 
   copies.open_to_write("a").write_at((part + 1) * part_bytes - 1, [0])
-  expect check(held, copies, from) fails Problem.part_lost
+  expect check(held, copies, from, small_piece) fails Problem.part_lost
 }
