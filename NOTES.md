@@ -12,6 +12,11 @@ None.
 5. My sources, and any file that has no coverage map, are never changed.
 6. No command, with any flag, changes a file that its map doesn't recognize.
 7. A sync never finishes an interrupted copy that has lost a record.
+8. A place selects exactly the nodes in it or within its distance, however the file is numbered,
+   sorted or turned.
+9. Changing ties never frees, or fetches again, a record that I hold and still want.
+10. Places that miss every file with ties change no copy, and no place changes the copy of a file
+    that has no ties.
 
 ## Other rules
 - A source is refused if its size doesn't match its layout, if it's a symbolic link, if it has a
@@ -25,7 +30,13 @@ None.
   one with a sync first, or its map won't recognize it.
 - A file that fails doesn't stop the others. `sync` leaves alone the copies that its layout doesn't
   list, and the other commands work on every copy in the folder.
-- An outline may reach past the grid. One that misses it, or has no polygons, leaves only headers.
+- An outline may reach past the grid. Polygons that miss it, or empty lists, leave only headers.
+- A distance is rounded before its sign is checked, so -0.004 is 0. Ties are rounded before they're
+  checked for a straight line. A number may have an exponent, and no field may be null.
+- For `sync`, places that select a node of any file in the layout don't miss, even if that file is
+  then refused, as for a missing source.
+- A sync saves the new ties before it frees anything by them. So if it stops after that, `trim`
+  uses the new ones. A sync that refuses a file leaves its old ones.
 - Corners are whole line numbers. A polygon that crosses itself is filled by the even-odd rule.
 - Runs on one folder of copies take turns. `status` and `verify` wait for a sync, but not each other.
 - Progress is saved every 256 MiB. Freeing records needs enough room to save the map first.
