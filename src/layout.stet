@@ -1,6 +1,8 @@
 // Layout descriptions, which say where each record of a file is, on the grid and in the file.
+import format
 import json { Json }
 import ./spans { Span, SpanSet }
+import ./ties { Ties }
 
 // The files that are kept beside a copy have its name and one of these.
 pub const map_suffix = ".coverage.json"
@@ -153,8 +155,18 @@ pub fn Layout.unused_bytes(self, kept: SpanSet) -> List<Span> {
   holes
 }
 
-data Survey is Json { files: List<Layout> }
-  where Set.of(files.map(file => file.name)).size == files.size, "lists a file twice"
+// A file's ties are kept out of its Layout, since they can change without moving any record.
+pub data SurveyFile { layout: Layout, ties: Ties? }
+
+data Entry { layout: format.Flat<Layout>, ties: Ties? }
+
+Entry is Json { null_is_none = false }
+
+data Survey is Json { files: List<Entry> }
+  where Set.of(files.map(file => file.layout.value.name)).size == files.size, "lists a file twice"
 
 // Reads a layout file. A misspelled field is refused, since its default would misplace records.
-pub fn parse(text: [u8]) -> List<Layout> { json.decode_strict<Survey>(text).files }
+pub fn parse(text: [u8]) -> List<SurveyFile> {
+  entries = json.decode_strict<Survey>(text).files
+  entries.map(listed => SurveyFile { layout: listed.layout.value, ties: listed.ties })
+}

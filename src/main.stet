@@ -10,7 +10,7 @@ import ./commands
 import ./coverage { Coverage }
 import ./holes { Holes }
 import ./hollow { Update }
-import ./layout { Layout }
+import ./layout { Layout, SurveyFile }
 import ./outline
 import ./problem { Problem }
 import ./report
@@ -186,17 +186,17 @@ fn run_sync(options: Sync) -> u8 {
   for at, file in files {
     invariant exit_code != 0 or every earlier in files[..at] { was_synced(earlier) }
 
-    exit_code |= handle_file(file.name, () => {
-      from = Source.open(survey, file)
-      report.change(commands.sync(from, copies, grant, area.select(file), options.refresh))
+    exit_code |= handle_file(file.layout.name, () => {
+      from = Source.open(survey, file.layout)
+      report.change(commands.sync(from, copies, grant, area.select(file.layout), options.refresh))
     })
   }
 
   exit_code
 }
 
-spec fn was_synced(file: Layout) -> Bool {
-  any commands.sync returned change { change.map.layout == file }
+spec fn was_synced(file: SurveyFile) -> Bool {
+  any commands.sync returned change { change.map.layout == file.layout }
 }
 
 fn run_trim(options: Trim) -> u8 {

@@ -1,0 +1,36 @@
+// Ties, which place a grid on the ground.
+import big { Integer }
+import ./length { Length }
+import ./vector { Vector }
+
+pub data Tie { inline: Int, crossline: Int, east: Length, north: Length }
+
+fn Tie.lines(self) -> Vector { Vector.of(@inline, @crossline) }
+
+fn Tie.ground(self) -> Vector { Vector.of(@east.hundredths, @north.hundredths) }
+
+pub type Ties = [Tie; 3] where is_triangle(it), "can't be in one straight line"
+
+fn is_triangle(tied: [Tie; 3]) -> Bool {
+  [a, b, c] = tied
+  not scale(tied).is_zero() and not twice_area(a.ground(), b.ground(), c.ground()).is_zero()
+}
+
+// It's negative if the corners run clockwise.
+fn twice_area(a: Vector, b: Vector, c: Vector) -> Integer { b.minus(a).cross(c.minus(a)) }
+
+// A node's coordinates, in hundredths, are fractions with this denominator. It may be negative.
+pub fn scale(tied: [Tie; 3]) -> Integer {
+  [a, b, c] = tied
+  twice_area(a.lines(), b.lines(), c.lines())
+}
+
+// Where two lines meet on the ground, in hundredths, times the scale.
+pub fn position(tied: Ties, inline: Int, crossline: Int) -> Vector {
+  [a, b, c] = tied
+  node = Vector.of(inline, crossline)
+  from_a = a.ground().times(twice_area(node, b.lines(), c.lines()))
+  from_b = b.ground().times(twice_area(a.lines(), node, c.lines()))
+  from_c = c.ground().times(twice_area(a.lines(), b.lines(), node))
+  from_a.plus(from_b).plus(from_c)
+}
