@@ -7,17 +7,19 @@ import ./losses
 import ./problem { Problem }
 import ./source { Source }
 import ./spans { Span, SpanSet }
+import ./ties { Ties }
 
 // A copy's map after a command, and the records that it started from.
 pub data Change { had: SpanSet, map: Coverage }
 
-// Makes the copy of `from` hold the wanted records.
+// Makes the copy of `from` hold the wanted records, and leaves the ties with it.
 pub fn sync(
   from: Source,
   copies: io.Folder,
   grant: grants.Writable,
   wanted: SpanSet,
   refresh: Bool,
+  tied: Ties? = none,
 ) -> Change {
   claim if succeeds {
     result.map.is_copy_of(from) and every n: Int { result.map.records.has(n) == wanted.has(n) }
@@ -82,9 +84,10 @@ pub fn sync(
     some(_) => fail Problem.layout_changed
   }
 
-  if is_up_to_date(held, wanted) { return Change { had: wanted, map: held } }
+  if is_up_to_date(held, wanted) and held.ties == tied { return Change { had: wanted, map: held } }
 
-  var update = Update.begin(copies, grant, held, wanted)
+  // The ties go into the first map, or a trim after an interruption would free what they select.
+  var update = Update.begin(copies, grant, Coverage { ..held, ties: tied }, wanted)
   update.grow(grant, from, wanted)
   Change { had: held.records, map: update.finish() }
 }

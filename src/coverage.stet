@@ -7,6 +7,7 @@ import ./layout { Layout }
 import ./problem { Problem }
 import ./source { Source, Version }
 import ./spans { SpanSet }
+import ./ties { Ties }
 
 // Ties a map to the file that it describes, so that it doesn't vouch for one that took its place.
 pub type Stamp =
@@ -14,7 +15,13 @@ pub type Stamp =
   // While a copy is being updated its time keeps moving, so only its identity can be checked.
   | updating(inode: Int, created: Int?)
 
-pub data Coverage { layout: Layout, source: Version, stamp: Stamp, records: SpanSet }
+pub data Coverage {
+  layout: Layout,
+  source: Version,
+  stamp: Stamp,
+  records: SpanSet,
+  ties: Ties? = none,  // those of the last sync, for trim to use
+}
 
 pub Coverage is Json { is_saved = true }
 

@@ -83,6 +83,10 @@ test "a map doesn't vouch for a copy of another size, even if its time was put b
   expect load(folder, "a") fails Problem.copy_altered
 }
 
+const saved_ties = `,"ties":[{"inline":0,"crossline":0,"east":431250.50,"north":-0.01},`
+  + `{"inline":9,"crossline":0,"east":0.00,"north":100000000.00},`
+  + `{"inline":0,"crossline":-9,"east":1.00,"north":2.00}]`
+
 test "a map keeps the format that's already on users' disks" {
   stamp = each(`{"finished":"1799357663020808002"}`, `{"updating":[5,17]}`)
   sample = `{"layout":{"name":"a","header_bytes":3600,"record_bytes":124,"trailer_bytes":0,`
@@ -90,7 +94,9 @@ test "a map keeps the format that's already on users' disks" {
     + `"sorted_by":"inline"},"source":{"size":2483600,"inode":9978104,`
     + `"modified":"13569465600000000000","changed":"1799357662985830607"},"stamp":`
     + stamp
-    + `,"records":{"spans":[{"start":10000,"end":20000}]}}`
+    + `,"records":{"spans":[{"start":10000,"end":20000}]}`
+    + each("", saved_ties)
+    + "}"
 
   expect json.encode(json.decode_saved<Coverage>(sample)) == sample
 }

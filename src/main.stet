@@ -188,7 +188,8 @@ fn run_sync(options: Sync) -> u8 {
 
     exit_code |= handle_file(file.layout.name, () => {
       from = Source.open(survey, file.layout)
-      report.change(commands.sync(from, copies, grant, area.select(file.layout), options.refresh))
+      wanted = area.select(file.layout)
+      report.change(commands.sync(from, copies, grant, wanted, options.refresh, file.ties))
     })
   }
 

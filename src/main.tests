@@ -318,6 +318,55 @@ test "trim shrinks a copy with no source at hand" with scenarios {
   })
 }
 
+// The entry, with ties that put a node as far east as its crossline's number. Inline 1 is at
+// `north`, and each of the others is 100 further.
+fn tied_entry(north: Int) -> Text {
+  ties = [(1, 0), (2, 0), (1, 7)].map(((inline, crossline)) => {
+    "\{\"inline\":{inline},\"crossline\":{crossline},"
+      + "\"east\":{crossline},\"north\":{north + (inline - 1) * 100}}"
+  })
+
+  entry.replace(`"name"`, "\"ties\":[{ties.join(",")}],\"name\"")
+}
+
+// Where the ties in the map put inline 1.
+fn saved_north() -> Int? {
+  map = json.parse(try read_file("copies/a.coverage.json"))
+  map.at("ties").item(0).at("north").as_float()?.to_int()
+}
+
+test "ties are added, corrected and removed without fetching or freeing" with scenarios {
+  with_survey(() => {
+    _ = output_of("{sync} west")
+    flag = each("", "--refresh")
+    for north in [some(100), some(200), none] {
+      write_file("layout", layout_of(north.map(tied_entry) else entry))
+      expect output_of("{sync} west {flag}")
+        == "a: holds 4 of 12 records; fetched 0 (0 B), freed 0 (0 B)\n"
+      expect saved_north() == north
+      expect output_of(verify) == "a: holds 4 of 12 records; matches the source\n"
+    }
+  })
+}
+
+test "an interrupted copy is still checked, and carried on with, if its ties change"
+    with scenarios {
+  with_survey(() => {
+    _ = output_of("{sync} west")
+    main_host().run_function(() => interrupt_a_trim() catch _ { panic("can't begin the trim") })
+    write_file("layout", layout_of(tied_entry(100)))
+    command = "{sync} west {each("", "--refresh")}"
+
+    edit_copy(3, "\0\0")
+    untouched = copy_and_map()
+    expect run_command(command) == refusal(lost) and copy_and_map() == untouched
+
+    edit_copy(3, "aa")
+    expect output_of(command) == "a: holds 4 of 12 records; fetched 2 (4 B), freed 0 (0 B)\n"
+    expect saved_north() == 100
+  })
+}
+
 // Changes a byte of the copy as a failing disk would, with no change to the file's time.
 fn decay(offset: Size) {
   time = io.open("copies/a").stat().modified
