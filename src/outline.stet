@@ -4,6 +4,7 @@ part proofs/outline
 import json { Json }
 import ./geometry { Offset }
 import ./layout { Layout }
+import ./parity { between_pairs, count_up_to }
 import ./spans { Span, SpanSet }
 
 // An inline number and a crossline number.
@@ -116,25 +117,6 @@ fn select_polygon(polygon: Polygon, file: Layout) -> List<Span> {
   prove not is_on_grid(file, 1 << 56)
     and count_up_to(marks.crossings, 1 << 56) == marks.crossings.size
   marks.touched + between_pairs(marks.crossings)
-}
-
-// Each row is crossed an even number of times, so the crossings enter and leave by turns.
-fn between_pairs(crossings: [Size]) -> List<Span> {
-  require crossings.size % 2 == 0
-  claim every n: Size {
-    spans.covers(result, n) == (count_up_to(crossings, n) % 2 == 1)
-  }
-
-  rising = crossings.sorted()
-  inside = rising.chunks(2).map(pair => Span { start: pair[0], end: pair[1] })
-
-  prove every n: Size {
-    spans.covers(inside, n) == (count_up_to(crossings, n) % 2 == 1)
-  } by {
-    odd_counts_are_inside(rising, inside, n)
-  }
-
-  inside
 }
 
 fn Marks.add_edge(edit self, low: Point, high: Point, file: Layout) {

@@ -42,35 +42,3 @@ proof fn grid_agrees_with_lines(polygon: [Corner], file: Layout, record: Size) {
     },
   )
 }
-
-spec fn count_up_to(crossings: [Size], record: Int) -> Int {
-  crossings.count(crossing => crossing <= record)
-}
-
-// The crossings up to n are the first ones in the list.
-proof fn count_splits(rising: [Size], n: Int) {
-  require every j in 0..rising.size {
-    every i in 0..j { rising[i] <= rising[j] }
-  }
-
-  claim 0 <= count_up_to(rising, n) <= rising.size
-  claim every i, crossing in rising { (crossing <= n) == (i < count_up_to(rising, n)) }
-
-  if rising.size > 0 { count_splits(rising[..rising.size - 1], n) }
-}
-
-proof fn odd_counts_are_inside(rising: [Size], inside: [Span], n: Int) {
-  require every j in 0..rising.size {
-    every i in 0..j { rising[i] <= rising[j] }
-  }
-
-  require inside.size * 2 == rising.size
-  require every i, span in inside {
-    span.start == rising[2 * i] and span.end == rising[2 * i + 1]
-  }
-
-  claim spans.covers(inside, n) == (count_up_to(rising, n) % 2 == 1)
-
-  count_splits(rising, n)
-  if count_up_to(rising, n) % 2 == 1 { prove inside[count_up_to(rising, n) / 2].has(n) }
-}
