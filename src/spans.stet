@@ -8,6 +8,10 @@ pub spec fn Span.has(self, n: Int) -> Bool { @start <= n < @end }
 
 pub fn Span.size(self) -> Int { @end - @start }
 
+pub fn Span.overlap(self, other: Span) -> Span {
+  Span { start: max(@start, other.start), end: min(@end, other.end) }
+}
+
 pub spec fn covers(spans: [Span], n: Int) -> Bool {
   any span in spans { span.has(n) }
 }
