@@ -20,3 +20,9 @@ pub fn Vector.times(self, factor: Integer) -> Vector {
 }
 
 pub fn Vector.cross(self, other: Vector) -> Integer { @x.mul(other.y).sub(other.x.mul(@y)) }
+
+pub fn Vector.dot(self, other: Vector) -> Integer { @x.mul(other.x).add(@y.mul(other.y)) }
+
+pub fn Vector.squared_length(self) -> Integer { @dot(self) }
+
+pub fn Vector.turned_left(self) -> Vector { Vector { x: @y.neg(), y: @x } }
