@@ -84,6 +84,19 @@ pub fn Grid.strip(self, a: Vector, b: Vector, reach: Integer) -> Shape {
   }
 }
 
+// In each row that the line from a to b crosses, the nodes at or past the crossing.
+pub fn Grid.shadow(self, a: Vector, b: Vector) -> Shape {
+  if @level(a).compare(@level(b)) <= 0 { @rising_shadow(a, b) } else { @rising_shadow(b, a) }
+}
+
+// Leaving out the high end counts a corner once if the outline passes through its row there.
+fn Grid.rising_shadow(self, low: Vector, high: Vector) -> Shape {
+  Shape {
+    rows: @rows_between(@level(low), @level(high).sub_int(1)),
+    region: :bounded_by([@half_plane(high.minus(low).turned_left(), low, Integer.from_int(0))]),
+  }
+}
+
 // The columns that a shape covers in one of its rows.
 pub fn Grid.columns_in(self, shape: Shape, row: Size) -> Span {
   match shape.region {

@@ -24,6 +24,11 @@ pub fn between_pairs(crossings: [Size]) -> List<Span> {
   inside
 }
 
+// The numbers that are in an odd number of these spans, none of which is empty.
+pub fn oddly_covered(layers: [Span]) -> List<Span> {
+  between_pairs(layers.map(span => span.start) + layers.map(span => span.end))
+}
+
 // The crossings up to n are the first ones in the list.
 proof fn count_splits(rising: [Size], n: Int) {
   require every j in 0..rising.size {

@@ -3,6 +3,7 @@ import json { Json }
 import ./grid { Grid, Shape }
 import ./layout { Layout }
 import ./length { Length }
+import ./parity
 import ./spans { Span, SpanSet }
 import ./ties { Ties }
 import ./vector { Vector }
@@ -10,10 +11,13 @@ import ./vector { Vector }
 // Each is an easting and a northing.
 pub type Points = List<[Length; 2]> where it.size > 0, "needs a point"
 
-pub data Place { path: Points, within: Length = Length { hundredths: 0 } }
-  where within.hundredths >= 0, "within can't be negative"
+pub data Place { path: Points?, area: Points?, within: Length = Length { hundredths: 0 } }
+  where (path is none) != (area is none), "needs either a path or an area",
+    within.hundredths >= 0, "within can't be negative"
 
-pub Place is Json
+pub Place is Json { null_is_none = false }
+
+fn Place.points(self) -> Points { @path else @area else panic("a place has one or the other") }
 
 pub fn Place.select(self, file: Layout, tied: Ties) -> List<Span> {
   nodes = Grid.of(file, tied)
@@ -32,24 +36,31 @@ pub fn Place.select(self, file: Layout, tied: Ties) -> List<Span> {
 }
 
 // A place, as shapes on one grid.
-type Footprint { near: List<Shape> = [] }
+type Footprint {
+  near: List<Shape>,          // these cover the nodes that are within its distance
+  shadows: List<Shape> = [],  // a node is inside an area if it's in an odd number of these
+}
 
 fn Place.footprint(self, nodes: Grid, tied: Ties) -> Footprint {
   scale = ties.scale(tied)
   reach = scale.mul_int(@within.hundredths)
-  corners = @path.map(point => Vector.of(point[0].hundredths, point[1].hundredths).times(scale))
+  corners = @points().map(point => Vector.of(point[0].hundredths, point[1].hundredths).times(scale))
   var footprint = Footprint { near: corners.map(corner => nodes.disc(corner, reach)) }
-  for i in 0..corners.size - 1 {
-    footprint.near.push(nodes.strip(corners[i], corners[i + 1], reach))
+  for i in 0..corners.size - Int(@area is none) {
+    (from, to) = (corners[i], corners[(i + 1) % corners.size])
+    footprint.near.push(nodes.strip(from, to, reach))
+    if @area is not none { footprint.shadows.push(nodes.shadow(from, to)) }
   }
 
   footprint
 }
 
-fn Footprint.rows(self) -> SpanSet { SpanSet.of(@near.map(shape => shape.rows)) }
+fn Footprint.rows(self) -> SpanSet {
+  SpanSet.of(@near.map(shape => shape.rows) + @shadows.map(shape => shape.rows))
+}
 
 fn Footprint.columns_in(self, nodes: Grid, row: Size) -> SpanSet {
-  SpanSet.of(stretches(@near, nodes, row))
+  SpanSet.of(stretches(@near, nodes, row) + parity.oddly_covered(stretches(@shadows, nodes, row)))
 }
 
 fn stretches(shapes: [Shape], nodes: Grid, row: Size) -> List<Span> {

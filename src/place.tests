@@ -37,6 +37,21 @@ test "a path's last point isn't joined to its first" {
   expect drawn(`{"path":[[0,3],[37,3],[37,40]],"within":3}`) == "####. ....# ....# ....# ....#"
 }
 
+test "an area selects its inside by the even-odd rule, and what's near an edge" {
+  diamond = `{"area":[[20,0],[40,20],[20,40],[0,20]],"within":0}`
+  expect drawn(diamond) == "..#.. .###. ##### .###. ..#.."
+  expect drawn(diamond.replace(":0", ":7.07")) == "..#.. .###. ##### .###. ..#.."
+  expect drawn(diamond.replace(":0", ":7.08")) == ".###. ##### ##### ##### .###."
+  expect drawn(diamond.replace("]]", "],[20,0],[40,20],[20,40],[0,20]]"))
+    == "..#.. .#.#. #...# .#.#. ..#.."
+}
+
+test "an area may be a point or a line, or hold the whole grid" {
+  expect drawn(`{"area":[[20,10]]}`) == "..... ..#.. ..... ..... ....."
+  expect drawn(`{"area":[[0,0],[20,40]]}`) == "#.... ..... .#... ..... ..#.."
+  expect drawn(`{"area":[[-1e8,-1e8],[1e8,-1e8],[0,1e8]]}`) == "##### ##### ##### ##### #####"
+}
+
 test "the largest places and ties are still exact" {
   corridor = `{"path":[[-75000000,-100000000],[75000000,100000000]],"within":2}`
   expect drawn(corridor) == "#.... .#... ..... ..#.. ...#."
@@ -52,6 +67,9 @@ test "a malformed place is refused" {
   malformed = each(
     `{}`,
     `{"path":[]}`,
+    `{"area":[]}`,
+    `{"path":[[1,2]],"area":[[1,2]]}`,
+    `{"path":null,"area":[[1,2]]}`,
     `{"path":[[1]]}`,
     `{"path":[[1,2,3]]}`,
     `{"path":[[1,100000000.01]]}`,
@@ -73,12 +91,16 @@ fn is_within(a: (Int, Int), b: (Int, Int), distance: Int) -> Bool {
   (a.0 * whole + dx * share).pow(2) + (a.1 * whole + dy * share).pow(2) <= (distance * whole).pow(2)
 }
 
-fn is_selected(points: [(Int, Int)], distance: Int) -> Bool {
+// Its ray runs north, however the grid lies.
+fn is_selected(points: [(Int, Int)], distance: Int, is_area: Bool) -> Bool {
+  var is_inside = false
   for i, a in points {
-    if is_within(a, points.get(i + 1) else a, distance) { return true }
+    b = points.get(i + 1) else if is_area { points[0] } else { a }
+    if is_within(a, b, distance) { return true }
+    if (a.0 > 0) != (b.0 > 0) and (a.1 * b.0 > a.0 * b.1) == (b.0 > 0) { is_inside = not is_inside }
   }
 
-  false
+  is_area and is_inside
 }
 
 type Near = Int where -9 <= it <= 9
@@ -108,6 +130,7 @@ test "the selection matches a test of each node, however the file is numbered, s
   first: (Near, Near),
   rest: List<(Near, Near)>,
   within: Distance,
+  is_area: Bool,
   axes: [SmallAxis; 2],
   sorted_by: Direction,
   lie: Lie,
@@ -120,12 +143,19 @@ test "the selection matches a test of each node, however the file is numbered, s
       node = lie.at(inlines.number_at(i), crosslines.number_at(x))
       seen = points.map(((east, north)) => (east * lie.lines - node.0, north * lie.lines - node.1))
       n = if sorted_by is :inline { i * crosslines.count() + x } else { x * inlines.count() + i }
-      if is_selected(seen, within * lie.lines) { expected.push(Span { start: n, end: n + 1 }) }
+      if is_selected(seen, within * lie.lines, is_area) {
+        expected.push(Span { start: n, end: n + 1 })
+      }
     }
   }
 
   corners: Points = points.map(((east, north)) => [length_of(east), length_of(north)])
-  chosen = Place { path: corners, within: length_of(within) }
+  chosen = Place {
+    path: if is_area { none } else { corners },
+    area: if is_area { corners } else { none },
+    within: length_of(within),
+  }
+
   tied: Ties = [lie.tie_at(7, 1), lie.tie_at(-2, 3), lie.tie_at(1, each(-4, 9))]
   selected = chosen.select(file_of(inlines, crosslines, sorted_by), tied)
   expect SpanSet.of(selected) == SpanSet.of(expected)
