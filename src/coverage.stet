@@ -3,7 +3,7 @@ import io
 import json { Json }
 import system { FileTime }
 import unix { FileInfo }
-import ./layout { Layout }
+import ./layout { Layout, SurveyFile }
 import ./problem { Problem }
 import ./source { Source, Version }
 import ./spans { SpanSet }
@@ -24,6 +24,8 @@ pub data Coverage {
 }
 
 pub Coverage is Json { is_saved = true }
+
+pub fn Coverage.survey_file(self) -> SurveyFile { SurveyFile { layout: @layout, ties: @ties } }
 
 // Whether records from this source can join the ones that the copy has.
 pub fn Coverage.is_copy_of(self, from: Source) -> Bool {

@@ -1,4 +1,4 @@
-// What it means for a polygon to hold a point. Only claims use this.
+// What it means for a polygon to hold a point, or a line to be near one. Only claims use this.
 part proofs/geometry
 
 // Where a corner is, as seen from the point in question. So that point is the origin.
@@ -42,4 +42,34 @@ pub spec fn touches_origin(a: Offset, b: Offset) -> Bool {
 // The ray runs from the origin toward lower x. A corner that's level with it counts as below it.
 pub spec fn crosses_ray(a: Offset, b: Offset) -> Bool {
   (a.y <= 0 < b.y and cross_product(a, b) <= 0) or (b.y <= 0 < a.y and cross_product(b, a) <= 0)
+}
+
+pub spec fn Offset.plus(self, other: Offset) -> Offset {
+  Offset { x: @x + other.x, y: @y + other.y }
+}
+
+pub spec fn Offset.minus(self, other: Offset) -> Offset {
+  Offset { x: @x - other.x, y: @y - other.y }
+}
+
+pub spec fn Offset.times(self, factor: Int) -> Offset { Offset { x: @x * factor, y: @y * factor } }
+
+pub spec fn dot_product(a: Offset, b: Offset) -> Int { a.x * b.x + a.y * b.y }
+
+// Whether the origin is within reach of a corner, or of one of the first `edges` edges.
+pub spec fn reaches_origin(corners: [Offset], edges: Int, reach: Int) -> Bool {
+  any corner in corners { is_near(corner, reach) } or any i in 0..edges {
+    passes_near(corner_at(corners, i), corner_at(corners, i + 1), reach)
+  }
+}
+
+pub spec fn is_near(point: Offset, reach: Int) -> Bool {
+  dot_product(point, point) <= reach * reach
+}
+
+// Whether the line through a and b comes nearest to the origin between them, and within reach.
+pub spec fn passes_near(a: Offset, b: Offset, reach: Int) -> Bool {
+  edge = b.minus(a)
+  dot_product(a, edge) < 0 < dot_product(b, edge)
+    and cross_product(a, b) * cross_product(a, b) <= reach * reach * dot_product(edge, edge)
 }

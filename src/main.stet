@@ -10,7 +10,7 @@ import ./commands
 import ./coverage { Coverage }
 import ./holes { Holes }
 import ./hollow { Update }
-import ./layout { Layout, SurveyFile }
+import ./layout { SurveyFile }
 import ./outline
 import ./problem { Problem }
 import ./report
@@ -18,21 +18,22 @@ import ./source { Source }
 import ./spans { SpanSet }
 
 // The records that are asked for are those that the outline on the command line selects.
-claim before commands.sync(from, _, _, wanted, refresh) {
+claim before commands.sync(from, _, _, wanted, refresh, tied) {
   any cli.read<Command> returned :sync(options) {
-    is_outlined(options.outline, from.layout, wanted) and refresh == options.refresh
+    is_outlined(options.outline, SurveyFile { layout: from.layout, ties: tied }, wanted)
+      and refresh == options.refresh
   }
 }
 
 claim before commands.trim(held, _, _, wanted) {
   any cli.read<Command> returned :trim(options) {
-    is_outlined(options.outline, held.layout, wanted)
+    is_outlined(options.outline, held.survey_file(), wanted)
       and last coverage.load returned loaded
       and loaded == held
   }
 }
 
-spec fn is_outlined(given: cli.File, file: Layout, wanted: SpanSet) -> Bool {
+spec fn is_outlined(given: cli.File, file: SurveyFile, wanted: SpanSet) -> Bool {
   any outline.parse(text) returned area {
     was_read(given, text) and every n: Int { wanted.has(n) == area.selects(file, n) }
   }
@@ -187,8 +188,8 @@ fn run_sync(options: Sync) -> u8 {
     invariant exit_code != 0 or every earlier in files[..at] { was_synced(earlier) }
 
     exit_code |= handle_file(file.layout.name, () => {
+      wanted = area.select(file)
       from = Source.open(survey, file.layout)
-      wanted = area.select(file.layout)
       report.change(commands.sync(from, copies, grant, wanted, options.refresh, file.ties))
     })
   }
@@ -207,7 +208,7 @@ fn run_trim(options: Trim) -> u8 {
   _lock = lock(copies, shared: false)
   handle_copies(
     copies,
-    map => report.change(commands.trim(map, copies, grant, area.select(map.layout))),
+    map => report.change(commands.trim(map, copies, grant, area.select(map.survey_file()))),
   )
 }
 

@@ -367,6 +367,39 @@ test "an interrupted copy is still checked, and carried on with, if its ties cha
   })
 }
 
+fn well(east: Int, north: Int, within: Int) -> Text {
+  "\{\"places\":[\{\"path\":[[{east},{north}]],\"within\":{within}}]}"
+}
+
+test "a copy has no ties until a sync gives it some, and then trim uses those" with scenarios {
+  with_survey(() => {
+    _ = output_of("{sync} west")
+    write_file("well", well(30, 200, 10))
+    write_file("layout", layout_of(tied_entry(100)))
+    expect is_refused("{trim} well", "no ties")
+
+    _ = output_of("{sync} west")
+    remove_file("layout")
+    remove_file("survey/a")
+    expect output_of("{trim} well") == "a: holds 1 of 12 records; fetched 0 (0 B), freed 3 (6 B)\n"
+    expect shown() == "HHH..........ff............T" and saved_north() == 100
+  })
+}
+
+test "a place never makes or changes the copy of a file with no ties" with scenarios {
+  with_survey(() => {
+    write_file("well", well(30, 200, 10))
+    write_file("layout", layout_of(tied_entry(100)))
+    if each(true, false) { _ = output_of("{sync} well") }
+    if each(true, false) { write_file("survey/a", revised) }
+    write_file("layout", layout_of(entry))
+
+    untouched = copy_and_map()
+    expect is_refused("{sync} well {each("", "--refresh")}", "no ties")
+    expect copy_and_map() == untouched
+  })
+}
+
 // Changes a byte of the copy as a failing disk would, with no change to the file's time.
 fn decay(offset: Size) {
   time = io.open("copies/a").stat().modified

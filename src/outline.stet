@@ -3,8 +3,10 @@ part proofs/outline
 
 import json { Json }
 import ./geometry { Offset }
-import ./layout { Layout }
+import ./layout { Layout, SurveyFile }
 import ./parity { between_pairs, count_up_to }
+import ./place { Place }
+import ./problem { Problem }
 import ./spans { Span, SpanSet }
 
 // An inline number and a crossline number.
@@ -13,14 +15,44 @@ pub type Corner = [i32; 2]
 // Its last corner is joined to its first. With two corners it's a line, and with one a point.
 pub type Polygon = List<Corner> where it.size > 0, "needs a corner"
 
-pub data Outline { polygons: List<Polygon> }
+pub data Outline { polygons: List<Polygon>, places: List<Place> = [] }
 
-pub Outline is Json
+// One list may be left out, but not both, since that would empty the copies.
+data Written { polygons: List<Polygon>?, places: List<Place>? }
+  where polygons is not none or places is not none, "needs polygons or places"
 
-pub fn parse(text: [u8]) -> Outline { json.decode_strict<Outline>(text) }
+Written is Json { null_is_none = false }
+
+pub fn parse(text: [u8]) -> Outline {
+  written = json.decode_strict<Written>(text)
+  Outline { polygons: written.polygons else [], places: written.places else [] }
+}
+
+pub spec fn Outline.selects(self, file: SurveyFile, record: Int) -> Bool {
+  @polygons_select(file.layout, record) or @places_select(file, record)
+}
+
+pub spec fn Outline.places_select(self, file: SurveyFile, record: Int) -> Bool {
+  file.ties is some(tied) and any chosen in @places { chosen.selects(file.layout, tied, record) }
+}
+
+pub fn Outline.select(self, file: SurveyFile) -> SpanSet {
+  claim fails == (@places.size > 0 and file.ties is none)
+  claim if succeeds {
+    every n: Int { result.has(n) == @selects(file, n) }
+  }
+
+  if @places.is_empty() { return @select_polygons(file.layout) }
+
+  tied = file.ties else fail Problem.no_ties
+  var placed = List<Span>()
+  for chosen in @places { placed.append(chosen.select(file.layout, tied)) }
+
+  @select_polygons(file.layout).union(SpanSet.of(placed))
+}
 
 // Whether the file has this record, and its node is inside any of the polygons or on an edge.
-pub spec fn Outline.selects(self, file: Layout, record: Int) -> Bool {
+spec fn Outline.polygons_select(self, file: Layout, record: Int) -> Bool {
   any polygon in @polygons { holds_record(polygon, file, record) }
 }
 
@@ -35,8 +67,8 @@ spec fn offsets_from(polygon: [Corner], inline: Int, crossline: Int) -> [Offset]
   polygon.map(corner => Offset { y: corner[0] - inline, x: corner[1] - crossline })
 }
 
-pub fn Outline.select(self, file: Layout) -> SpanSet {
-  claim every n: Int { result.has(n) == @selects(file, n) }
+fn Outline.select_polygons(self, file: Layout) -> SpanSet {
+  claim every n: Int { result.has(n) == @polygons_select(file, n) }
   claim never panics
 
   var selected = List<Span>()

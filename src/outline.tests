@@ -1,7 +1,8 @@
 import ./layout { Axis, Direction }
 
-fn grid(inlines: Axis, crosslines: Axis, sorted_by: Direction = :inline) -> Layout {
-  Layout { name: "a", header_bytes: 0, record_bytes: 1, inlines, crosslines, sorted_by }
+fn grid(inlines: Axis, crosslines: Axis, sorted_by: Direction = :inline) -> SurveyFile {
+  file = Layout { name: "a", header_bytes: 0, record_bytes: 1, inlines, crosslines, sorted_by }
+  SurveyFile { layout: file, ties: none }
 }
 
 fn is_member(set: SpanSet, n: Int) -> Bool { set.spans.any(span => span.start <= n < span.end) }
@@ -41,6 +42,16 @@ test "a malformed outline is refused" {
   expect drawn(
     each("[[]]", "[[[1]]]", "[[[1,2,3]]]", "[[[1.5,2]]]", "[[[1,2147483648]]]", "[[[1,2]")
   ) fails json.Error { .. }
+}
+
+test "an outline has polygons, places or both, and needs no ties if it has no place" {
+  expect parse(each(`{}`, `{"polygons":null}`, `{"polygons":[],"places":null}`)) fails json.Error {
+    ..,
+  }
+
+  axis = Axis { first: 1, last: 5 }
+  expect parse(`{"places":[]}`).select(grid(axis, axis)).is_empty()
+  expect parse(`{"places":[],"polygons":[[[1,1]]]}`).select(grid(axis, axis)).count() == 1
 }
 
 // The model asks of one node at a time. Its ray runs along a crossline, whatever the file's order.

@@ -1,5 +1,6 @@
 // Places on the ground, and the records that they select.
 import json { Json }
+import ./geometry { Offset }
 import ./grid { Grid, Shape }
 import ./layout { Layout }
 import ./length { Length }
@@ -19,7 +20,32 @@ pub Place is Json { null_is_none = false }
 
 fn Place.points(self) -> Points { @path else @area else panic("a place has one or the other") }
 
+// Whether the file has this record, and its node is in the place or within its distance.
+pub spec fn Place.selects(self, file: Layout, tied: Ties, record: Int) -> Bool {
+  node = ties.position_of(tied, file.inline_of(record), file.crossline_of(record))
+  0 <= record < file.inlines.count() * file.crosslines.count() and @holds(node, ties.scale_of(tied))
+}
+
+// The same, for the point at node / scale.
+spec fn Place.holds(self, node: Offset, scale: Int) -> Bool {
+  corners = @seen_from(node, scale)
+  reach = @within.hundredths * scale
+  if @area is none {
+    return geometry.reaches_origin(corners, corners.size - 1, reach)
+  }
+
+  geometry.reaches_origin(corners, corners.size, reach) or geometry.holds_origin(corners)
+}
+
+spec fn Place.seen_from(self, node: Offset, scale: Int) -> [Offset] {
+  @points().map(point => {
+    Offset { x: point[0].hundredths, y: point[1].hundredths }.times(scale).minus(node)
+  })
+}
+
 pub fn Place.select(self, file: Layout, tied: Ties) -> List<Span> {
+  claim every n: Int { spans.covers(result, n) == @selects(file, tied, n) }
+
   nodes = Grid.of(file, tied)
   footprint = @footprint(nodes, tied)
   var selected = List<Span>()

@@ -6,6 +6,7 @@ pub type Problem =
   | source_is_being_written
   | source_changed
   | layout_changed
+  | no_ties
   | no_copy
   | not_a_copy
   | damaged_map
@@ -23,6 +24,7 @@ pub fn Problem.message(self) -> Text {
     :source_is_being_written => "another program has the source open for writing"
     :source_changed => "the source has changed; {start_again}"
     :layout_changed => "the copy was made with another layout; {start_again}"
+    :no_ties => "the outline has places, but this file has no ties; add them to the layout and sync"
     :no_copy => "the copy is missing"
     :not_a_copy => "a file of that name has no coverage map, so it isn't a hollow copy"
     :damaged_map => "the coverage map can't be understood; {clear_the_way}"

@@ -1,5 +1,6 @@
 // Ties, which place a grid on the ground.
 import big { Integer }
+import ./geometry { Offset }
 import ./length { Length }
 import ./vector { Vector }
 
@@ -20,12 +21,29 @@ fn is_triangle(tied: [Tie; 3]) -> Bool {
 fn twice_area(a: Vector, b: Vector, c: Vector) -> Integer { b.minus(a).cross(c.minus(a)) }
 
 // A node's coordinates, in hundredths, are fractions with this denominator. It may be negative.
+pub spec fn scale_of(tied: [Tie; 3]) -> Int {
+  (a, b, c) = (tied[0], tied[1], tied[2])
+  (b.inline - a.inline) * (c.crossline - a.crossline)
+    - (c.inline - a.inline) * (b.crossline - a.crossline)
+}
+
+// Where two lines meet on the ground, in hundredths, times the scale.
+pub spec fn position_of(tied: [Tie; 3], inline: Int, crossline: Int) -> Offset {
+  (a, b, c) = (tied[0], tied[1], tied[2])
+  (to_b, to_c) = (b.offset().minus(a.offset()), c.offset().minus(a.offset()))
+  per_inline = to_b.times(c.crossline - a.crossline).minus(to_c.times(b.crossline - a.crossline))
+  per_crossline = to_c.times(b.inline - a.inline).minus(to_b.times(c.inline - a.inline))
+  from_a = per_inline.times(inline - a.inline).plus(per_crossline.times(crossline - a.crossline))
+  a.offset().times(scale_of(tied)).plus(from_a)
+}
+
+spec fn Tie.offset(self) -> Offset { Offset { x: @east.hundredths, y: @north.hundredths } }
+
 pub fn scale(tied: [Tie; 3]) -> Integer {
   [a, b, c] = tied
   twice_area(a.lines(), b.lines(), c.lines())
 }
 
-// Where two lines meet on the ground, in hundredths, times the scale.
 pub fn position(tied: Ties, inline: Int, crossline: Int) -> Vector {
   [a, b, c] = tied
   node = Vector.of(inline, crossline)
