@@ -131,6 +131,17 @@ pub fn list(folder: io.Folder) -> List<Text> {
   names
 }
 
+// Describes the copies that their maps recognize. It's left to the caller to report the others.
+pub fn list_recognized(folder: io.Folder) -> List<SurveyFile> {
+  var files = List<SurveyFile>()
+  for name in list(folder) {
+    map = load_existing(folder, name) catch _ { continue }
+    files.push(map.survey_file())
+  }
+
+  files
+}
+
 // Replaces the map in one step, which has reached the disk when this returns.
 pub fn save(folder: io.Folder, map: Coverage) {
   claim never uses files except [io.Folder.save]

@@ -178,6 +178,8 @@ fn run_sync(options: Sync) -> u8 {
 
   files = read_input(options.layout.path(), layout.parse)
   area = read_input(options.outline.path(), outline.parse)
+  if area.misses(files) { fail Problem.places_miss }
+
   survey = io.Folder.open_to_read(options.source.path())
   copies = io.Folder.open_or_create(options.copies.path())
   grant = grants.writable(options.copies.path())
@@ -206,10 +208,15 @@ fn run_trim(options: Trim) -> u8 {
   copies = io.Folder.open_to_edit(options.copies.path())
   grant = grants.writable(options.copies.path())
   _lock = lock(copies, shared: false)
-  handle_copies(
-    copies,
-    map => report.change(commands.trim(map, copies, grant, area.select(map.survey_file()))),
-  )
+  files = if area.places.is_empty() { List<SurveyFile>() } else { coverage.list_recognized(copies) }
+  if area.misses(files) { fail Problem.places_miss }
+
+  handle_copies(copies, map => {
+    // A copy wasn't counted above if its map couldn't be read just then.
+    file = map.survey_file()
+    if not files.has(file) and area.misses(files + [file]) { fail Problem.places_miss }
+    report.change(commands.trim(map, copies, grant, area.select(file)))
+  })
 }
 
 fn run_status(options: Status) -> u8 {
@@ -251,6 +258,7 @@ fn main() -> u8 {
     match e {
       BadInput(bad) => complain(2, "{bad.path}: {bad.cause}")
       NoCopies(empty) => complain(2, "{empty.folder} has no hollow copies")
+      Problem(problem) => complain(2, problem.message())
       io.Error(cause) => complain(2, "{cause}")
     }
   }

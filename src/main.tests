@@ -400,6 +400,60 @@ test "a place never makes or changes the copy of a file with no ties" with scena
   })
 }
 
+const missed = CommandResult {
+  exit_code: 2,
+  stderr: "hollow: the places miss every file; check their zone, and that east comes before north\n",
+}
+
+test "places that miss every file change nothing, whatever the polygons select" with scenarios {
+  with_survey(() => {
+    write_file("survey/b", revised)
+    write_file("layout", layout_of(tied_entry(100) + "," + entry.replace(`"a"`, `"b"`)))
+
+    // The first has its axes swapped, and the second lies between nodes.
+    astray = each(well(200, 30, 10), well(25, 200, 4))
+    write_file("astray", astray.replace(`"places"`, `"polygons":[[[1,10]]],"places"`))
+    expect run_command("{sync} astray") == missed and shown() is none
+
+    _ = output_of("{sync} west")
+    write_file("survey/a", revised)
+    untouched = (copy_and_map(), shown("b"))
+    for command in ["{sync} astray", "{sync} astray --refresh", "{trim} astray"] {
+      expect run_command(command) == missed and (copy_and_map(), shown("b")) == untouched
+    }
+  })
+}
+
+// Syncs the west of two files, and outlines a well in the east of the second.
+fn sync_two_tied_files() {
+  write_file("survey/b", revised)
+  write_file("layout", layout_of(tied_entry(100) + "," + tied_entry(900).replace(`"a"`, `"b"`)))
+  write_file("well", well(40, 1100, 0))
+  _ = output_of("{sync} west")
+}
+
+test "a place may miss one file if it has a node in another, held or not" with scenarios {
+  with_survey(() => {
+    sync_two_tied_files()
+    _ = output_of("{each(sync, trim)} well")
+    expect shown() == "HHH........................T"
+  })
+}
+
+test "for trim, a place doesn't hit a copy that its map doesn't recognize" with scenarios {
+  with_survey(() => {
+    sync_two_tied_files()
+    if each(true, false) { remove_file("copies/b") } else { write_file("copies/b", revised) }
+    untouched = copy_and_map()
+    expect run_command("{trim} well") == missed and copy_and_map() == untouched
+
+    write_file("well", well(10, 100, 0))
+    result = run_command("{trim} well")
+    expect result.exit_code == 1 and result.stderr.starts_with("hollow: b: ")
+    expect result.stdout == "a: holds 1 of 12 records; fetched 0 (0 B), freed 3 (6 B)\n"
+  })
+}
+
 // Changes a byte of the copy as a failing disk would, with no change to the file's time.
 fn decay(offset: Size) {
   time = io.open("copies/a").stat().modified
@@ -522,6 +576,33 @@ test "whatever fails in a run that follows a failed one, the map is true" with s
     })
 
     expect is_true_to(original) and claimed_records().has(5)
+  })
+}
+
+test "whatever fails, a trim to places that miss frees nothing" with scenarios {
+  with_survey(() => {
+    write_file("layout", layout_of(tied_entry(100)))
+    write_file("astray", well(200, 30, 10))
+    _ = output_of("{sync} west")
+    untouched = copy_and_map()
+    _ = simulate(() => run_command("{trim} astray"))
+    expect copy_and_map() == untouched
+  })
+}
+
+test "whatever fails as ties are corrected, what's still wanted is kept" with scenarios {
+  with_survey(() => {
+    write_file("well", well(20, 150, 50))
+    write_file("layout", layout_of(tied_entry(100)))
+    _ = output_of("{sync} well")
+    write_file("layout", layout_of(tied_entry(0)))
+    _ = simulate(() => run_command("{sync} well --refresh"))
+    expect is_true_to(original) and claimed_records().has(5)
+
+    // The map's ties are the ones that chose its records.
+    expect output_of("{trim} well").contains("freed 0")
+    _ = output_of("{sync} well")
+    expect claimed_records() == [5, 9] and saved_north() == 0
   })
 }
 

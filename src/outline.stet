@@ -51,6 +51,17 @@ pub fn Outline.select(self, file: SurveyFile) -> SpanSet {
   @select_polygons(file.layout).union(SpanSet.of(placed))
 }
 
+// Whether there are places, and files with ties, and no place selects a node in any of those files.
+pub fn Outline.misses(self, files: [SurveyFile]) -> Bool {
+  not @places.is_empty()
+    and files.any(file => file.ties is not none)
+    and not files.any(file => @places_hit(file))
+}
+
+fn Outline.places_hit(self, file: SurveyFile) -> Bool {
+  file.ties is some(tied) and @places.any(chosen => chosen.hits(file.layout, tied))
+}
+
 // Whether the file has this record, and its node is inside any of the polygons or on an edge.
 spec fn Outline.polygons_select(self, file: Layout, record: Int) -> Bool {
   any polygon in @polygons { holds_record(polygon, file, record) }

@@ -61,6 +61,19 @@ pub fn Place.select(self, file: Layout, tied: Ties) -> List<Span> {
   selected
 }
 
+// Whether it selects any node. This stops at the first row that has one.
+pub fn Place.hits(self, file: Layout, tied: Ties) -> Bool {
+  nodes = Grid.of(file, tied)
+  footprint = @footprint(nodes, tied)
+  for rows in footprint.rows().spans {
+    for row in rows.start..rows.end {
+      if not footprint.columns_in(nodes, row).is_empty() { return true }
+    }
+  }
+
+  false
+}
+
 // A place, as shapes on one grid.
 type Footprint {
   near: List<Shape>,          // these cover the nodes that are within its distance

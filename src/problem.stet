@@ -7,6 +7,7 @@ pub type Problem =
   | source_changed
   | layout_changed
   | no_ties
+  | places_miss
   | no_copy
   | not_a_copy
   | damaged_map
@@ -25,6 +26,7 @@ pub fn Problem.message(self) -> Text {
     :source_changed => "the source has changed; {start_again}"
     :layout_changed => "the copy was made with another layout; {start_again}"
     :no_ties => "the outline has places, but this file has no ties; add them to the layout and sync"
+    :places_miss => "the places miss every file; check their zone, and that east comes before north"
     :no_copy => "the copy is missing"
     :not_a_copy => "a file of that name has no coverage map, so it isn't a hollow copy"
     :damaged_map => "the coverage map can't be understood; {clear_the_way}"
