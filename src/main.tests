@@ -318,15 +318,21 @@ test "trim shrinks a copy with no source at hand" with scenarios {
   })
 }
 
+// An inline, a crossline, an easting and a northing.
+type WrittenTie = (Int, Int, Int, F64)
+
+fn with_ties(file: Str, ties: [WrittenTie]) -> Text {
+  written = ties.map(((inline, crossline, east, north)) => {
+    "\{\"inline\":{inline},\"crossline\":{crossline},\"east\":{east},\"north\":{north}}"
+  })
+
+  file.replace(`"name"`, "\"ties\":[{written.join(",")}],\"name\"")
+}
+
 // The entry, with ties that put a node as far east as its crossline's number. Inline 1 is at
 // `north`, and each of the others is 100 further.
 fn tied_entry(north: Int) -> Text {
-  ties = [(1, 0), (2, 0), (1, 7)].map(((inline, crossline)) => {
-    "\{\"inline\":{inline},\"crossline\":{crossline},"
-      + "\"east\":{crossline},\"north\":{north + (inline - 1) * 100}}"
-  })
-
-  entry.replace(`"name"`, "\"ties\":[{ties.join(",")}],\"name\"")
+  with_ties(entry, [(1, 0, 0, F64(north)), (2, 0, 0, F64(north + 100)), (1, 7, 7, F64(north))])
 }
 
 // Where the ties in the map put inline 1.
@@ -451,6 +457,90 @@ test "for trim, a place doesn't hit a copy that its map doesn't recognize" with 
     result = run_command("{trim} well")
     expect result.exit_code == 1 and result.stderr.starts_with("hollow: b: ")
     expect result.stdout == "a: holds 1 of 12 records; fetched 0 (0 B), freed 3 (6 B)\n"
+  })
+}
+
+const four_by_four = `{"name":"a","header_bytes":2,"record_bytes":1,`
+  + `"inlines":{"first":1,"last":4},"crosslines":{"first":10,"last":16,"step":2}}`
+
+fn rotated(first_inline: Int) -> Text {
+  with_ties(four_by_four, [
+    (first_inline, 10, 431000, 6348000.0),
+    (first_inline + 3, 10, 431045, 6348060.0),
+    (first_inline, 15, 431050, 6347962.5),
+  ])
+}
+
+test "a well selects the same ground in files that are numbered and sorted differently"
+    with scenarios {
+  with_survey(() => {
+    for name in ["a", "b", "c"] { write_file("survey/{name}", "HHabcdefghijklmnop") }
+    write_file("layout", layout_of(four_by_four))
+    write_file("area", `{"polygons":[[[2,10],[2,16]]]}`)
+    expect output_of("{sync} area") == "a: holds 4 of 16 records; fetched 4 (4 B), freed 0 (0 B)\n"
+
+    renumbered = with_ties(
+      `{"name":"b","header_bytes":2,"record_bytes":1,"sorted_by":"crossline",`
+        + `"inlines":{"first":104,"last":101},"crosslines":{"first":1,"last":4}}`,
+      [(100, 1, 431060, 6348080.0), (104, 0, 430980, 6348015.0), (104, 11, 431200, 6347850.0)],
+    )
+
+    write_file(
+      "layout",
+      layout_of("{rotated(1)},{four_by_four.replace(`"a"`, `"c"`)},{renumbered}"),
+    )
+    write_file("area", `{"places":[{"path":[[431035,6348005]],"within":24.995}]}`)
+    result = run_command("{sync} area")
+    expect result.exit_code == 1 and result.stderr.contains("no ties") and shown("c") is none
+    expect result.stdout == """
+      a: holds 5 of 16 records; fetched 2 (2 B), freed 1 (1 B)
+      b: holds 5 of 16 records; fetched 5 (5 B), freed 0 (0 B)
+
+      """
+
+    write_file("area", well(6348005, 431035, 25))
+    expect run_command("{sync} area") == missed
+    expect output_of("{status} --lines") == """
+      a: holds 5 of 16 records
+        inline 1: crossline 12
+        inline 2: crosslines 10 to 14
+        inline 3: crossline 12
+      b: holds 5 of 16 records
+        crossline 1: inline 103
+        crossline 2: inlines 104 to 102
+        crossline 3: inline 103
+
+      """
+
+    write_file("area", `{"places":[{"path":[[431035.01,6348005.0049]],"within":25}]}`)
+    trimmed = "holds 3 of 16 records; fetched 0 (0 B), freed 2 (2 B)\n"
+    expect output_of("{trim} area") == "a: {trimmed}b: {trimmed}"
+  })
+}
+
+test "a corridor, a block and a polygon are selected together, and follow the ties" with scenarios {
+  with_survey(() => {
+    write_file("survey/a", "HHabcdefghijklmnop")
+    write_file("layout", layout_of(rotated(1)))
+    write_file(
+      "area",
+      `{"polygons":[[[3,14]]],"places":[`
+        + `{"path":[[431002,6347998.5],[431047,6348058.5],[431107,6348013.5]],"within":2.5},`
+        + `{"area":[[431030,6347950],[431055,6347950],[431055,6347980],[431030,6347980]],`
+        + `"within":10}]}`,
+    )
+
+    expect output_of("{sync} area")
+      == "a: holds 11 of 16 records; fetched 11 (11 B), freed 0 (0 B)\n"
+
+    write_file("layout", layout_of(rotated(0)))
+    expect output_of("{sync} area --refresh")
+      == "a: holds 7 of 16 records; fetched 2 (2 B), freed 6 (6 B)\n"
+
+    in_line = rotated(1).replace("431050", "431090").replace("6347962.5", "6348120")
+    write_file("layout", layout_of(in_line))
+    result = run_command("{sync} area")
+    expect result.exit_code == 2 and result.stdout == "" and result.stderr.contains("straight line")
   })
 }
 
