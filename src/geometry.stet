@@ -1,5 +1,5 @@
 // What it means for a polygon to hold a point, or a line to be near one. Only claims use this.
-part proofs/geometry
+part proofs/distance, proofs/geometry
 
 // Where a corner is, as seen from the point in question. So that point is the origin.
 pub spec data Offset { x: Int, y: Int }
@@ -72,4 +72,49 @@ pub spec fn passes_near(a: Offset, b: Offset, reach: Int) -> Bool {
   edge = b.minus(a)
   dot_product(a, edge) < 0 < dot_product(b, edge)
     and cross_product(a, b) * cross_product(a, b) <= reach * reach * dot_product(edge, edge)
+}
+
+// Every point of an edge is a weighted average of its ends. This is that, times the total weight.
+pub spec fn mix(a: Offset, b: Offset, of_a: Int, of_b: Int) -> Offset {
+  a.times(of_a).plus(b.times(of_b))
+}
+
+// These two say that the formulas above take in no node that's too far, and leave none out.
+pub proof fn a_near_edge_has_a_near_point(a: Offset, b: Offset, reach: Int) {
+  require passes_near(a, b, reach)
+  claim {
+    (of_a, of_b) = (dot_product(b, b.minus(a)), -dot_product(a, b.minus(a)))
+    of_a > 0 and of_b > 0 and is_near(mix(a, b, of_a, of_b), reach * (of_a + of_b))
+  }
+
+  edge = b.minus(a)
+  (of_a, of_b) = (dot_product(b, edge), -dot_product(a, edge))
+  prove of_a + of_b == edge.squared_length()
+  prove mix(a, b, of_a, of_b).squared_length()
+    == cross_product(a, b) * cross_product(a, b) * edge.squared_length()
+  scaling_keeps_order(
+    cross_product(a, b) * cross_product(a, b),
+    reach * reach * edge.squared_length(),
+    edge.squared_length(),
+  )
+}
+
+pub proof fn a_near_point_makes_its_edge_near(
+  a: Offset,
+  b: Offset,
+  of_a: Int,
+  of_b: Int,
+  reach: Int,
+) {
+  require of_a >= 0, of_b >= 0, of_a + of_b > 0
+  require is_near(mix(a, b, of_a, of_b), reach * (of_a + of_b))
+  claim is_near(a, reach) or is_near(b, reach) or passes_near(a, b, reach)
+
+  if dot_product(a, b.minus(a)) >= 0 {
+    end_is_nearest(a, b, of_a, of_b, reach)
+  } else if dot_product(b, a.minus(b)) >= 0 {
+    end_is_nearest(b, a, of_b, of_a, reach)
+  } else {
+    line_is_nearest(a, b, of_a, of_b, reach)
+  }
 }

@@ -18,7 +18,11 @@ fn is_triangle(tied: [Tie; 3]) -> Bool {
 }
 
 // It's negative if the corners run clockwise.
-fn twice_area(a: Vector, b: Vector, c: Vector) -> Integer { b.minus(a).cross(c.minus(a)) }
+fn twice_area(a: Vector, b: Vector, c: Vector) -> Integer {
+  claim result.value() == twice_area_of(a.value(), b.value(), c.value())
+
+  b.minus(a).cross(c.minus(a))
+}
 
 // A node's coordinates, in hundredths, are fractions with this denominator. It may be negative.
 pub spec fn scale_of(tied: [Tie; 3]) -> Int {
@@ -37,18 +41,52 @@ pub spec fn position_of(tied: [Tie; 3], inline: Int, crossline: Int) -> Offset {
   a.offset().times(scale_of(tied)).plus(from_a)
 }
 
+// No other way of placing the grid meets all of these claims.
+pub proof fn grid_fits_its_ties(tied: Ties, inline: Int, crossline: Int) {
+  claim every tie in tied {
+    position_of(tied, tie.inline, tie.crossline) == tie.offset().times(scale_of(tied))
+  }
+
+  // The lines are straight, parallel and evenly spaced.
+  claim position_of(tied, inline + 1, crossline).minus(position_of(tied, inline, crossline))
+    == position_of(tied, 1, 0).minus(position_of(tied, 0, 0))
+  claim position_of(tied, inline, crossline + 1).minus(position_of(tied, inline, crossline))
+    == position_of(tied, 0, 1).minus(position_of(tied, 0, 0))
+}
+
 spec fn Tie.offset(self) -> Offset { Offset { x: @east.hundredths, y: @north.hundredths } }
 
 pub fn scale(tied: [Tie; 3]) -> Integer {
+  claim result.value() == scale_of(tied)
+
   [a, b, c] = tied
   twice_area(a.lines(), b.lines(), c.lines())
 }
 
 pub fn position(tied: Ties, inline: Int, crossline: Int) -> Vector {
+  claim result.value() == position_of(tied, inline, crossline)
+
   [a, b, c] = tied
   node = Vector.of(inline, crossline)
   from_a = a.ground().times(twice_area(node, b.lines(), c.lines()))
   from_b = b.ground().times(twice_area(a.lines(), node, c.lines()))
   from_c = c.ground().times(twice_area(a.lines(), b.lines(), node))
+  proof weights_agree(tied, node.value())
   from_a.plus(from_b).plus(from_c)
+}
+
+spec fn twice_area_of(a: Offset, b: Offset, c: Offset) -> Int {
+  geometry.cross_product(b.minus(a), c.minus(a))
+}
+
+spec fn Tie.node(self) -> Offset { Offset { x: @inline, y: @crossline } }
+
+proof fn weights_agree(tied: [Tie; 3], node: Offset) {
+  claim {
+    (a, b, c) = (tied[0], tied[1], tied[2])
+    from_a = a.offset().times(twice_area_of(node, b.node(), c.node()))
+    from_b = b.offset().times(twice_area_of(a.node(), node, c.node()))
+    from_c = c.offset().times(twice_area_of(a.node(), b.node(), node))
+    position_of(tied, node.x, node.y) == from_a.plus(from_b).plus(from_c)
+  }
 }
