@@ -42,6 +42,14 @@ pub fn Vector.dot(self, other: Vector) -> Integer {
   @x.mul(other.x).add(@y.mul(other.y))
 }
 
-pub fn Vector.squared_length(self) -> Integer { @dot(self) }
+pub fn Vector.squared_length(self) -> Integer {
+  claim result.value() == @value().squared_length()
 
-pub fn Vector.turned_left(self) -> Vector { Vector { x: @y.neg(), y: @x } }
+  @dot(self)
+}
+
+pub fn Vector.turned_left(self) -> Vector {
+  claim result.value() == @value().turned_left()
+
+  Vector { x: @y.neg(), y: @x }
+}

@@ -8,11 +8,13 @@ pub spec fn Offset.aligned(self, axis: Offset) -> Offset {
 
 pub spec fn Offset.squared_length(self) -> Int { dot_product(self, self) }
 
+pub spec fn Offset.turned_left(self) -> Offset { Offset { x: -@y, y: @x } }
+
 proof fn aligning_magnifies(point: Offset, axis: Offset) {
   claim point.aligned(axis).squared_length() == point.squared_length() * axis.squared_length()
 }
 
-proof fn scaling_magnifies(point: Offset, factor: Int) {
+pub proof fn scaling_magnifies(point: Offset, factor: Int) {
   claim point.times(factor).squared_length() == factor * factor * point.squared_length()
 }
 
