@@ -4,7 +4,7 @@ part proofs/grid
 
 import big { Integer }
 import ./geometry { Offset }
-import ./layout { Layout }
+import ./layout { Layout, Positive }
 import ./solve
 import ./spans { Span }
 import ./ties { Ties }
@@ -15,8 +15,8 @@ pub data Grid {
   first_node: Vector,
   row_step: Vector,
   column_step: Vector,
-  rows: Size,
-  columns: Size,
+  rows: Positive,
+  columns: Positive,
 } where column_step.squared_length().sign() > 0
 
 pub spec fn Grid.node(self, row: Int, column: Int) -> Offset {

@@ -24,8 +24,15 @@ pub fn between_pairs(crossings: [Size]) -> List<Span> {
   inside
 }
 
-// The numbers that are in an odd number of these spans, none of which is empty.
+pub spec fn depth(layers: [Span], n: Int) -> Int { layers.count(span => span.has(n)) }
+
+// The numbers that are in an odd number of these spans.
 pub fn oddly_covered(layers: [Span]) -> List<Span> {
+  proved require every span in layers { span.start < span.end }
+  claim every n: Size { spans.covers(result, n) == (depth(layers, n) % 2 == 1) } by {
+    ends_cancel_starts(layers, n)
+  }
+
   between_pairs(layers.map(span => span.start) + layers.map(span => span.end))
 }
 
@@ -55,4 +62,12 @@ proof fn odd_counts_are_inside(rising: [Size], inside: [Span], n: Int) {
 
   count_splits(rising, n)
   if count_up_to(rising, n) % 2 == 1 { prove inside[count_up_to(rising, n) / 2].has(n) }
+}
+
+proof fn ends_cancel_starts(layers: [Span], n: Int) {
+  require every span in layers { span.start < span.end }
+  claim depth(layers, n)
+    == count_up_to(layers.map(span => span.start), n) - count_up_to(layers.map(span => span.end), n)
+
+  if layers.size > 0 { ends_cancel_starts(layers[..layers.size - 1], n) }
 }

@@ -1,4 +1,6 @@
 // Places on the ground, and the records that they select.
+part proofs/place
+
 import json { Json }
 import ./geometry { Offset }
 import ./grid { Grid, Shape }
@@ -48,13 +50,24 @@ pub fn Place.select(self, file: Layout, tied: Ties) -> List<Span> {
 
   nodes = Grid.of(file, tied)
   footprint = @footprint(nodes, tied)
+  prove every n: Size { footprint.has_record(nodes, n) == @selects(file, tied, n) }
+
   var selected = List<Span>()
-  for rows in footprint.rows().spans {
+  reached = footprint.rows().spans
+  for at, rows in reached {
+    invariant every n: Size {
+      spans.covers(selected, n)
+        == (spans.covers(reached[..at], n / nodes.columns) and footprint.has_record(nodes, n))
+    }
+
     for row in rows.start..rows.end {
-      first = row * nodes.columns
-      for columns in footprint.columns_in(nodes, row).spans {
-        selected.push(Span { start: first + columns.start, end: first + columns.end })
+      invariant every n: Size {
+        is_done =
+          spans.covers(reached[..at], n / nodes.columns) or rows.start <= n / nodes.columns < row
+        spans.covers(selected, n) == (is_done and footprint.has_record(nodes, n))
       }
+
+      selected.append(footprint.records_in(nodes, row))
     }
   }
 
@@ -63,11 +76,28 @@ pub fn Place.select(self, file: Layout, tied: Ties) -> List<Span> {
 
 // Whether it selects any node. This stops at the first row that has one.
 pub fn Place.hits(self, file: Layout, tied: Ties) -> Bool {
+  claim result == any n: Int { @selects(file, tied, n) }
+
   nodes = Grid.of(file, tied)
   footprint = @footprint(nodes, tied)
-  for rows in footprint.rows().spans {
+  prove every n: Size { footprint.has_record(nodes, n) == @selects(file, tied, n) }
+
+  reached = footprint.rows().spans
+  for at, rows in reached {
+    invariant every n: Size {
+      if spans.covers(reached[..at], n / nodes.columns) { not footprint.has_record(nodes, n) }
+    }
+
     for row in rows.start..rows.end {
-      if not footprint.columns_in(nodes, row).is_empty() { return true }
+      invariant every n: Size {
+        if rows.start <= n / nodes.columns < row { not footprint.has_record(nodes, n) }
+      }
+
+      records = footprint.records_in(nodes, row)
+      if records.is_empty() { continue }
+
+      prove @selects(file, tied, records[0].start)
+      return true
     }
   }
 
@@ -81,12 +111,48 @@ type Footprint {
 }
 
 fn Place.footprint(self, nodes: Grid, tied: Ties) -> Footprint {
+  claim result.stays_on(nodes)
+  claim every row in 0..nodes.rows {
+    every column: Size {
+      result.has(nodes, row, column) == @holds(nodes.node(row, column), ties.scale_of(tied))
+    }
+  } by {
+    geometry.any_ray_will_do(
+      @seen_from(nodes.node(row, column), ties.scale_of(tied)),
+      nodes.column_step.value(),
+      @within.hundredths * ties.scale_of(tied),
+    )
+  }
+
   scale = ties.scale(tied)
   reach = scale.mul_int(@within.hundredths)
   corners = @points().map(point => Vector.of(point[0].hundredths, point[1].hundredths).times(scale))
   var footprint = Footprint { near: corners.map(corner => nodes.disc(corner, reach)) }
   for i in 0..corners.size - Int(@area is none) {
+    invariant footprint.stays_on(nodes)
+    invariant every row in 0..nodes.rows {
+      every column: Size {
+        seen = @seen_from(nodes.node(row, column), scale.value())
+        any_covers(footprint.near, nodes, row, column)
+          == geometry.reaches_origin(seen, i, reach.value())
+      }
+    }
+
+    invariant every row in 0..nodes.rows {
+      every column: Size {
+        seen = @seen_from(nodes.node(row, column), scale.value())
+        crossings = geometry.ray_crossings(geometry.all_aligned(seen, nodes.column_step.value()), i)
+        depth(footprint.shadows, nodes, row, column) == if @area is none { 0 } else { crossings }
+      }
+    }
+
     (from, to) = (corners[i], corners[(i + 1) % corners.size])
+    prove every node: Offset {
+      seen = @seen_from(node, scale.value())
+      geometry.corner_at(seen, i) == from.value().minus(node)
+        and geometry.corner_at(seen, i + 1) == to.value().minus(node)
+    }
+
     footprint.near.push(nodes.strip(from, to, reach))
     if @area is not none { footprint.shadows.push(nodes.shadow(from, to)) }
   }
@@ -95,16 +161,52 @@ fn Place.footprint(self, nodes: Grid, tied: Ties) -> Footprint {
 }
 
 fn Footprint.rows(self) -> SpanSet {
+  claim every row: Int { result.has(row) == @reaches(row) }
+
   SpanSet.of(@near.map(shape => shape.rows) + @shadows.map(shape => shape.rows))
 }
 
+fn Footprint.records_in(self, nodes: Grid, row: Size) -> List<Span> {
+  claim every span in result { span.start < span.end }
+  claim every n: Size {
+    spans.covers(result, n) == (n / nodes.columns == row and @has_record(nodes, n))
+  }
+
+  first = row * nodes.columns
+  columns = @columns_in(nodes, row)
+  records = columns.spans.map(span => Span { start: first + span.start, end: first + span.end })
+  prove every n: Size { spans.covers(records, n) == columns.has(n - first) }
+  records
+}
+
 fn Footprint.columns_in(self, nodes: Grid, row: Size) -> SpanSet {
+  claim every column: Int {
+    result.has(column) == (0 <= column < nodes.columns and @has(nodes, row, column))
+  }
+
   SpanSet.of(stretches(@near, nodes, row) + parity.oddly_covered(stretches(@shadows, nodes, row)))
 }
 
 fn stretches(shapes: [Shape], nodes: Grid, row: Size) -> List<Span> {
+  claim every span in result { span.start < span.end }
+  claim every column: Size {
+    parity.depth(result, column)
+      == if column < nodes.columns { depth(shapes, nodes, row, column) } else { 0 }
+  }
+
+  claim every column: Size {
+    spans.covers(result, column)
+      == (column < nodes.columns and any_covers(shapes, nodes, row, column))
+  }
+
   var found = List<Span>()
-  for shape in shapes {
+  for at, shape in shapes {
+    invariant every span in found { span.start < span.end }
+    invariant every column: Size {
+      parity.depth(found, column)
+        == if column < nodes.columns { depth(shapes[..at], nodes, row, column) } else { 0 }
+    }
+
     if not (shape.rows.start <= row < shape.rows.end) { continue }
     columns = nodes.columns_in(shape, row)
     if columns.size() > 0 { found.push(columns) }

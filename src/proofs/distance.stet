@@ -6,6 +6,10 @@ pub spec fn Offset.aligned(self, axis: Offset) -> Offset {
   Offset { x: dot_product(axis, self), y: cross_product(axis, self) }
 }
 
+pub spec fn all_aligned(corners: [Offset], axis: Offset) -> [Offset] {
+  corners.map(corner => corner.aligned(axis))
+}
+
 pub spec fn Offset.squared_length(self) -> Int { dot_product(self, self) }
 
 pub spec fn Offset.turned_left(self) -> Offset { Offset { x: -@y, y: @x } }
@@ -112,7 +116,7 @@ proof fn edge_aligns(a: Offset, b: Offset, axis: Offset) {
   prove a.x * to - b.x * from == axis.x * cross_product(a, b)
 }
 
-pub proof fn edges_align(corners: [Offset], aligned: [Offset], axis: Offset, edges: Int) {
+proof fn edges_align(corners: [Offset], aligned: [Offset], axis: Offset, edges: Int) {
   require axis.squared_length() > 0, 0 <= edges <= corners.size, not is_on_an_edge(corners, edges)
   require every i in 0..=corners.size {
     corner_at(aligned, i) == corner_at(corners, i).aligned(axis)
@@ -128,10 +132,11 @@ pub proof fn edges_align(corners: [Offset], aligned: [Offset], axis: Offset, edg
 }
 
 pub proof fn touching_is_near(a: Offset, b: Offset, reach: Int) {
-  require touches_origin(a, b)
-  claim is_near(a, reach) or is_near(b, reach) or passes_near(a, b, reach)
+  claim if touches_origin(a, b) {
+    is_near(a, reach) or is_near(b, reach) or passes_near(a, b, reach)
+  }
 
-  prove a.x * b.x <= 0 and a.y * b.y <= 0
+  if touches_origin(a, b) { prove a.x * b.x <= 0 and a.y * b.y <= 0 }
 }
 
 proof fn end_is_nearest(a: Offset, b: Offset, of_a: Int, of_b: Int, reach: Int) {
@@ -173,4 +178,21 @@ proof fn squares_cancel(x: Int, y: Int, part: Int, limit: Int, whole: Int) {
   claim part * part <= limit
 
   scaling_keeps_order(part * part, limit, whole * whole)
+}
+
+// Away from the edges, a ray along any axis gives the same answer.
+pub proof fn any_ray_will_do(corners: [Offset], axis: Offset, reach: Int) {
+  require axis.squared_length() > 0, corners.size > 0
+  claim if not reaches_origin(corners, corners.size, reach) {
+    holds_origin(corners) == (ray_crossings(all_aligned(corners, axis), corners.size) % 2 == 1)
+  }
+
+  if reaches_origin(corners, corners.size, reach) { return }
+  prove every i in 0..corners.size {
+    not touches_origin(corner_at(corners, i), corner_at(corners, i + 1))
+  } by {
+    touching_is_near(corner_at(corners, i), corner_at(corners, i + 1), reach)
+  }
+
+  edges_align(corners, all_aligned(corners, axis), axis, corners.size)
 }
