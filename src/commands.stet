@@ -59,6 +59,12 @@ pub fn sync(
     }
   }
 
+  // Whatever its ties were, it gets the new ones, and no record that's still wanted is given up or
+  // fetched again.
+  claim if succeeds { result.map.ties == tied }
+  claim before Update.begin(_, _, begun, _) { begun.ties == tied }
+  claim before Update.grow(growing, _, _, _, _) { keeps_wanted(growing.map, from, wanted) }
+
   // An interrupted copy is neither changed nor reported as synced if it has lost anything.
   claim before Update.begin(_, _, resumed, _) {
     resumed.stamp is :finished(_)
@@ -92,6 +98,17 @@ pub fn sync(
   Change { had: held.records, map: update.finish() }
 }
 
+// Whether the map has every wanted record that the copy had, if that was a copy of this source.
+spec fn keeps_wanted(map: Coverage, from: Source, wanted: SpanSet) -> Bool {
+  every coverage.load returned loaded {
+    if loaded is some(found) and found.is_copy_of(from) {
+      every n: Int {
+        if found.records.has(n) and wanted.has(n) { map.records.has(n) }
+      }
+    }
+  }
+}
+
 // Frees the records that aren't wanted. It fetches nothing, so it works away from the source.
 pub fn trim(held: Coverage, copies: io.Folder, grant: grants.Writable, wanted: SpanSet) -> Change {
   claim if succeeds {
@@ -99,6 +116,8 @@ pub fn trim(held: Coverage, copies: io.Folder, grant: grants.Writable, wanted: S
       result.map.records.has(n) == (held.records.has(n) and wanted.has(n))
     }
   }
+
+  claim before coverage.save(_, saved) { saved.ties == held.ties }
 
   // It can't check an interrupted copy, so it never marks one as finished.
   claim before coverage.save(_, saved) {

@@ -133,13 +133,23 @@ pub fn list(folder: io.Folder) -> List<Text> {
 
 // Describes the copies that their maps recognize. It's left to the caller to report the others.
 pub fn list_recognized(folder: io.Folder) -> List<SurveyFile> {
+  claim if succeeds {
+    every file in result { was_recognized(file) }
+  }
+
   var files = List<SurveyFile>()
   for name in list(folder) {
+    invariant every file in files { was_recognized(file) }
+
     map = load_existing(folder, name) catch _ { continue }
     files.push(map.survey_file())
   }
 
   files
+}
+
+spec fn was_recognized(file: SurveyFile) -> Bool {
+  any load returned some(map) { map.survey_file() == file }
 }
 
 // Replaces the map in one step, which has reached the disk when this returns.

@@ -39,6 +39,24 @@ spec fn is_outlined(given: cli.File, file: SurveyFile, wanted: SpanSet) -> Bool 
   }
 }
 
+// A place changes no copy that lacks ties, and none at all unless it selects a node in some file.
+claim before commands.sync(_, _, _, _, _, tied) {
+  every outline.parse returned area {
+    area.places.is_empty()
+      or (tied is not none and any layout.parse returned files {
+        any file in files { area.hits(file) }
+      })
+  }
+}
+
+claim before commands.trim(held, _, _, _) {
+  every outline.parse returned area {
+    area.places.is_empty()
+      or (held.ties is not none
+        and any coverage.load returned some(map) { area.hits(map.survey_file()) })
+  }
+}
+
 spec fn was_read(given: cli.File, text: [u8]) -> Bool {
   any io.read(path, _) returned contents { path == given.path() and contents == text }
 }
@@ -200,7 +218,7 @@ fn run_sync(options: Sync) -> u8 {
 }
 
 spec fn was_synced(file: SurveyFile) -> Bool {
-  any commands.sync returned change { change.map.layout == file.layout }
+  any commands.sync returned change { change.map.survey_file() == file }
 }
 
 fn run_trim(options: Trim) -> u8 {

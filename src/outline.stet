@@ -32,7 +32,7 @@ pub spec fn Outline.selects(self, file: SurveyFile, record: Int) -> Bool {
   @polygons_select(file.layout, record) or @places_select(file, record)
 }
 
-pub spec fn Outline.places_select(self, file: SurveyFile, record: Int) -> Bool {
+spec fn Outline.places_select(self, file: SurveyFile, record: Int) -> Bool {
   file.ties is some(tied) and any chosen in @places { chosen.selects(file.layout, tied, record) }
 }
 
@@ -46,19 +46,37 @@ pub fn Outline.select(self, file: SurveyFile) -> SpanSet {
 
   tied = file.ties else fail Problem.no_ties
   var placed = List<Span>()
-  for chosen in @places { placed.append(chosen.select(file.layout, tied)) }
+  for at, chosen in @places {
+    invariant every n: Int {
+      spans.covers(placed, n)
+        == any earlier in @places[..at] { earlier.selects(file.layout, tied, n) }
+    }
+
+    placed.append(chosen.select(file.layout, tied))
+  }
 
   @select_polygons(file.layout).union(SpanSet.of(placed))
 }
 
-// Whether there are places, and files with ties, and no place selects a node in any of those files.
+pub spec fn Outline.hits(self, file: SurveyFile) -> Bool {
+  any n: Int { @places_select(file, n) }
+}
+
+// Places that select nothing anywhere probably have their axes swapped, or are in the wrong zone.
 pub fn Outline.misses(self, files: [SurveyFile]) -> Bool {
+  claim result
+    == (@places.size > 0
+      and any file in files { file.ties is not none }
+      and not any file in files { @hits(file) })
+
   not @places.is_empty()
     and files.any(file => file.ties is not none)
     and not files.any(file => @places_hit(file))
 }
 
 fn Outline.places_hit(self, file: SurveyFile) -> Bool {
+  claim result == @hits(file)
+
   file.ties is some(tied) and @places.any(chosen => chosen.hits(file.layout, tied))
 }
 
