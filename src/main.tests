@@ -50,9 +50,9 @@ fn output_of(arguments: Str) -> Text {
   result.stdout
 }
 
-fn is_refused(arguments: Str, reason: Str) -> Bool {
+fn is_refused(arguments: Str, reason: Str, exit_code: Int = 1) -> Bool {
   result = run_command(arguments)
-  result.exit_code == 1 and result.stderr.contains(reason)
+  result.exit_code == exit_code and result.stderr.contains(reason)
 }
 
 // The copy, with a dot for each zero.
@@ -331,8 +331,8 @@ fn with_ties(file: Str, ties: [WrittenTie]) -> Text {
 
 // The entry, with ties that put a node as far east as its crossline's number. Inline 1 is at
 // `north`, and each of the others is 100 further.
-fn tied_entry(north: Int) -> Text {
-  with_ties(entry, [(1, 0, 0, F64(north)), (2, 0, 0, F64(north + 100)), (1, 7, 7, F64(north))])
+fn tied_entry(north: Int, file: Str = entry) -> Text {
+  with_ties(file, [(1, 0, 0, F64(north)), (2, 0, 0, F64(north + 100)), (1, 7, 7, F64(north))])
 }
 
 // Where the ties in the map put inline 1.
@@ -346,7 +346,7 @@ test "ties are added, corrected and removed without fetching or freeing" with sc
     _ = output_of("{sync} west")
     flag = each("", "--refresh")
     for north in [some(100), some(200), none] {
-      write_file("layout", layout_of(north.map(tied_entry) else entry))
+      write_file("layout", layout_of(north.map(tied => tied_entry(tied)) else entry))
       expect output_of("{sync} west {flag}")
         == "a: holds 4 of 12 records; fetched 0 (0 B), freed 0 (0 B)\n"
       expect saved_north() == north
@@ -828,24 +828,40 @@ test "status and verify don't wait for each other" with scenarios {
 type Line = Int where 0 <= it <= 5
 type Length = Int where 0 <= it <= 2
 
-// A rectangle, by two opposite corners. Its crosslines are in tens.
-data Area { inlines: [Line; 2], crosslines: [Line; 2] }
+// A rectangle, by two opposite corners. Its crosslines are in tens. If it's a place, those are its
+// eastings, and its inlines are northings, in hundreds.
+data Area { inlines: [Line; 2], crosslines: [Line; 2], is_place: Bool }
 
 type Step =
   | sync_to(Area, refresh: Bool)
   | trim_to(Area)
+  | tie(north: Line?)
   | rewrite_source
   | remove_copy
   | spoil(Mishap)
 
 type Steps = List<Step> where it.size <= 12
 
-fn Area.has(self, record: Int) -> Bool {
+fn Area.has(self, record: Int, north: Line?) -> Bool {
+  first_row: Int = if @is_place { north else return false } else { 1 }
   (down, across) = (@inlines.sorted(), @crosslines.sorted())
-  down[0] <= record / 4 + 1 <= down[1] and across[0] <= record % 4 + 1 <= across[1]
+  down[0] <= record / 4 + first_row <= down[1] and across[0] <= record % 4 + 1 <= across[1]
+}
+
+// The exit code and the words with which a command refuses this area, if it does.
+fn Area.refusal(self, north: Line?) -> (Int, Text)? {
+  if not @is_place or all_records.any(record => @has(record, north)) { return none }
+  if north is none { (1, "no ties") } else { (2, "miss every file") }
 }
 
 fn Area.outline(self) -> Text {
+  if @is_place {
+    ([west, east], [south, north]) = (@crosslines, @inlines)
+    corners = [(west, south), (east, south), (east, north), (west, north)]
+    points = corners.map(((x, y)) => "[{x * 10},{y * 100}]")
+    return "\{\"places\":[\{\"area\":[{points.join(",")}]}]}"
+  }
+
   rectangle(@inlines[0], @inlines[1], @crosslines[0] * 10, @crosslines[1] * 10)
 }
 
@@ -857,6 +873,9 @@ data Model {
   version: Int = 0,
   copied_version: Int? = none,
   records: List<Int> = [],
+  // Where the ties in the layout, and those in the map, put the first row, in hundreds.
+  north: Line? = none,
+  copied_north: Line? = none,
   // The file under the copy's name and its map, for as long as that map doesn't recognize it.
   unrecognized: (Text?, Text?)? = none,
 }
@@ -868,6 +887,14 @@ fn Model.contents(self, version: Int, records: [Int]) -> List<u8> {
   })
 }
 
+fn Model.described(self) -> Text {
+  file = entry
+    .replace(`header_bytes":3`, "header_bytes\":{@header_bytes}")
+    .replace(`record_bytes":2`, "record_bytes\":{@record_bytes}")
+    .replace(`trailer_bytes":1`, "trailer_bytes\":{@trailer_bytes}")
+  layout_of(if @north is some(north) { tied_entry(north * 100, file) } else { file })
+}
+
 const all_records = List.filled_by(12, record => Int(record))
 
 // Takes the step in both the model and the program.
@@ -876,6 +903,11 @@ fn Model.follow(edit self, step: Step) {
     :sync_to(area, refresh) => {
       write_file("area", area.outline())
       command = "{sync} area {if refresh { "--refresh" } else { "" }}"
+      if area.refusal(@north) is some((exit_code, words)) {
+        expect is_refused(command, words, exit_code)
+        return
+      }
+
       if @unrecognized is not none {
         expect is_refused(command, "move or remove the file")
         return
@@ -886,16 +918,25 @@ fn Model.follow(edit self, step: Step) {
         return
       }
 
-      wanted = all_records.filter(record => area.has(record))
+      wanted = all_records.filter(record => area.has(record, @north))
       fetched = wanted.count(record => @copied_version != @version or not @records.has(record))
       expect output_of(command).contains("fetched {fetched} ")
-      (@copied_version, @records) = (@version, wanted)
+      (@copied_version, @copied_north, @records) = (@version, @north, wanted)
     }
     :trim_to(area) => {
       write_file("area", area.outline())
-      expect (run_command("{trim} area").exit_code == 0)
-        == (@copied_version is not none and @unrecognized is none)
-      @records.retain(record => area.has(record))
+      is_recognized = @copied_version is not none and @unrecognized is none
+      if is_recognized and area.refusal(@copied_north) is some((exit_code, words)) {
+        expect is_refused("{trim} area", words, exit_code)
+        return
+      }
+
+      expect (run_command("{trim} area").exit_code == 0) == is_recognized
+      @records.retain(record => area.has(record, @copied_north))
+    }
+    :tie(north) => {
+      @north = north
+      write_file("layout", @described())
     }
     :rewrite_source => {
       @version += 1
@@ -912,25 +953,21 @@ fn Model.follow(edit self, step: Step) {
   }
 }
 
-test "any series of commands agrees with a plain model" (lengths: [Length; 3], steps: Steps)
-    with scenarios {
+test "any series of commands agrees with a plain model" (
+  lengths: [Length; 3],
+  first_north: Line?,
+  steps: Steps,
+) with scenarios {
   with_survey(() => {
     var model = Model {
       header_bytes: lengths[0],
       record_bytes: lengths[1] + 1,
       trailer_bytes: lengths[2],
+      north: first_north,
     }
 
     write_file("survey/a", model.contents(0, all_records))
-    write_file(
-      "layout",
-      layout_of(
-        entry
-          .replace(`header_bytes":3`, "header_bytes\":{model.header_bytes}")
-          .replace(`record_bytes":2`, "record_bytes\":{model.record_bytes}")
-          .replace(`trailer_bytes":1`, "trailer_bytes\":{model.trailer_bytes}")
-      ),
-    )
+    write_file("layout", model.described())
 
     for step in steps {
       model.follow(step)
@@ -944,7 +981,10 @@ test "any series of commands agrees with a plain model" (lengths: [Length; 3], s
 
       expect read_file_bytes("copies/a")
         == model.copied_version.map(version => model.contents(version, model.records))
-      if model.copied_version is not none { expect claimed_records() == model.records }
+      if model.copied_version is not none {
+        expect claimed_records() == model.records
+        expect saved_north() == model.copied_north.map(north => north * 100)
+      }
     }
   })
 }
