@@ -278,8 +278,6 @@ fn Grid.columns_in_disc(self, center: Vector, radius: Integer, row: Size) -> Spa
     geometry.is_near(@seen_from(center.value(), row, column), radius.value())
       == (-half_chord.value() <= along.value() - column * step.value() <= half_chord.value())
   } by {
-    prove @seen_from(center.value(), row, column)
-      == to_center.value().minus(@column_step.value().times(column))
     disc_has_a_chord(
       @column_step.value(),
       to_center.value(),

@@ -129,7 +129,6 @@ fn Place.footprint(self, nodes: Grid, tied: Ties) -> Footprint {
   corners = @points().map(point => Vector.of(point[0].hundredths, point[1].hundredths).times(scale))
   var footprint = Footprint { near: corners.map(corner => nodes.disc(corner, reach)) }
   for i in 0..corners.size - Int(@area is none) {
-    invariant footprint.stays_on(nodes)
     invariant every row in 0..nodes.rows {
       every column: Size {
         seen = @seen_from(nodes.node(row, column), scale.value())
@@ -200,13 +199,7 @@ fn stretches(shapes: [Shape], nodes: Grid, row: Size) -> List<Span> {
   }
 
   var found = List<Span>()
-  for at, shape in shapes {
-    invariant every span in found { span.start < span.end }
-    invariant every column: Size {
-      parity.depth(found, column)
-        == if column < nodes.columns { depth(shapes[..at], nodes, row, column) } else { 0 }
-    }
-
+  for shape in shapes {
     if not (shape.rows.start <= row < shape.rows.end) { continue }
     columns = nodes.columns_in(shape, row)
     if columns.size() > 0 { found.push(columns) }

@@ -29,7 +29,6 @@ pub proof fn near_when_aligned(point: Offset, reach: Int, axis: Offset) {
 
   aligning_magnifies(point, axis)
   scaling_magnifies(axis, reach)
-  scaling_keeps_order(point.squared_length(), reach * reach, axis.squared_length())
 }
 
 // If an edge passes within reach, it can't be all above that height, or all below its opposite.
@@ -44,7 +43,6 @@ pub proof fn passes_at_a_near_level(a: Offset, b: Offset, reach: Int, axis: Offs
   a_near_edge_has_a_near_point(a, b, reach)
   near_when_aligned(foot, reach * (of_a + of_b), axis)
   scaling_twice(axis, reach, of_a + of_b)
-  mixing_levels(a, b, of_a, of_b, axis)
   average_is_between(
     cross_product(axis, a),
     cross_product(axis, b),
@@ -61,11 +59,6 @@ proof fn scaling_twice(axis: Offset, first: Int, second: Int) {
     == axis.times(first).squared_length() * (second * second)
 }
 
-proof fn mixing_levels(a: Offset, b: Offset, of_a: Int, of_b: Int, axis: Offset) {
-  claim cross_product(axis, mix(a, b, of_a, of_b))
-    == cross_product(axis, a) * of_a + cross_product(axis, b) * of_b
-}
-
 proof fn average_is_between(
   a: Int,
   b: Int,
@@ -80,7 +73,6 @@ proof fn average_is_between(
   claim min(a, b) < height and max(a, b) > -height
 
   whole = of_a + of_b
-  scaling_keeps_order(square, height * height, whole * whole)
   product_grows(height * whole, height * whole, sum.abs(), sum.abs())
   prove sum.abs() < height * whole
 }
@@ -91,8 +83,6 @@ pub proof fn aligning_keeps_sides(a: Offset, b: Offset, axis: Offset) {
 
   prove cross_product(a.aligned(axis), b.aligned(axis))
     == cross_product(a, b) * axis.squared_length()
-
-  scaling_keeps_order(cross_product(a, b), 0, axis.squared_length())
 }
 
 // The ray along the axis and the ray to the west cut the plane in two. This says which part has
@@ -110,10 +100,8 @@ proof fn edge_aligns(a: Offset, b: Offset, axis: Offset) {
     == (side_of_axis(a, axis) != side_of_axis(b, axis))
 
   aligning_keeps_sides(a, b, axis)
-  aligning_keeps_sides(b, a, axis)
   (from, to) = (cross_product(axis, a), cross_product(axis, b))
   prove a.y * to - b.y * from == axis.y * cross_product(a, b)
-  prove a.x * to - b.x * from == axis.x * cross_product(a, b)
 }
 
 proof fn edges_align(corners: [Offset], aligned: [Offset], axis: Offset, edges: Int) {
@@ -135,8 +123,6 @@ pub proof fn touching_is_near(a: Offset, b: Offset, reach: Int) {
   claim if touches_origin(a, b) {
     is_near(a, reach) or is_near(b, reach) or passes_near(a, b, reach)
   }
-
-  if touches_origin(a, b) { prove a.x * b.x <= 0 and a.y * b.y <= 0 }
 }
 
 proof fn end_is_nearest(a: Offset, b: Offset, of_a: Int, of_b: Int, reach: Int) {
@@ -150,7 +136,6 @@ proof fn end_is_nearest(a: Offset, b: Offset, of_a: Int, of_b: Int, reach: Int) 
       + 2 * (whole * of_b * dot_product(a, edge))
       + edge.times(of_b).squared_length()
   mul_nonnegative(whole * of_b, dot_product(a, edge))
-  prove edge.times(of_b).squared_length() >= 0
   scaling_keeps_order(a.squared_length(), reach * reach, whole * whole)
 }
 
@@ -160,10 +145,11 @@ proof fn line_is_nearest(a: Offset, b: Offset, of_a: Int, of_b: Int, reach: Int)
   claim cross_product(a, b) * cross_product(a, b) <= reach * reach * b.minus(a).squared_length()
 
   (whole, edge, point) = (of_a + of_b, b.minus(a), mix(a, b, of_a, of_b))
+
+  // On axes that run along the edge, all of its points are at the same height.
   near_when_aligned(point, reach * whole, edge)
-  scaling_twice(edge, reach, whole)
-  scaling_magnifies(edge, reach)
   prove cross_product(edge, point) == -cross_product(a, b) * whole
+  scaling_magnifies(edge, reach)
   squares_cancel(
     dot_product(edge, point),
     cross_product(edge, point),
@@ -176,8 +162,6 @@ proof fn line_is_nearest(a: Offset, b: Offset, of_a: Int, of_b: Int, reach: Int)
 proof fn squares_cancel(x: Int, y: Int, part: Int, limit: Int, whole: Int) {
   require whole > 0, y == -part * whole, x * x + y * y <= limit * (whole * whole)
   claim part * part <= limit
-
-  scaling_keeps_order(part * part, limit, whole * whole)
 }
 
 // Away from the edges, a ray along any axis gives the same answer.

@@ -39,7 +39,6 @@ proof fn near_rows_are_within_margin(
   axis = nodes.column_step.value()
   (from, to) = (nodes.seen_from(a, row, column), nodes.seen_from(b, row, column))
   rows_are_level(nodes, a, row, column)
-  rows_are_level(nodes, b, row, column)
   if geometry.passes_near(from, to, reach) {
     geometry.passes_at_a_near_level(from, to, reach, axis, margin + 1)
   } else {
@@ -78,6 +77,8 @@ proof fn strip_has_four_sides(a: Offset, b: Offset, node: Offset, reach: Int, ma
   edge_seen_from(a, b, node)
   geometry.scaling_magnifies(b.minus(a), reach)
   area = geometry.cross_product(a.minus(node), b.minus(node))
+
+  // The area is whole, so rounding the margin down loses no node.
   solve.root_bounds(margin, b.minus(a).times(reach).squared_length(), area)
 }
 
@@ -101,9 +102,6 @@ proof fn disc_has_a_chord(
 
   (seen, across) = (to_center.minus(axis.times(column)), geometry.cross_product(axis, to_center))
   geometry.near_when_aligned(seen, radius, axis)
-  prove seen.aligned(axis).x
-    == geometry.dot_product(axis, to_center) - column * axis.squared_length()
-  prove seen.aligned(axis).y == across
   solve.root_bounds(
     half_chord,
     axis.times(radius).squared_length() - across * across,
