@@ -16,18 +16,35 @@ cat > layout.json <<END
 {"files": [{
   "name": "amplitude.sgy", "header_bytes": 3600, "record_bytes": 1240,
   "inlines": {"first": 1000, "last": 1099},
-  "crosslines": {"first": 2, "last": 400, "step": 2}
+  "crosslines": {"first": 2, "last": 400, "step": 2},
+  "ties": [
+    {"inline": 1000, "crossline": 2, "east": 431250.5, "north": 6348000},
+    {"inline": 1100, "crossline": 2, "east": 432750.5, "north": 6350000},
+    {"inline": 1000, "crossline": 402, "east": 435250.5, "north": 6345000}
+  ]
 }]}
 END
 echo '{"polygons": [[[1010, 50], [1010, 150], [1060, 100]]]}' > area.json
 hollow sync --source survey --copies laptop --layout layout.json --outline area.json
 ```
 
-Edit the outline and run `sync` again to grow, shrink or move the area. If a run is interrupted,
-run `sync`, and it carries on. There are three more commands:
+Edit the outline and run `sync` again to grow, shrink or move the area. This moves it to 500 metres
+round a well, and a corridor that reaches 100 metres each side of the line to another:
 
 ```sh
-echo '{"polygons": [[[1020, 90], [1020, 110], [1022, 100]]]}' > well.json
+cat > area.json <<END
+{"places": [
+  {"path": [[432400, 6347500]], "within": 500},
+  {"path": [[432400, 6347500], [435500, 6347800]], "within": 100}
+]}
+END
+hollow sync --source survey --copies laptop --layout layout.json --outline area.json
+```
+
+If a run is interrupted, run `sync`, and it carries on. There are three more commands:
+
+```sh
+echo '{"places": [{"path": [[432400, 6347500]], "within": 200}]}' > well.json
 hollow trim --copies laptop --outline well.json  # only frees, so it needs no source
 hollow status --copies laptop --lines            # shows what's really present
 hollow verify --source survey --copies laptop    # compares that with the source
@@ -51,16 +68,37 @@ the grid, then an optional trailer (`trailer_bytes`). For SEG-Y, a record is a t
 A grid is a full rectangle, so pad a survey that has missing traces. Layouts, outlines and maps are
 always JSON.
 
-**An outline** is any number of polygons, whose corners are `[inline, crossline]`. It selects the
-nodes inside any of them, or on an edge. Two corners make a line, and one a point.
+**Ties** are optional, and place a file's grid on the ground, where it may be rotated, mirrored or
+skewed. Give exactly three, which needn't be nodes of the file, but can't be in one straight line.
+Adding, correcting or removing them needs no `--refresh`. Each sync leaves them, or their absence,
+in the coverage map, and `trim` uses those.
+
+**An outline** has `polygons`, `places` or both, and selects whatever any of them selects. A
+polygon's corners are `[inline, crossline]`. It selects the nodes inside it, or on an edge. Two
+corners make a line, and one a point.
+
+**A place** has points that are `[east, north]`, and a distance `within`, which is in the ties' unit
+and is 0 if left out. A `path` selects the nodes at most that far from it, and one point makes a
+well. An `area`, such as a licence block, has its last point joined to its first, and selects its
+inside too, by the even-odd rule. Coordinates and distances are rounded to hundredths, halves away
+from zero, and can be up to 100,000,000 in size. Nothing else is rounded.
+
+If an outline has a place, a file with no ties is refused. If some files have ties, and the places
+select no node in any of them, as with swapped axes, nothing is changed and the exit code is 2.
 
 **A coverage map** is NAME.coverage.json, beside each copy. Its `records.spans` are the records
 that are present, numbered from 0 in the file's order, with each `end` left out. A hole reads as
 zeros, so only the map can tell it from a dead trace.
 
 ## What's proved
-- An outline selects exactly the nodes that are inside one of its polygons or on an edge, however
-  the file is sorted or numbered. No outline or layout can make that calculation panic.
+- An outline selects exactly the nodes that are inside one of its polygons or on an edge, or in one
+  of its places or within its distance, however the file is sorted, numbered or turned. No outline
+  or layout can make the calculation for polygons panic.
+- A grid is placed so that it meets all three ties, with straight, parallel, evenly spaced lines.
+- An outline with places changes no copy of a file that has no ties. It changes none at all unless
+  a place selects a node in a file of the layout or, for `trim`, in a copy that its map recognizes.
+- If only the ties have changed, a sync neither frees nor fetches a record that's held and still
+  selected. One that succeeds leaves the layout's ties in the map, and `trim` keeps the map's.
 - `sync` and `trim` ask for exactly the records that your `--outline` selects. `sync` reports
   success only if it has synced every file in your `--layout`.
 - A sync that succeeds ends with a map of exactly the selected records. It fetches none that was
@@ -90,7 +128,9 @@ The proofs start from the outline, layout or map that was parsed, and stop at th
 write, sync and punch. They cover one run, and not what a crash leaves for the next.
 
 ## What's only tested
-- Parsing outlines and layouts, writing and parsing maps, and using the folders that you named.
+- Parsing outlines and layouts, rounding their numbers, writing and parsing maps, and using the
+  folders that you named.
+- That working out a place never panics, and is quick on a grid of 5,000 by 5,000.
 - Recognizing a copy that was edited or replaced. Only the check of its size is proved.
 - That resuming reads nothing from the source for a held record that's only partly zeros.
 - That the wait before a new copy's first read outlasts a tick of the source's clock, so that a
