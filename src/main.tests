@@ -737,6 +737,21 @@ test "a file that takes a copy's place mid-run isn't changed, or vouched for" wi
   })
 }
 
+test "a map that only becomes readable during a trim doesn't let places miss" with scenarios {
+  with_survey(() => {
+    write_file("layout", layout_of(tied_entry(100)))
+    write_file("astray", well(200, 30, 10))
+    _ = output_of("{sync} west")
+    untouched = copy_and_map()
+    map = untouched.1 else panic("there's no map")
+    Mishap.damaged_map.happen()
+
+    (result, some(_)) =
+      at_each_moment("{trim} astray", () => write_file("copies/a.coverage.json", map)) else return
+    expect result.stdout == "" and copy_and_map() == untouched
+  })
+}
+
 test "a file that arrives during a first sync isn't replaced" with scenarios {
   with_survey(() => {
     (result, has_arrived) = at_each_moment("{sync} east {each("", "--refresh")}", () => {

@@ -20,7 +20,11 @@ pub data Place { path: Points?, area: Points?, within: Length = Length { hundred
 
 pub Place is Json { null_is_none = false }
 
-fn Place.points(self) -> Points { @path else @area else panic("a place has one or the other") }
+fn Place.points(self) -> Points {
+  claim @path == result or @area == result
+
+  @path else @area else panic("a place has one or the other")
+}
 
 // Whether the file has this record, and its node is in the place or within its distance.
 pub spec fn Place.selects(self, file: Layout, tied: Ties, record: Int) -> Bool {
