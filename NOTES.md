@@ -1,7 +1,11 @@
 # Notes
 
 ## Open questions
-None.
+- What should `sync` do if a hollow source lacks a record that's wanted, and that the copy doesn't
+  hold yet? The ticket doesn't say. By rules 1 and 2, it refuses the file and changes nothing,
+  rather than fetch the part that's there.
+- Should `--refresh` go back to an earlier version of the survey? It does, if that's what a hollow
+  source was made from, since versions are only told apart, and not put in order.
 
 ## Rules that must always hold
 1. Every record in my outline, and every header, is at its original offset with its original bytes.
@@ -17,11 +21,22 @@ None.
 9. Changing ties never frees, or fetches again, a record that I hold and still want.
 10. Places that miss every file with ties change no copy, and no place changes the copy of a file
     that has no ties.
+11. Switching between a survey file and a hollow copy of it never fetches again a record that I hold
+    and still want.
 
 ## Other rules
 - A source is refused if its size doesn't match its layout, if it's a symbolic link, if it has a
-  coverage map beside it, or if Linux says that it's open for writing.
-- A source counts as changed even if it was only touched, moved or given another mode.
+  coverage map beside it that doesn't recognize it, or if Linux says that it's open for writing.
+- A survey file counts as changed even if it was only touched, moved or given another mode. A hollow
+  source counts as the version that its map names.
+- A copy can't be its own source, whether through one folder or a hard link.
+- An interrupted copy can be a source, unless its header, its trailer or a record that's needed is
+  all zeros, and so may have been lost.
+- An interrupted copy with a part that's all zeros is only carried on with from the survey, or from
+  a finished copy that holds that part.
+- A sync whose layout names a hollow source waits for any sync or trim of that folder, and they wait
+  for it. If the source changes mid-run all the same, as from another machine, that file fails, and
+  the next sync carries on. One that first appears mid-run may be refused until the next sync.
 - A refresh that stops may leave the old copy with no records in its map, or no copy at all.
 - A file that arrives under a copy's name while a sync has that name free is refused, and left with
   no map.
