@@ -5,6 +5,9 @@ pub type Problem =
   | source_is_hollow
   | source_is_being_written
   | source_changed
+  | source_in_use
+  | source_unrecognized
+  | source_has_other_layout
   | layout_changed
   | no_ties
   | places_miss
@@ -24,6 +27,10 @@ pub fn Problem.message(self) -> Text {
     :source_is_hollow => "the source has a coverage map, so it's a hollow copy itself"
     :source_is_being_written => "another program has the source open for writing"
     :source_changed => "the source has changed; {start_again}"
+    :source_in_use => "the source is a hollow copy that changed while it was read; sync again"
+    :source_unrecognized =>
+      "the source is a hollow copy itself, but its coverage map is damaged or doesn't describe it"
+    :source_has_other_layout => "the source is a hollow copy that was made with another layout"
     :layout_changed => "the copy was made with another layout; {start_again}"
     :no_ties => "the outline has places, but this file has no ties; add them to the layout and sync"
     :places_miss => "the places miss every file; check their zone, and that east comes before north"

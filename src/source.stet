@@ -1,8 +1,10 @@
-// Reads a source file. All the bytes that a Source gives come from one version of it.
+// Reads a survey file, or a hollow copy of one. All the bytes that a Source gives come from one
+// version of the survey file.
 import file_details
 import io
 import system { FileTime }
 import tasks
+import ./coverage { Coverage }
 import ./layout { Layout }
 import ./problem { Problem }
 import ./spans { Span }
@@ -31,9 +33,12 @@ pub type Source {
   folder: read io.Folder,
   file: io.File,
   pub readonly layout: Layout,
-  pub readonly version: Version,
+  pub readonly version: Version,  // the survey file's, even if `file` is a hollow copy of it
+  own_version: Version,           // that of `file`, which mustn't change while it's read
+  pub readonly map: Coverage?,    // none for a full file
 }
 
+// Opens a full file.
 pub fn Source.open(folder: io.Folder, take described: Layout) -> Source {
   // The source is the file that the layout names, and it has the size that the layout describes.
   claim if succeeds {
@@ -67,13 +72,38 @@ pub fn Source.open(folder: io.Folder, take described: Layout) -> Source {
     fail Problem.wrong_size(described.file_size(), version.size)
   }
 
-  Source { folder, file, layout: described, version }
+  Source { folder, file, layout: described, version, own_version: version, map: none }
+}
+
+// Opens a hollow copy, to stand in for the survey file that it was made from. The caller holds the
+// lock on its folder.
+pub fn Source.open_hollow(folder: io.Folder, take described: Layout) -> Source {
+  file = folder.open(described.name)
+
+  // This comes first, so that any change that the map doesn't know of will show in it.
+  own_version = version_of(file)
+  if folder.is_open_for_writing(described.name) == true { fail Problem.source_is_being_written }
+
+  map = load_map(folder, described.name)
+  if not map.describes(file) { fail Problem.source_unrecognized }
+  if map.layout != described { fail Problem.source_has_other_layout }
+  Source { folder, file, layout: described, version: map.source, own_version, map }
+}
+
+// The advice for a copy that its map doesn't recognize would have the user remove the wrong file.
+fn load_map(folder: io.Folder, name: Str) -> Coverage {
+  coverage.load_existing(folder, name) catch Problem(_) { fail Problem.source_unrecognized }
+}
+
+// A hollow copy that was grown or trimmed is still of the same survey, so it needs no --refresh.
+fn Source.change_problem(self) -> Problem {
+  if @map is none { :source_changed } else { :source_in_use }
 }
 
 // Two writes in one tick of a disk's clock get the same time. So call this before the first read of
 // a new version, and any write that comes after it will show.
 pub fn Source.wait_for_next_tick(self) {
-  has_whole_seconds = @version.changed.subsecond_nanos == 0
+  has_whole_seconds = @own_version.changed.subsecond_nanos == 0
   if tasks.sleep(if has_whole_seconds { 2s } else { 20ms }) is not :woke {
     fail @file.error(:canceled)
   }
@@ -96,16 +126,16 @@ pub fn Source.read(self, span: Span) -> List<u8> {
 
   // The version is checked after the read, when no change can reach the bytes any more.
   claim before version_of(file) { identical(file, @file) and io.File.read_exact returned _ }
-  claim if succeeds { last version_of returned found and found == @version }
+  claim if succeeds { last version_of returned found and found == @own_version }
 
-  bytes = @file.read_exact(span.start, span.size()) else fail Problem.source_changed
-  if version_of(@file) != @version { fail Problem.source_changed }
+  bytes = @file.read_exact(span.start, span.size()) else fail @change_problem()
+  if version_of(@file) != @own_version { fail @change_problem() }
   bytes
 }
 
 // Checks the version by opening the file again, which makes NFS ask the server and not its cache.
 pub fn Source.confirm_version(self) {
-  claim if succeeds { last version_of returned found and found == @version }
+  claim if succeeds { last version_of returned found and found == @own_version }
 
   claim before version_of(file) {
     any io.Folder.open(folder, name) returned opened {
@@ -113,7 +143,11 @@ pub fn Source.confirm_version(self) {
     }
   }
 
-  if version_of(@folder.open(@layout.name)) != @version { fail Problem.source_changed }
+  if version_of(@folder.open(@layout.name)) != @own_version { fail @change_problem() }
+
+  // The lock may not keep out a trim on another machine. That saves the map before it frees a
+  // record, so it shows there even if the file's times haven't moved yet.
+  if @map is some(map) and load_map(@folder, @layout.name) != map { fail Problem.source_in_use }
 }
 
 // The mode for a copy, which is open to no more people than its source, but which its owner can

@@ -1,5 +1,6 @@
 import system { FakeDisk }
 import ./layout { Axis }
+import ./spans { SpanSet }
 
 with Fs, Disk, FileInfo, FileControl = FakeDisk.new()
 
@@ -24,7 +25,7 @@ test "a source that doesn't fit its layout is refused" {
   expect Source.open(folder, four_records()) fails Problem.wrong_size(6, 7)
 }
 
-test "a hollow copy can't be a source" {
+test "a hollow copy doesn't pass for a full file" {
   folder = folder_with("HHabcd")
   folder.save("a.coverage.json", "")
   expect Source.open(folder, four_records()) fails Problem.source_is_hollow
@@ -70,7 +71,7 @@ test "the wait outlasts a tick of the source's clock" {
   (subsecond_nanos, tick) = each((1, 10ms), (0, 2s))
   folder = folder_with("HHabcd")
   var source = Source.open(folder, four_records())
-  source.version.changed.subsecond_nanos = subsecond_nanos
+  source.own_version.changed.subsecond_nanos = subsecond_nanos
 
   start = Clock.monotonic()
   source.wait_for_next_tick()
@@ -91,4 +92,64 @@ test "a symbolic link can't be a source" {
   links = io.Folder.open_or_create("links")
   file_details.make_symlink("../survey/a", "links/a")
   expect Source.open(links, four_records()) fails io.Error { reason: :link, .. }
+}
+
+// Makes the file a hollow copy that holds the middle two records, and returns its map.
+fn make_hollow(folder: io.Folder) -> Coverage {
+  folder.save("a", "HH\0bc\0")
+  time = FileTime.from_seconds(5)
+  map = Coverage {
+    layout: four_records(),
+    source: Version { size: 6, inode: 7, modified: time, changed: time },
+    stamp: coverage.finished_stamp(folder.open("a")),
+    records: SpanSet.of([Span { start: 1, end: 3 }]),
+  }
+
+  coverage.save(folder, map)
+  _ = tasks.sleep(1s)
+  map
+}
+
+test "a hollow source has the version of the survey file that it was made from" {
+  folder = io.Folder.open_or_create("desk")
+  map = make_hollow(folder)
+  source = Source.open_hollow(folder, four_records())
+  expect source.version == map.source and source.read(Span { start: 3, end: 5 }) == "bc".bytes
+  expect source.confirm_version() succeeds
+}
+
+test "a hollow source with another layout is refused as that, even if its size is wrong too" {
+  folder = io.Folder.open_or_create("desk")
+  _ = make_hollow(folder)
+  other = each(
+    Layout { ..four_records(), sorted_by: :crossline },
+    Layout { ..four_records(), header_bytes: 3 },
+  )
+
+  expect Source.open_hollow(folder, other) fails Problem.source_has_other_layout
+}
+
+test "a hollow source is refused if its map doesn't recognize it" {
+  folder = io.Folder.open_or_create("desk")
+  _ = make_hollow(folder)
+  folder.save(each("a", "a.coverage.json"), "HHabcd")
+  expect Source.open_hollow(folder, four_records()) fails Problem.source_unrecognized
+}
+
+test "a hollow source that's open for writing is refused" {
+  folder = io.Folder.open_or_create("desk")
+  _ = make_hollow(folder)
+  _writer = folder.open_to_write("a")
+  expect Source.open_hollow(folder, four_records()) fails Problem.source_is_being_written
+}
+
+test "a trim of an open hollow source shows in its map, and then in its file" {
+  folder = io.Folder.open_or_create("desk")
+  map = make_hollow(folder)
+  source = Source.open_hollow(folder, four_records())
+  coverage.save(folder, Coverage { ..map, records: SpanSet.empty() })
+  expect source.confirm_version() fails Problem.source_in_use
+
+  folder.open_to_write("a").write_at(3, [0, 0])
+  expect source.read(Span { start: 3, end: 5 }) fails Problem.source_in_use
 }
