@@ -76,8 +76,13 @@ pub fn sync(
   claim before losses.check(checked, _, _) { checked.stamp is not :finished(_) }
 
   held = match coverage.load(copies, from.layout.name) {
-    none => hollow.create(copies, grant, from)
+    none => {
+      check_source(from, SpanSet.empty(), wanted)
+      hollow.create(copies, grant, from)
+    }
+    some(_) if from.is_hollow_copy_in(copies) => fail Problem.copy_is_source
     some(found) if found.is_copy_of(from) => {
+      check_source(from, found.records, wanted)
       if found.stamp is not :finished(_) {
         losses.check(found, copies, from)
         prove losses.are_ruled_out(found, copies, from)
@@ -85,7 +90,10 @@ pub fn sync(
 
       found
     }
-    some(found) if refresh => hollow.create(copies, grant, from, replacing: found)
+    some(found) if refresh => {
+      check_source(from, SpanSet.empty(), wanted)
+      hollow.create(copies, grant, from, replacing: found)
+    }
     some(found) if found.source != from.version => fail Problem.source_changed
     some(_) => fail Problem.layout_changed
   }
@@ -96,6 +104,14 @@ pub fn sync(
   var update = Update.begin(copies, grant, Coverage { ..held, ties: tied }, wanted)
   update.grow(grant, from, wanted)
   Change { had: held.records, map: update.finish() }
+}
+
+// Fails unless the source has every wanted record that the copy doesn't. It comes before any
+// change, so that a sync that can't finish frees nothing.
+fn check_source(from: Source, had: SpanSet, wanted: SpanSet) {
+  map = from.map else return
+  lacking = wanted.without(had).without(map.records)
+  if not lacking.is_empty() { fail Problem.source_lacks(lacking.count()) }
 }
 
 // Whether the map has every wanted record that the copy had, if that was a copy of this source.

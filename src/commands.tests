@@ -1,3 +1,4 @@
+import file_details
 import system { FakeDisk }
 import ./fakes { FakeHoles }
 import ./holes { Holes }
@@ -136,4 +137,57 @@ test "an interrupted copy is refused just if a part that it claims has become al
   } else {
     expect sync(from, copies, grant, first(3), refresh).had == SpanSet.of(claimed)
   }
+}
+
+// Makes a hollow copy that has these records, and moves it to the folder named desk.
+fn desk_copy(from: Source, records: SpanSet) {
+  _ = sync(from, io.Folder.open_or_create("copies"), grants.fake_folder(), records, refresh: false)
+  io.rename("copies", "desk")
+}
+
+test "a hollow source has to have just the wanted records that the copy doesn't" {
+  (survey, grant) = (io.Folder.open_or_create("survey"), grants.fake_folder())
+  full = six_records(survey)
+  desk_copy(full, first(4).without(first(2)))
+  (desk, copies) = (io.Folder.open_to_read("desk"), io.Folder.open_or_create("copies"))
+  from = Source.open_hollow(desk, full.layout)
+  expect sync(from, copies, grant, first(4), refresh: false) fails Problem.source_lacks(2)
+  expect copies.list_names().is_empty()
+
+  _ = sync(full, copies, grant, first(2), refresh: false)
+  (changes, refresh) = (Fs.changes_tried, each(true, false))
+  expect sync(from, copies, grant, first(5).without(first(1)), refresh) fails Problem.source_lacks(
+    1
+  )
+  expect Fs.changes_tried == changes
+
+  grown = sync(from, copies, grant, first(4), refresh)
+  expect grown.had == first(2) and grown.map.records == first(4)
+  expect verify(grown.map, copies, full) succeeds
+}
+
+test "a refresh keeps the old copy if a hollow source can't fill the new one" {
+  (survey, grant) = (io.Folder.open_or_create("survey"), grants.fake_folder())
+  full = six_records(survey)
+  desk_copy(full, first(2))
+  (desk, copies) = (io.Folder.open_to_read("desk"), io.Folder.open_or_create("copies"))
+  _ = sync(six_records(survey), copies, grant, first(3), refresh: false)
+
+  (from, changes) = (Source.open_hollow(desk, full.layout), Fs.changes_tried)
+  expect sync(from, copies, grant, first(2), refresh: false) fails Problem.source_changed
+  expect sync(from, copies, grant, first(3), refresh: true) fails Problem.source_lacks(1)
+  expect Fs.changes_tried == changes
+  expect sync(from, copies, grant, first(2), refresh: true).map.source == full.version
+}
+
+test "a hollow source isn't changed through a hard link to it" {
+  (survey, grant) = (io.Folder.open_or_create("survey"), grants.fake_folder())
+  full = six_records(survey)
+  desk_copy(full, first(4))
+  (desk, copies) = (io.Folder.open_to_read("desk"), io.Folder.open_or_create("copies"))
+  for name in desk.list_names() { file_details.make_hard_link("desk/{name}", "copies/{name}") }
+
+  (from, changes) = (Source.open_hollow(desk, full.layout), Fs.changes_tried)
+  expect sync(from, copies, grant, first(1), each(true, false)) fails Problem.copy_is_source
+  expect Fs.changes_tried == changes
 }

@@ -8,6 +8,8 @@ pub type Problem =
   | source_in_use
   | source_unrecognized
   | source_has_other_layout
+  | source_lacks(records: Int)
+  | copy_is_source
   | layout_changed
   | no_ties
   | places_miss
@@ -31,6 +33,8 @@ pub fn Problem.message(self) -> Text {
     :source_unrecognized =>
       "the source is a hollow copy itself, but its coverage map is damaged or doesn't describe it"
     :source_has_other_layout => "the source is a hollow copy that was made with another layout"
+    :source_lacks(records) => "the source is a hollow copy that lacks {records.with_commas()} of the records to fetch; grow it, or sync from the survey"
+    :copy_is_source => "the copy and its source are one file; sync into another folder"
     :layout_changed => "the copy was made with another layout; {start_again}"
     :no_ties => "the outline has places, but this file has no ties; add them to the layout and sync"
     :places_miss => "the places miss every file; check their zone, and that east comes before north"

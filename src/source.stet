@@ -29,6 +29,12 @@ fn version_of(file: io.File) -> Version {
   Version { size: found.size, inode: found.inode, modified: found.modified, changed: found.changed }
 }
 
+// Tells an open file or folder from all the others on this machine.
+pub fn identity_of(opened: any file_details.Opened) -> (Int, Int) {
+  found = file_details.metadata_of(opened)
+  (found.inode, found.device)
+}
+
 pub type Source {
   folder: read io.Folder,
   file: io.File,
@@ -98,6 +104,11 @@ fn load_map(folder: io.Folder, name: Str) -> Coverage {
 // A hollow copy that was grown or trimmed is still of the same survey, so it needs no --refresh.
 fn Source.change_problem(self) -> Problem {
   if @map is none { :source_changed } else { :source_in_use }
+}
+
+// Whether this is the very file that's the copy in that folder, as it is after `cp -al`.
+pub fn Source.is_hollow_copy_in(self, copies: io.Folder) -> Bool {
+  @map is not none and identity_of(@file) == identity_of(copies.open(@layout.name))
 }
 
 // Two writes in one tick of a disk's clock get the same time. So call this before the first read of
