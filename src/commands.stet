@@ -110,8 +110,15 @@ pub fn sync(
 // change, so that a sync that can't finish frees nothing.
 fn check_source(from: Source, had: SpanSet, wanted: SpanSet) {
   map = from.map else return
-  lacking = wanted.without(had).without(map.records)
+  needed = wanted.without(had)
+  lacking = needed.without(map.records)
   if not lacking.is_empty() { fail Problem.source_lacks(lacking.count()) }
+  if map.stamp is :finished(_) { return }
+
+  // An interrupted copy can't vouch for its own zeros, so this refuses any part that's all zeros.
+  losses.check(Coverage { ..map, records: needed }, from.folder, from) catch Problem(_) {
+    fail Problem.source_in_doubt
+  }
 }
 
 // Whether the map has every wanted record that the copy had, if that was a copy of this source.

@@ -191,3 +191,68 @@ test "a hollow source isn't changed through a hard link to it" {
   expect sync(from, copies, grant, first(1), each(true, false)) fails Problem.copy_is_source
   expect Fs.changes_tried == changes
 }
+
+// Syncs a copy, and leaves it marked as interrupted.
+fn interrupt(from: Source, records: SpanSet) {
+  (copies, grant) = (io.Folder.open_or_create("copies"), grants.fake_folder())
+  _ = Update.begin(copies, grant, sync(from, copies, grant, records, refresh: false).map, records)
+}
+
+// Parts are numbered from the header, which is 0.
+fn wipe(path: Path, part: Size) {
+  io.open_to_write(path).write_at(part * 1000, List.filled(1000, u8(0)))
+}
+
+test "an interrupted source serves unless a part that's needed is all zeros" {
+  (survey, grant) = (io.Folder.open_or_create("survey"), grants.fake_folder())
+  full = six_records(survey)
+  interrupt(full, first(4))
+  io.rename("copies", "desk")
+  part = each(0..=4)
+  wipe("desk/a", part)
+
+  (desk, copies) = (io.Folder.open_to_read("desk"), io.Folder.open_or_create("copies"))
+  had = each(0, 1)
+  if had > 0 { _ = sync(full, copies, grant, first(had), refresh: false) }
+  (from, changes) = (Source.open_hollow(desk, full.layout), Fs.changes_tried)
+  if part == 0 or had < part <= 3 {
+    expect sync(from, copies, grant, first(3), refresh: false) fails Problem.source_in_doubt
+    expect Fs.changes_tried == changes
+  } else {
+    expect verify(sync(from, copies, grant, first(3), refresh: false).map, copies, full) succeeds
+  }
+}
+
+test "only zeros that a finished source holds clear those of an interrupted copy" {
+  (survey, grant) = (io.Folder.open_or_create("survey"), grants.fake_folder())
+  saved = six_records(survey)
+  (is_dead, is_held, is_finished) = (each(true, false), each(true, false), each(true, false))
+  if is_dead { wipe("survey/a", 3) }
+  full = Source.open(survey, saved.layout)
+
+  at_desk = first(if is_held { 3 } else { 2 })
+  if is_finished {
+    desk_copy(full, at_desk)
+  } else {
+    interrupt(full, at_desk)
+    io.rename("copies", "desk")
+  }
+
+  interrupt(full, first(4))
+  wipe("copies/a", 3)
+  (desk, copies) = (io.Folder.open_to_read("desk"), io.Folder.open_to_edit("copies"))
+  (from, changes) = (Source.open_hollow(desk, full.layout), Fs.changes_tried)
+  if is_held and is_finished and is_dead {
+    expect sync(from, copies, grant, first(4), refresh: false).had == first(4)
+    return
+  }
+
+  refresh = each(true, false)
+  if is_held and is_finished {
+    expect sync(from, copies, grant, first(4), refresh) fails Problem.part_lost
+  } else {
+    expect sync(from, copies, grant, first(4), refresh) fails Problem.part_in_doubt
+  }
+
+  expect Fs.changes_tried == changes
+}

@@ -108,6 +108,16 @@ pub fn Layout.bytes_of(self, records: Span) -> Span {
   Span { start: @offset_of(records.start), end: @offset_of(records.end) }
 }
 
+// The records that have any of these bytes.
+pub fn Layout.records_at(self, bytes: Span) -> Span {
+  inside = bytes.overlap(@bytes_of(Span { start: 0, end: @record_count() }))
+  if inside.size() <= 0 { return Span { start: 0, end: 0 } }
+  Span {
+    start: (inside.start - @header_bytes) / @record_bytes,
+    end: (inside.end - 1 - @header_bytes) / @record_bytes + 1,
+  }
+}
+
 pub spec fn Layout.trailer_start(self) -> Int {
   @header_bytes + @inlines.count() * @crosslines.count() * @record_bytes
 }

@@ -2,7 +2,7 @@
 // stay the same if a backup is copied over it.
 //
 // A *part* is the header, the trailer or a record that the map claims. It's *lost* if it's all
-// zeros in the copy, but not in the source.
+// zeros in the copy, but not in the survey file.
 import io
 import ./coverage { Coverage }
 import ./layout { Layout, Positive }
@@ -10,7 +10,7 @@ import ./problem { Problem }
 import ./source { Source }
 import ./spans { Span }
 
-// Fails if the copy has lost a part.
+// Fails if the copy has lost a part, or if the source can't show that it hasn't.
 pub fn check(
   held: Coverage,
   copies: io.Folder,
@@ -128,6 +128,7 @@ fn confirm_blank(from: Source, bytes: Span, piece_bytes: Positive) {
     if succeeds and from.holds(original) { are_zeros(original, bytes.start, bytes.end) }
   }
 
+  if not from.vouches_for(bytes) { fail Problem.part_in_doubt }
   for start in bytes.start..bytes.end by piece_bytes {
     piece = Span { start, end: min(start + piece_bytes, bytes.end) }
     if not is_blank(from.read(piece)) { fail Problem.part_lost }

@@ -9,6 +9,7 @@ pub type Problem =
   | source_unrecognized
   | source_has_other_layout
   | source_lacks(records: Int)
+  | source_in_doubt
   | copy_is_source
   | layout_changed
   | no_ties
@@ -18,6 +19,7 @@ pub type Problem =
   | damaged_map
   | copy_altered
   | part_lost
+  | part_in_doubt
   | differs(offset: Int)
 
 const start_again = "sync with --refresh to start the copy again"
@@ -34,6 +36,7 @@ pub fn Problem.message(self) -> Text {
       "the source is a hollow copy itself, but its coverage map is damaged or doesn't describe it"
     :source_has_other_layout => "the source is a hollow copy that was made with another layout"
     :source_lacks(records) => "the source is a hollow copy that lacks {records.with_commas()} of the records to fetch; grow it, or sync from the survey"
+    :source_in_doubt => "the source is an interrupted copy, and may have lost a part that's needed; finish its sync first"
     :copy_is_source => "the copy and its source are one file; sync into another folder"
     :layout_changed => "the copy was made with another layout; {start_again}"
     :no_ties => "the outline has places, but this file has no ties; add them to the layout and sync"
@@ -43,6 +46,7 @@ pub fn Problem.message(self) -> Text {
     :damaged_map => "the coverage map can't be understood; {clear_the_way}"
     :copy_altered => "the copy isn't the file that its coverage map describes; {clear_the_way}"
     :part_lost => "the copy has lost a header, a trailer or a record that its coverage map claims; {clear_the_way}"
+    :part_in_doubt => "the copy was interrupted, and this hollow source can't show that it has lost nothing; sync from the survey"
     :differs(offset) =>
       "the copy differs from the source at byte {offset}; remove it and sync again"
   }

@@ -36,7 +36,7 @@ pub fn identity_of(opened: any file_details.Opened) -> (Int, Int) {
 }
 
 pub type Source {
-  folder: read io.Folder,
+  pub readonly folder: read io.Folder,
   file: io.File,
   pub readonly layout: Layout,
   pub readonly version: Version,  // the survey file's, even if `file` is a hollow copy of it
@@ -109,6 +109,14 @@ fn Source.change_problem(self) -> Problem {
 // Whether this is the very file that's the copy in that folder, as it is after `cp -al`.
 pub fn Source.is_hollow_copy_in(self, copies: io.Folder) -> Bool {
   @map is not none and identity_of(@file) == identity_of(copies.open(@layout.name))
+}
+
+// Whether zeros at these bytes are sure to be the survey's own. A hollow copy's may be holes, and
+// an interrupted one's may be parts that it has lost.
+pub fn Source.vouches_for(self, bytes: Span) -> Bool {
+  map = @map else return true
+  bytes.size() <= 0
+    or (map.stamp is :finished(_) and map.records.includes(@layout.records_at(bytes)))
 }
 
 // Two writes in one tick of a disk's clock get the same time. So call this before the first read of

@@ -57,6 +57,13 @@ fn SpanSet.add_last(edit self, span: Span) {
 
 pub fn SpanSet.is_empty(self) -> Bool { @spans.is_empty() }
 
+// Whether the set has all of the span's numbers.
+pub fn SpanSet.includes(self, span: Span) -> Bool {
+  if span.start >= span.end { return true }
+  at = @spans.partition_point(held => held.end <= span.start)
+  @spans.get(at) is some(held) and held.start <= span.start and span.end <= held.end
+}
+
 // How many numbers the set has.
 pub fn SpanSet.count(self) -> Int { @spans.sum(span => span.size()) }
 

@@ -31,3 +31,12 @@ test "a set that's out of order can't be read" {
 test "lowest takes the first members" (pairs: List<(Small, Small)>, limit: Small) {
   expect members(set_of(pairs).lowest(limit)) == members(set_of(pairs)).first_items(limit)
 }
+
+test "a set includes a span just if it has all of its members" (pairs: List<(Small, Small)>) {
+  set = set_of(pairs)
+  for start in 0..=20 {
+    for end in 0..=20 {
+      expect set.includes(Span { start, end }) == set_of([(start, end)]).without(set).is_empty()
+    }
+  }
+}
