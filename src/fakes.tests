@@ -4,19 +4,24 @@ import io
 import ./holes { Holes }
 import ./spans { Span }
 
-// The simulated disk has no holes, so this writes zeros, in the folder named copies. Unlike holes,
-// those take up space. So a test of a full disk sets `skips_zeros`, to leave unwritten bytes alone.
+// The simulated disk has no holes, so this writes zeros, in any folder but the survey's. Unlike
+// holes, those take up space. So a test of a full disk sets `skips_zeros`, to leave unwritten bytes
+// alone.
 pub data FakeHoles { skips_zeros: Bool = false }
 
 pub FakeHoles is Holes {
   fn punch(self, _folder: grants.Writable, path: [u8], inode: Int, freed: [Span]) {
-    name = path.utf8()?.strip_prefix("copies/") else panic("not in the folder of copies")
-    @write_zeros(name, inode, freed) catch e { fail glue.LibraryError { message: "{e}" } }
+    text = path.utf8_lossy()
+    (folder, some(name)) = text.cut('/') else panic("not in a folder")
+    if folder == "survey" { panic("not in a folder of copies") }
+    @write_zeros("./{folder}", name, inode, freed) catch e {
+      fail glue.LibraryError { message: "{e}" }
+    }
   }
 }
 
-fn FakeHoles.write_zeros(self, name: Str, inode: Int, freed: [Span]) {
-  file = io.Folder.open_to_edit("copies").open_to_write(name, create: false)
+fn FakeHoles.write_zeros(self, folder: Path, name: Str, inode: Int, freed: [Span]) {
+  file = io.Folder.open_to_edit(folder).open_to_write(name, create: false)
   if file.stat().inode != inode { fail file.error(:changed) }
   contents = file.read_exact(0, file.size()) else panic("the copy shrank")
   for hole in freed {

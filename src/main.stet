@@ -98,7 +98,7 @@ type Command =
   | verify(Verify)  // compare what the maps claim with the source
 
 data Sync {
-  source: cli.File,   // the folder of the full files
+  source: cli.File,   // the folder of the full files, or of hollow copies of them
   copies: cli.File,   // the folder of the hollow copies
   layout: cli.File,   // which files to copy, and how they're laid out
   outline: cli.File,  // the area to hold
@@ -153,6 +153,20 @@ fn lock(copies: io.Folder, shared: Bool) -> io.Lock {
   }
 }
 
+// Every run takes two locks in the same order, so syncs in opposite directions can't deadlock.
+fn lock_both(survey: io.Folder, copies: io.Folder) -> List<io.Lock> {
+  if source.identity_of(survey) < source.identity_of(copies) {
+    [lock(survey, shared: true), lock(copies, shared: false)]
+  } else {
+    [lock(copies, shared: false), lock(survey, shared: true)]
+  }
+}
+
+// If it can't tell, Source.open looks again, and reports why.
+fn is_hollow(survey: io.Folder, file: SurveyFile) -> Bool {
+  survey.exists(file.layout.name + layout.map_suffix) catch _ { false }
+}
+
 // Prints what `work` says about one file, or why it failed, and returns the exit code for that
 // file.
 fn handle_file(name: Str, work: fn() -> Text fails Problem | io.Error | glue.LibraryError) -> u8 {
@@ -201,7 +215,11 @@ fn run_sync(options: Sync) -> u8 {
   survey = io.Folder.open_to_read(options.source.path())
   copies = io.Folder.open_or_create(options.copies.path())
   grant = grants.writable(options.copies.path())
-  _lock = lock(copies, shared: false)
+
+  // Hollow sources are only read under their folder's lock, and are never their own copies.
+  takes_hollow = files.any(file => is_hollow(survey, file))
+    and source.identity_of(survey) != source.identity_of(copies)
+  _locks = if takes_hollow { lock_both(survey, copies) } else { [lock(copies, shared: false)] }
 
   var exit_code: u8 = 0
   for at, file in files {
@@ -209,7 +227,12 @@ fn run_sync(options: Sync) -> u8 {
 
     exit_code |= handle_file(file.layout.name, () => {
       wanted = area.select(file)
-      from = Source.open(survey, file.layout)
+      from = if takes_hollow and is_hollow(survey, file) {
+        Source.open_hollow(survey, file.layout)
+      } else {
+        Source.open(survey, file.layout)
+      }
+
       report.change(commands.sync(from, copies, grant, wanted, options.refresh, file.ties))
     })
   }
