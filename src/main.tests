@@ -259,8 +259,8 @@ test "status claims nothing for a copy that's been edited or removed" with scena
 }
 
 // Begins to trim the copy to its first row, and stops there.
-fn interrupt_a_trim() {
-  copies = io.Folder.open_to_edit("copies")
+fn interrupt_a_trim(folder: Path = "copies") {
+  copies = io.Folder.open_to_edit(folder)
   first_row = SpanSet.of([Span { start: 0, end: 4 }])
   with Holes = FakeHoles {} {
     _ = Update.begin(copies, grants.fake_folder(), coverage.load_existing(copies, "a"), first_row)
@@ -955,6 +955,86 @@ test "status and verify don't wait for each other" with scenarios {
     _ = output_of("{sync} west")
     (_, some(seen)) = at_each_moment(verify, () => run_command(status)) else return
     expect seen == CommandResult { stdout: "a: holds 4 of 12 records\n" }
+  })
+}
+
+fn fill_desk() {
+  write_file("all", rectangle(1, 3, 10, 40))
+  _ = output_of("{to_desk} all")
+}
+
+test "whatever fails in a sync from a hollow source, the map is true" with scenarios {
+  with_survey(() => {
+    fill_desk()
+    _ = output_of("{sync} west")
+    result = simulate(() => run_command("{from_desk} east"))
+    expect is_true_to(original) and claimed_records().has(5)
+    if result.exit_code == 0 { expect claimed_records().size == 6 }
+
+    _ = output_of("{from_desk} east")
+    expect shown() == "HHH..........ffgghh..jjkkllT"
+  })
+}
+
+test "a trim of a hollow source waits for a sync that's reading it" with scenarios {
+  with_survey(() => {
+    fill_desk()
+    (synced, some(trimmed)) = at_each_moment(
+      "{from_desk} east",
+      () => run_command("trim --copies desk --outline west"),
+    ) else return
+    expect trimmed.exit_code == 0 and is_true_to(original)
+    if has_waited(trimmed) {
+      expect synced.exit_code == 0 and claimed_records().size == 6
+    } else {
+      expect synced.stderr.contains("lacks 5") and shown() is none
+    }
+  })
+}
+
+test "a sync waits for its hollow source to finish growing" with scenarios {
+  with_survey(() => {
+    _ = output_of("{to_desk} west")
+    (_, some(synced)) =
+      at_each_moment("{to_desk} east", () => run_command("{from_desk} east")) else return
+    expect if has_waited(synced) { synced.exit_code == 0 } else { synced.stderr.contains("lacks") }
+    expect is_true_to(original)
+  })
+}
+
+test "a trim that the lock doesn't keep out never gets holes claimed" with scenarios {
+  with_survey(() => {
+    fill_desk()
+    if each(true, false) { _ = output_of("{sync} west") }
+    (result, _) = at_each_moment("{from_desk} east", () => main_host().run_function(() => {
+      interrupt_a_trim("desk") catch _ { panic("can't begin the trim") }
+    }))
+
+    expect is_true_to(original) and not result.stderr.contains("--refresh")
+    expect (result.exit_code == 0) == (claimed_records().size == 6)
+  })
+}
+
+test "syncs in opposite directions don't wait for each other forever" with scenarios {
+  with_survey(() => {
+    _ = output_of("{to_desk} west")
+    _ = output_of("{sync} west")
+    (there, back) = each(("desk", "copies"), ("copies", "desk"))
+    (first, some(second)) = at_each_moment(
+      "{sync_between(there, back)} west",
+      () => run_command("{sync_between(back, there)} west"),
+    ) else return
+    expect (first.exit_code, second.exit_code) == (0, 0)
+  })
+}
+
+test "a sync from full files doesn't lock their folder" with scenarios {
+  with_survey(() => {
+    (_, some(seen)) = at_each_moment("{sync} west", () => {
+      run_command("trim --copies survey --outline west")
+    }) else return
+
+    expect not has_waited(seen)
   })
 }
 
