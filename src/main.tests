@@ -1046,7 +1046,8 @@ type Length = Int where 0 <= it <= 2
 data Area { inlines: [Line; 2], crosslines: [Line; 2], is_place: Bool }
 
 type Step =
-  | sync_to(Area, refresh: Bool)
+  | sync_to(Area, refresh: Bool, is_from_desk: Bool)
+  | sync_desk(Area)
   | trim_to(Area)
   | tie(north: Line?)
   | rewrite_source
@@ -1086,6 +1087,9 @@ data Model {
   version: Int = 0,
   copied_version: Int? = none,
   records: List<Int> = [],
+  // The hollow copy on the desk, which starts with every record.
+  desk_version: Int = 0,
+  desk_records: List<Int> = all_records,
   // Where the ties in the layout, and those in the map, put the first row, in hundreds.
   north: Line? = none,
   copied_north: Line? = none,
@@ -1113,9 +1117,15 @@ const all_records = List.filled_by(12, record => Int(record))
 // Takes the step in both the model and the program.
 fn Model.follow(edit self, step: Step) {
   match step {
-    :sync_to(area, refresh) => {
+    :sync_to(area, refresh, is_from_desk) => {
       write_file("area", area.outline())
-      command = "{sync} area {if refresh { "--refresh" } else { "" }}"
+      (version, offered) = if is_from_desk {
+        (@desk_version, @desk_records)
+      } else {
+        (@version, all_records)
+      }
+
+      command = "{if is_from_desk { from_desk } else { sync }} area {if refresh { "--refresh" } else { "" }}"
       if area.refusal(@north) is some((exit_code, words)) {
         expect is_refused(command, words, exit_code)
         return
@@ -1126,15 +1136,27 @@ fn Model.follow(edit self, step: Step) {
         return
       }
 
-      if @copied_version is some(copied) and copied != @version and not refresh {
-        expect is_refused("{sync} area", "the source has changed")
+      if @copied_version is some(copied) and copied != version and not refresh {
+        expect is_refused(command, "the source has changed")
         return
       }
 
       wanted = all_records.filter(record => area.has(record, @north))
-      fetched = wanted.count(record => @copied_version != @version or not @records.has(record))
-      expect output_of(command).contains("fetched {fetched} ")
-      (@copied_version, @copied_north, @records) = (@version, @north, wanted)
+      fetched = wanted.filter(record => @copied_version != version or not @records.has(record))
+      lacking = fetched.count(record => not offered.has(record))
+      if lacking > 0 {
+        expect is_refused(command, "lacks {lacking} ")
+        return
+      }
+
+      expect output_of(command).contains("fetched {fetched.size} ")
+      (@copied_version, @copied_north, @records) = (version, @north, wanted)
+    }
+    :sync_desk(area) => if area.refusal(@north) is none {
+      write_file("area", area.outline())
+      _ = output_of("{to_desk} area --refresh")
+      @desk_version = @version
+      @desk_records = all_records.filter(record => area.has(record, @north))
     }
     :trim_to(area) => {
       write_file("area", area.outline())
@@ -1181,12 +1203,14 @@ test "any series of commands agrees with a plain model" (
 
     write_file("survey/a", model.contents(0, all_records))
     write_file("layout", model.described())
+    fill_desk()
 
     for step in steps {
       model.follow(step)
       expect (run_command(verify).exit_code == 0)
         == (model.copied_version == model.version and model.unrecognized is none)
       expect read_file_bytes("survey/a") == model.contents(model.version, all_records)
+      expect read_file_bytes("desk/a") == model.contents(model.desk_version, model.desk_records)
       if model.unrecognized is some(untouched) {
         expect copy_and_map() == untouched
         continue
