@@ -32,11 +32,11 @@ def run(arguments):
     return subprocess.run([os.environ["PROGRAM"], *arguments.split()]).returncode
 
 
-def sync_diamond(center, radius, flags=""):
+def sync_diamond(center, radius, flags="", source="survey", copies="copies"):
     low, high = center - radius, center + radius
     corners = [[low, center], [center, high], [high, center], [center, low]]
     save_json("area", {"polygons": [corners]})
-    return run(f"sync --source survey --copies copies --layout layout --outline area {flags}")
+    return run(f"sync --source {source} --copies {copies} --layout layout --outline area {flags}")
 
 
 def check_diamond(center, radius, version):
@@ -68,6 +68,11 @@ save_json("layout", {"files": [{"name": "a.sgy", "inlines": axis, "crosslines": 
 for diamond in [(9970, 15), (9985, 30), (9990, 3)]:
     assert sync_diamond(*diamond) == 0
     check_diamond(*diamond, version=1)
+
+# A hollow copy stands in for the survey.
+assert sync_diamond(9980, 25, copies="desk") == 0
+assert sync_diamond(9980, 20, source="desk") == 0
+check_diamond(9980, 20, version=1)
 
 # The source is rewritten in place, and keeps its size and its modification time.
 before = os.stat("survey/a.sgy")
