@@ -75,6 +75,10 @@ pub fn sync(
   claim if succeeds { result.map.stamp is :finished(_) }
   claim before losses.check(checked, _, _) { checked.stamp is not :finished(_) }
 
+  // Nothing is made, replaced or freed unless the source can give all that the copy then lacks.
+  claim before hollow.create(_, _, _, _) { can_supply(from, SpanSet.empty(), wanted) }
+  claim before Update.begin(_, _, begun, _) { can_supply(from, begun.records, wanted) }
+
   held = match coverage.load(copies, from.layout.name) {
     none => {
       check_source(from, SpanSet.empty(), wanted)
@@ -109,6 +113,9 @@ pub fn sync(
 // Fails unless the source has every wanted record that the copy doesn't. It comes before any
 // change, so that a sync that can't finish frees nothing.
 fn check_source(from: Source, had: SpanSet, wanted: SpanSet) {
+  claim if succeeds { can_supply(from, had, wanted) }
+  claim never uses files except [files.read]
+
   map = from.map else return
   needed = wanted.without(had)
   lacking = needed.without(map.records)
@@ -118,6 +125,25 @@ fn check_source(from: Source, had: SpanSet, wanted: SpanSet) {
   // An interrupted copy can't vouch for its own zeros, so this refuses any part that's all zeros.
   losses.check(Coverage { ..map, records: needed }, from.folder, from) catch Problem(_) {
     fail Problem.source_in_doubt
+  }
+}
+
+spec fn can_supply(from: Source, had: SpanSet, wanted: SpanSet) -> Bool {
+  is_finished = if from.map is some(map) { map.stamp is :finished(_) } else { true }
+  (is_finished or was_checked(from, had, wanted)) and every n: Int {
+    if wanted.has(n) { had.has(n) or from.has(n) }
+  }
+}
+
+// Whether the source itself was checked for losses, in every record that's to be fetched.
+spec fn was_checked(from: Source, had: SpanSet, wanted: SpanSet) -> Bool {
+  any losses.check(checked, folder, asked) returned _ {
+    folder.name == from.folder.name
+      and identical(asked, from)
+      and checked.layout == from.layout
+      and every n: Int {
+        if wanted.has(n) { had.has(n) or checked.records.has(n) }
+      }
   }
 }
 
@@ -163,6 +189,7 @@ fn is_up_to_date(held: Coverage, wanted: SpanSet) -> Bool {
 
 // Compares the headers, and every record that the map claims, with the source's.
 pub fn verify(held: Coverage, copies: io.Folder, from: Source) {
+  proved require from.map is none
   claim never uses files except [files.read]
 
   // If it succeeds, both files have the same byte at each of those offsets.
@@ -210,6 +237,7 @@ spec fn is_same_at(from: Source, file: io.File, offset: Int) -> Bool {
 }
 
 fn compare_bytes(from: Source, file: io.File, span: Span) {
+  proved require from.map is none
   claim if succeeds {
     every offset in span.start..span.end { is_same_at(from, file, offset) }
   }

@@ -231,6 +231,10 @@ pub fn Update.grow(
   batch_bytes: Positive = default_batch_bytes,
 ) {
   proved require @map.is_copy_of(from)
+  proved require every n: Int {
+    if wanted.has(n) { @map.records.has(n) or from.has(n) }
+  }
+
   claim if succeeds {
     every n: Int {
       @map.records.has(n) == ((old @map).records.has(n) or wanted.has(n))
@@ -259,6 +263,10 @@ pub fn Update.grow(
 
 fn Update.fetch(edit self, grant: grants.Writable, from: Source, batch: SpanSet) {
   proved require @map.is_copy_of(from)
+  proved require every n: Int {
+    if batch.has(n) { from.has(n) }
+  }
+
   claim @map.is_copy_of(from)
   claim if succeeds {
     every n: Int {
@@ -325,6 +333,10 @@ fn copy_headers(from: Source, to: io.File) {
 }
 
 fn copy_records(from: Source, to: io.File, records: SpanSet) {
+  proved require every n: Int {
+    if records.has(n) { from.has(n) }
+  }
+
   claim if succeeds {
     every offset: Int {
       if from.layout.is_in(records.spans, offset) { was_written(to, offset) }
@@ -356,6 +368,7 @@ spec fn was_written(to: io.File, offset: Int) -> Bool {
 // The bytes pass through memory, and not by copy_file_range, so that those of a changed source are
 // stopped before they reach the copy.
 fn copy_bytes(from: Source, to: io.File, span: Span) {
+  proved require from.has_bytes(span.start, span.end)
   claim never uses files except [files.read, io.File.write_at]
   claim before io.File.write_at(_, at, written) {
     last Source.read(_, piece) returned bytes and piece.start == at and bytes == written

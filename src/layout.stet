@@ -110,6 +110,12 @@ pub fn Layout.bytes_of(self, records: Span) -> Span {
 
 // The records that have any of these bytes.
 pub fn Layout.records_at(self, bytes: Span) -> Span {
+  claim every offset in bytes.start..bytes.end {
+    if @header_bytes <= offset and @record_at(offset) < @inlines.count() * @crosslines.count() {
+      result.has(@record_at(offset))
+    }
+  }
+
   inside = bytes.overlap(@bytes_of(Span { start: 0, end: @record_count() }))
   if inside.size() <= 0 { return Span { start: 0, end: 0 } }
   Span {

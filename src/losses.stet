@@ -31,6 +31,8 @@ pub fn check(
 
   file = held.open_copy(copies)
   for header in held.layout.headers() { check_part(from, file, header, piece_bytes) }
+  prove is_kept(from, file, 0, held.layout.header_bytes)
+  prove is_kept(from, file, held.layout.trailer_start(), held.layout.trailer_bytes)
   for at, records in held.records.spans {
     invariant every n: Int {
       if spans.covers(held.records.spans[..at], n) { is_record_kept(from, file, held.layout, n) }
@@ -124,6 +126,7 @@ fn check_together(
 }
 
 fn confirm_blank(from: Source, bytes: Span, piece_bytes: Positive) {
+  claim if succeeds { from.is_sure_of(bytes.start, bytes.end) }
   claim every original: List<u8> {
     if succeeds and from.holds(original) { are_zeros(original, bytes.start, bytes.end) }
   }
@@ -160,7 +163,7 @@ spec fn is_kept(from: Source, file: io.File, start: Int, size: Int) -> Bool {
       if from.holds(original)
           and io.holds(file.name, copied)
           and are_zeros(copied, start, start + size) {
-        are_zeros(original, start, start + size)
+        are_zeros(original, start, start + size) and from.is_sure_of(start, start + size)
       }
     }
   }

@@ -167,6 +167,13 @@ fn is_hollow(survey: io.Folder, file: SurveyFile) -> Bool {
   survey.exists(file.layout.name + layout.map_suffix) catch _ { false }
 }
 
+fn open_source(survey: io.Folder, file: SurveyFile, takes_hollow: Bool) -> Source {
+  claim if succeeds { result.layout == file.layout }
+
+  if takes_hollow and is_hollow(survey, file) { return Source.open_hollow(survey, file.layout) }
+  Source.open(survey, file.layout)
+}
+
 // Prints what `work` says about one file, or why it failed, and returns the exit code for that
 // file.
 fn handle_file(name: Str, work: fn() -> Text fails Problem | io.Error | glue.LibraryError) -> u8 {
@@ -227,12 +234,7 @@ fn run_sync(options: Sync) -> u8 {
 
     exit_code |= handle_file(file.layout.name, () => {
       wanted = area.select(file)
-      from = if takes_hollow and is_hollow(survey, file) {
-        Source.open_hollow(survey, file.layout)
-      } else {
-        Source.open(survey, file.layout)
-      }
-
+      from = open_source(survey, file, takes_hollow)
       report.change(commands.sync(from, copies, grant, wanted, options.refresh, file.ties))
     })
   }

@@ -43,6 +43,19 @@ pub type Source {
   own_version: Version,           // that of `file`, which mustn't change while it's read
   pub readonly map: Coverage?,    // none for a full file
 }
+  // A hollow copy stands for the version and the layout that it was made from, whatever it holds.
+  claim if @map is some(map) { map.source == @version and map.layout == @layout }
+
+pub spec fn Source.has(self, record: Int) -> Bool {
+  if @map is some(map) { map.records.has(record) } else { true }
+}
+
+// Whether none of these bytes is part of a record that the file lacks.
+pub spec fn Source.has_bytes(self, start: Int, end: Int) -> Bool {
+  every offset in start..end {
+    if @map is some(map) { not @layout.is_unused(map.records, offset) }
+  }
+}
 
 // Opens a full file.
 pub fn Source.open(folder: io.Folder, take described: Layout) -> Source {
@@ -51,6 +64,7 @@ pub fn Source.open(folder: io.Folder, take described: Layout) -> Source {
     result.layout == old described and result.version.size == result.layout.file_size()
   }
 
+  claim if succeeds { result.map is none and result.own_version == result.version }
   claim before io.Folder.open(opened, name) {
     opened.name == folder.name and name == (old described).name
   }
@@ -84,6 +98,20 @@ pub fn Source.open(folder: io.Folder, take described: Layout) -> Source {
 // Opens a hollow copy, to stand in for the survey file that it was made from. The caller holds the
 // lock on its folder.
 pub fn Source.open_hollow(folder: io.Folder, take described: Layout) -> Source {
+  // Its map is the one beside the file that the layout names, and recognizes the file that's read.
+  claim if succeeds {
+    result.layout == old described
+      and result.folder.name == folder.name
+      and coverage.was_loaded(folder, result.layout.name)
+      and last coverage.load returned some(loaded)
+      and result.map == loaded
+      and any Coverage.describes(map, file) returned true {
+        map == loaded and identical(file, result.file)
+      }
+  }
+
+  claim before coverage.load(_, _) { version_of returned _ }
+
   file = folder.open(described.name)
 
   // This comes first, so that any change that the map doesn't know of will show in it.
@@ -114,9 +142,15 @@ pub fn Source.is_hollow_copy_in(self, copies: io.Folder) -> Bool {
 // Whether zeros at these bytes are sure to be the survey's own. A hollow copy's may be holes, and
 // an interrupted one's may be parts that it has lost.
 pub fn Source.vouches_for(self, bytes: Span) -> Bool {
+  claim if result { @is_sure_of(bytes.start, bytes.end) }
+
   map = @map else return true
   bytes.size() <= 0
     or (map.stamp is :finished(_) and map.records.includes(@layout.records_at(bytes)))
+}
+
+pub spec fn Source.is_sure_of(self, start: Int, end: Int) -> Bool {
+  @has_bytes(start, end) and if @map is some(map) { map.stamp is :finished(_) or end <= start }
 }
 
 // Two writes in one tick of a disk's clock get the same time. So call this before the first read of
@@ -132,6 +166,8 @@ pub fn Source.wait_for_next_tick(self) {
 pub spec fn Source.holds(self, contents: [u8]) -> Bool { io.holds(@file.name, contents) }
 
 pub fn Source.read(self, span: Span) -> List<u8> {
+  // A hollow copy's holes are never taken for the survey's bytes.
+  proved require @has_bytes(span.start, span.end)
   claim if succeeds {
     result.size == span.size()
       and any io.File.read_exact(_, at, _) returned bytes { at == span.start and bytes == result }
@@ -156,6 +192,7 @@ pub fn Source.read(self, span: Span) -> List<u8> {
 pub fn Source.confirm_version(self) {
   claim if succeeds { last version_of returned found and found == @own_version }
 
+  claim if succeeds and @map is not none { last coverage.load returned found and found == @map }
   claim before version_of(file) {
     any io.Folder.open(folder, name) returned opened {
       folder.name == @folder.name and name == @layout.name and identical(opened, file)

@@ -59,6 +59,10 @@ pub fn SpanSet.is_empty(self) -> Bool { @spans.is_empty() }
 
 // Whether the set has all of the span's numbers.
 pub fn SpanSet.includes(self, span: Span) -> Bool {
+  claim every n in span.start..span.end {
+    if result { @has(n) }
+  }
+
   if span.start >= span.end { return true }
   at = @spans.partition_point(held => held.end <= span.start)
   @spans.get(at) is some(held) and held.start <= span.start and span.end <= held.end
