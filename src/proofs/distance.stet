@@ -74,7 +74,6 @@ proof fn average_is_between(
 
   whole = of_a + of_b
   product_grows(height * whole, height * whole, sum.abs(), sum.abs())
-  prove sum.abs() < height * whole
 }
 
 pub proof fn aligning_keeps_sides(a: Offset, b: Offset, axis: Offset) {
@@ -148,7 +147,6 @@ proof fn line_is_nearest(a: Offset, b: Offset, of_a: Int, of_b: Int, reach: Int)
 
   // On axes that run along the edge, all of its points are at the same height.
   near_when_aligned(point, reach * whole, edge)
-  prove cross_product(edge, point) == -cross_product(a, b) * whole
   scaling_magnifies(edge, reach)
   squares_cancel(
     dot_product(edge, point),

@@ -75,7 +75,6 @@ proof fn strip_has_four_sides(a: Offset, b: Offset, node: Offset, reach: Int, ma
       and geometry.dot_product(a.minus(b), a.minus(node)) > 0)
 
   edge_seen_from(a, b, node)
-  geometry.scaling_magnifies(b.minus(a), reach)
   area = geometry.cross_product(a.minus(node), b.minus(node))
 
   // The area is whole, so rounding the margin down loses no node.
