@@ -30,7 +30,13 @@ pub fn check(
   }
 
   file = held.open_copy(copies)
-  for header in held.layout.headers() { check_part(from, file, header, piece_bytes) }
+  headers = held.layout.headers()
+  for at, header in headers {
+    invariant every done in headers[..at] { is_kept(from, file, done.start, done.size()) }
+
+    check_part(from, file, header, piece_bytes)
+  }
+
   prove is_kept(from, file, 0, held.layout.header_bytes)
   prove is_kept(from, file, held.layout.trailer_start(), held.layout.trailer_bytes)
   for at, records in held.records.spans {

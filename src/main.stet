@@ -232,11 +232,15 @@ fn run_sync(options: Sync) -> u8 {
   for at, file in files {
     invariant exit_code != 0 or every earlier in files[..at] { was_synced(earlier) }
 
-    exit_code |= handle_file(file.layout.name, () => {
+    code = handle_file(file.layout.name, () => {
       wanted = area.select(file)
       from = open_source(survey, file, takes_hollow)
       report.change(commands.sync(from, copies, grant, wanted, options.refresh, file.ties))
     })
+
+    // Without this step, the invariant takes a long search.
+    prove code != 0 or was_synced(file)
+    exit_code |= code
   }
 
   exit_code
