@@ -50,14 +50,33 @@ hollow status --copies laptop --lines            # shows what's really present
 hollow verify --source survey --copies laptop    # compares that with the source
 ```
 
+A hollow copy can stand in for the survey file that it was made from. This puts a block on a
+workstation, fills a laptop with one prospect from there, and later widens that from the survey:
+
+```sh
+echo '{"polygons": [[[1000, 2], [1000, 200], [1060, 200], [1060, 2]]]}' > block.json
+hollow sync --source survey --copies workstation --layout layout.json --outline block.json
+echo '{"polygons": [[[1010, 50], [1010, 90], [1030, 90], [1030, 50]]]}' > prospect.json
+hollow sync --source workstation --copies laptop --layout layout.json --outline prospect.json
+echo '{"polygons": [[[1010, 50], [1010, 90], [1080, 90], [1080, 50]]]}' > prospect.json
+hollow sync --source survey --copies laptop --layout layout.json --outline prospect.json
+```
+
+The laptop's copy counts as one of the survey file, so switching needs no `--refresh`, however the
+workstation's has been grown or trimmed. It can be a source in its turn, and one folder may have both
+kinds. Ties still come from `--layout`. A file is refused, and its copy left as it was, if its hollow
+source was made with another layout, or lacks a record that has to be fetched. `verify` takes only
+the full survey.
+
 If a source or its layout has changed, `sync` leaves the copy alone and says so. Add `--refresh` to
 replace it. A file that isn't the one its map describes, such as a copy that you edited, or whose
 map is damaged, is refused even with that flag. Move or remove the file, and sync again.
 
 Before it carries on with an interrupted copy, `sync` reads what that holds. If the header, the
 trailer or a claimed record is all zeros there but not in the source, the copy is refused in the
-same way. Only those that are all zeros are read from the source again. `trim` frees space in an
-interrupted copy, but leaves it for `sync` to check and finish.
+same way. Only those that are all zeros are read from the source again. If a hollow source lacks
+one of them, or was interrupted too, the file is refused until you sync it from the survey. `trim`
+frees space in an interrupted copy, but leaves it for `sync` to check and finish.
 
 The exit code is 1 if any file was refused or failed, and 2 if the command couldn't start.
 
@@ -108,19 +127,28 @@ zeros, so only the map can tell it from a dead trace.
   the bytes that were just read at the offset that they came from.
 - An update that succeeds has asked to free exactly the bytes of the records that it doesn't keep,
   and never a header's. A record leaves the saved map before it's freed.
-- A source is read only if no map was found beside it after it was opened.
+- A source is read as a full file only if no map was found beside it after it was opened. It's read
+  as a hollow copy only if its map recognizes it and has your layout, ties aside.
+- Of a hollow source, only the header, the trailer and the records in its map are ever read. No copy
+  is made, replaced or freed unless that map has every record that's to be fetched.
+- A hollow source counts as the version of the survey file that its map names. So a sync from
+  either neither frees nor fetches a record that's held and still selected.
 - Bytes are used only if the source's size, inode and times were unchanged after the read, and are
-  added only to a copy whose map has that same version and layout. Before a map gains records, the
-  source is opened again by name and checked once more.
+  added only to a copy whose map has the same version of the survey file, and the same layout.
+  Before a map gains records, the source is opened again by name and checked once more, and so is a
+  hollow source's map.
 - A file under a copy's name is replaced only with `--refresh`, only if its source or layout has
   changed, and only if its map recognized it, both at first and again before its removal. One that
   arrives while the name is free is never replaced.
 - `sync` carries on with an interrupted copy only if its header, its trailer and each claimed record
   is either not all zeros, or all zeros in the source too. That check writes nothing, and asks the
   source only for bytes that are zeros in the copy. Both hold if neither file changes meanwhile.
+  A hollow source's zeros count only if it's finished and holds that part.
+- An interrupted source is used only after the same check, of its header, its trailer and the
+  records to fetch, which none of them passes if it's all zeros.
 - `trim` never marks an interrupted copy as finished.
 - If `verify` passes a copy, every byte of its headers and of the records in its map equals the
-  source's, provided that neither file changes meanwhile.
+  source's, provided that neither file changes meanwhile. That source is never a hollow copy.
 - A map is read only after the lock on its folder was taken, and saved only after it was taken for
   writing. That the lock is then kept is only tested.
 
@@ -131,6 +159,7 @@ write, sync and punch. They cover one run, and not what a crash leaves for the n
 - Parsing outlines and layouts, rounding their numbers, writing and parsing maps, and using the
   folders that you named.
 - That working out a place never panics, and is quick on a grid of 5,000 by 5,000.
+- That a copy is never its own source, and that syncs in opposite directions don't deadlock.
 - Recognizing a copy that was edited or replaced. Only the check of its size is proved.
 - That resuming reads nothing from the source for a held record that's only partly zeros.
 - That the wait before a new copy's first read outlasts a tick of the source's clock, so that a
@@ -141,7 +170,8 @@ write, sync and punch. They cover one run, and not what a crash leaves for the n
 - That good input is accepted, what the commands print, and the other exit codes. Random series of
   commands are compared with a plain model.
 - That a map stays true through a kill, a power cut, a failing or full disk, a source that's
-  overwritten or a copy that's replaced mid-run, and several runs at once. These are simulated.
+  overwritten or trimmed or a copy that's replaced mid-run, and several runs at once. These are
+  simulated.
 - The few lines of C that punch holes, on a real disk, with files of up to 1 TB. Their errors are
   injected, and a disk with no holes is simulated. No test runs on NFS.
 
@@ -152,7 +182,9 @@ At run time, the program is kept from writing anywhere but the `--copies` folder
 - A change to a source shows in its size, inode, mtime or ctime. A write that's already under way
   on another machine, or by another user, may not, and nor may one through a mapping on tmpfs.
   A source on tmpfs is still accepted. `verify` compares the bytes themselves.
-- A hollow copy stays with its map. Without one it would pass for a source, which may have holes.
+- A hollow copy stays with its map. Without one it would pass for a full file, holes and all.
+- A hollow source has the bytes that its map says. Damage that its map can't recognize is passed on,
+  and only `verify`, with the survey, finds it.
 - A finished copy is known by its size and mtime, so that `cp -a` can move it. Another file with the
   same ones passes for it, and only `verify` can tell.
 - An interrupted copy is known by its size and inode. A change in place that leaves no header,
