@@ -63,10 +63,10 @@ hollow sync --source survey --copies laptop --layout layout.json --outline prosp
 ```
 
 The laptop's copy counts as one of the survey file, so switching needs no `--refresh`, however the
-workstation's has been grown or trimmed. It can be a source in its turn, and one folder may have both
-kinds. Ties still come from `--layout`. A file is refused, and its copy left as it was, if its hollow
-source was made with another layout, or lacks a record that has to be fetched. `verify` takes only
-the full survey.
+workstation's has been grown or trimmed. It can be a source in its turn, and one folder may have
+both kinds. Ties still come from `--layout`. A file is refused, and its copy left as it was, if its
+hollow source was made with another layout, or lacks a record that has to be fetched. `verify` takes
+only the full survey.
 
 If a source or its layout has changed, `sync` leaves the copy alone and says so. Add `--refresh` to
 replace it. A file that isn't the one its map describes, such as a copy that you edited, or whose
