@@ -110,50 +110,60 @@ that are present, numbered from 0 in the file's order, with each `end` left out.
 zeros, so only the map can tell it from a dead trace.
 
 ## What's proved
+The proofs start from the outline, layout or map that was parsed, and stop at the calls that read,
+write, flush and punch holes. They cover one run, and not what a crash leaves for the next. They
+trust a hollow source's map, and take a source that has no map for a full file.
+
+**Choosing records**
 - An outline selects exactly the nodes that are inside one of its polygons or on an edge, or in one
   of its places or within its distance, however the file is sorted, numbered or turned. No outline
   or layout can make the calculation for polygons panic.
 - A grid is placed so that it meets all three ties, with straight, parallel, evenly spaced lines.
 - An outline with places changes no copy of a file that has no ties. It changes none at all unless
   a place selects a node in a file of the layout or, for `trim`, in a copy that its map recognizes.
-- If only the ties have changed, a sync neither frees nor fetches a record that's held and still
-  selected. One that succeeds leaves the layout's ties in the map, and `trim` keeps the map's.
 - `sync` and `trim` ask for exactly the records that your `--outline` selects. `sync` reports
   success only if it has synced every file in your `--layout`.
-- A sync that succeeds ends with a map of exactly the selected records. It fetches none that was
-  present or isn't selected. A trim keeps exactly the selected records that were present.
-- A new copy takes its name only after every byte of the header and trailer was written and synced.
-- A record is added to a map only after every byte of it was written and synced. Each write puts
+
+**Changing a copy**
+- A sync that succeeds ends with a map of exactly the selected records, and fetches no others. A
+  trim keeps exactly the selected records that were present.
+- If the copy and its source have the same layout and the same version of the survey file, a sync
+  neither frees nor fetches a record that's held and still selected. That's so even if you change
+  the ties, or switch between the survey and a hollow copy of it.
+- A sync that succeeds leaves the layout's ties in the map, and `trim` keeps the map's.
+- A new copy takes its name only after every byte of its header and trailer was written, and flushed
+  to disk.
+- A record is added to a map only after every byte of it was written and flushed. Each write puts
   the bytes that were just read at the offset that they came from.
-- An update that succeeds has asked to free exactly the bytes of the records that it doesn't keep,
-  and never a header's. A record leaves the saved map before it's freed.
-- A source is read as a full file only if no map was found beside it after it was opened. It's read
-  as a hollow copy only if its map recognizes it and has your layout, ties aside.
-- Of a hollow source, only the header, the trailer and the records in its map are ever read. No copy
-  is made, replaced or freed unless that map has every record that's to be fetched.
-- A hollow source counts as the version of the survey file that its map names. So a sync from
-  either neither frees nor fetches a record that's held and still selected.
-- Bytes are used only if the source's size, inode and times were unchanged after the read, and are
-  added only to a copy whose map has the same version of the survey file, and the same layout.
-  Before a map gains records, the source is opened again by name and checked once more, and so is a
-  hollow source's map.
+- A sync or a trim that changes a copy, and succeeds, has asked to free exactly the records that it
+  doesn't keep, and never the header or trailer. A record leaves the saved map before it's freed.
 - A file under a copy's name is replaced only with `--refresh`, only if its source or layout has
   changed, and only if its map recognized it, both at first and again before its removal. One that
   arrives while the name is free is never replaced.
-- `sync` carries on with an interrupted copy only if its header, its trailer and each claimed record
-  is either not all zeros, or all zeros in the source too. That check writes nothing, and asks the
-  source only for bytes that are zeros in the copy. Both hold if neither file changes meanwhile.
-  A hollow source's zeros count only if it's finished and holds that part.
-- An interrupted source is used only after the same check, of its header, its trailer and the
-  records to fetch, which none of them passes if it's all zeros.
-- `trim` never marks an interrupted copy as finished.
-- If `verify` passes a copy, every byte of its headers and of the records in its map equals the
-  source's, provided that neither file changes meanwhile. That source is never a hollow copy.
 - A map is read only after the lock on its folder was taken, and saved only after it was taken for
   writing. That the lock is then kept is only tested.
 
-The proofs start from the outline, layout or map that was parsed, and stop at the calls that read,
-write, sync and punch. They cover one run, and not what a crash leaves for the next.
+**Reading a source**
+- A source is read as a full file only if no map was found beside it after it was opened. It's read
+  as a hollow copy only if its map recognizes it and has your layout, ties aside. It then counts as
+  the version of the survey file that its map names.
+- Of a hollow source, only the header, the trailer and the records in its map are ever copied. No
+  copy is made, replaced or shrunk unless that map has every record that's to be fetched.
+- Bytes are copied only if the source's size, inode and times were unchanged after the read, and
+  only to a copy whose map has the same version of the survey file, and the same layout. Before a
+  map gains records, the source is opened again by name and checked once more, and so is a hollow
+  source's map.
+
+**Checking a copy.** What these say of bytes holds if neither file changes during the check.
+- `sync` carries on with an interrupted copy only if each part that's all zeros there is all zeros
+  in the source too. A *part* is the header, the trailer or a record in the map. A hollow source can
+  confirm zeros only if it's finished and holds that part.
+- That check writes nothing, and asks the source only for bytes that are zeros in the copy.
+- An interrupted copy is refused as a source if its header, its trailer or any record to be fetched
+  is all zeros.
+- `trim` never marks an interrupted copy as finished.
+- If `verify` passes a copy, every byte of its header, its trailer and the records in its map equals
+  the source's. It refuses a source that has a map beside it.
 
 ## What's only tested
 - Parsing outlines and layouts, rounding their numbers, writing and parsing maps, and using the
