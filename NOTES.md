@@ -1,9 +1,9 @@
 # Notes
 
 ## Open questions
-- What should `sync` do if a hollow source lacks a record that's wanted, and that the copy doesn't
-  hold yet? The ticket doesn't say. By rules 1 and 2, it refuses the file and changes nothing,
-  rather than fetch the part that's there.
+- May the C code that asks a disk about holes run outside a sandbox? It does, and only opens the
+  source to read, and seeks. In a sandbox, `--source` couldn't be the home folder or one above it,
+  be in /dev/shm or have a line break, and sources on tmpfs are to be accepted.
 - Should `--refresh` go back to an earlier version of the survey? It does, if that's what a hollow
   source was made from, since versions are only told apart, and not put in order.
 
@@ -23,10 +23,14 @@
     that has no ties.
 11. Switching between a survey file and a hollow copy of it never fetches again a record that I hold
     and still want.
+12. Unless I allow it, no hole that a source's disk reports is passed off as a record.
 
 ## Other rules
 - A source is refused if its size doesn't match its layout, if it's a symbolic link, if it has a
   coverage map beside it that doesn't recognize it, or if Linux says that it's open for writing.
+- A source with no map is refused for a hole anywhere in it, even if there's nothing to fetch, so
+  `--allow-holes` is needed on every run. A source with a map is judged by that alone, since `cp -a`
+  may turn its dead traces into holes.
 - A survey file counts as changed even if it was only touched, moved or given another mode. A hollow
   source counts as the version that its map names.
 - A copy can't be its own source, whether through one folder or a hard link.

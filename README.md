@@ -68,6 +68,10 @@ both kinds. Ties still come from `--layout`. A file is refused, and its copy lef
 hollow source was made with another layout, or lacks a record that has to be fetched. `verify` takes
 only the full survey.
 
+`sync` and `verify` refuse a source with no map if its disk reports a hole in it, since it may be a
+hollow copy that has lost its map. Written zeros aren't holes. If a survey really has holes, give
+both commands `--allow-holes`.
+
 If a source or its layout has changed, `sync` leaves the copy alone and says so. Add `--refresh` to
 replace it. A file that isn't the one its map describes, such as a copy that you edited, or whose
 map is damaged, is refused even with that flag. Move or remove the file, and sync again.
@@ -112,7 +116,7 @@ zeros, so only the map can tell it from a dead trace.
 ## What's proved
 The proofs start from the outline, layout or map that was parsed, and stop at the calls that read,
 write, flush and punch holes. They cover one run, and not what a crash leaves for the next. They
-trust a hollow source's map, and take a source that has no map for a full file.
+trust a hollow source's map, and what a disk says of holes.
 
 **Choosing records**
 - An outline selects exactly the nodes that are inside one of its polygons or on an edge, or in one
@@ -147,6 +151,8 @@ trust a hollow source's map, and take a source that has no map for a full file.
 - A source is read as a full file only if no map was found beside it after it was opened. It's read
   as a hollow copy only if its map recognizes it and has your layout, ties aside. It then counts as
   the version of the survey file that its map names.
+- Without `--allow-holes`, `sync` and `verify` use a source that has no map only if its disk was
+  asked, and reported no hole in it.
 - Of a hollow source, only the header, the trailer and the records in its map are ever copied. No
   copy is made, replaced or shrunk unless that map has every record that's to be fetched.
 - Bytes are copied only if the source's size, inode and times were unchanged after the read, and
@@ -182,17 +188,19 @@ trust a hollow source's map, and take a source that has no map for a full file.
 - That a map stays true through a kill, a power cut, a failing or full disk, a source that's
   overwritten or trimmed or a copy that's replaced mid-run, and several runs at once. These are
   simulated.
-- The few lines of C that punch holes, on a real disk, with files of up to 1 TB. Their errors are
-  injected, and a disk with no holes is simulated. No test runs on NFS.
+- The few lines of C that punch holes and look for them, on a real disk, with files of up to 1 TB.
+  Their errors are injected, and a disk with no holes is simulated. No test runs on NFS.
 
-At run time, the program is kept from writing anywhere but the `--copies` folder.
+At run time, the program is kept from writing anywhere but the `--copies` folder. That doesn't cover
+src/sparse.c, which looks for a source's holes outside any sandbox, so the proofs trust it too.
 
 ## What it relies on
 - The copies' disk can punch holes, as ext4, XFS and Btrfs can. One that can't is refused.
 - A change to a source shows in its size, inode, mtime or ctime. A write that's already under way
   on another machine, or by another user, may not, and nor may one through a mapping on tmpfs.
   A source on tmpfs is still accepted. `verify` compares the bytes themselves.
-- A hollow copy stays with its map. Without one it would pass for a full file, holes and all.
+- A hollow copy stays with its map. Without one, only its holes tell it from a full file. Holes that
+  were filled in, as by copying it to exFAT, or that its disk doesn't report, go unnoticed.
 - A hollow source has the bytes that its map says. Damage that its map can't recognize is passed on,
   and only `verify`, with the survey, finds it.
 - A finished copy is known by its size and mtime, so that `cp -a` can move it. Another file with the

@@ -6,3 +6,6 @@ limits src/main.stet
   may edit $--copies
 
 foreign src/holes sandboxed
+
+// A sandbox can't be granted every folder that --source may name, such as HOME or one in /dev/shm.
+foreign src/sparse trusted

@@ -1,9 +1,11 @@
 import file_details
 import system { FakeDisk }
-import ./fakes { FakeHoles }
+import ./fakes { FakeHoles, FakeSparse }
 import ./holes { Holes }
 import ./layout { Axis, Layout }
+import ./sparse { Sparse }
 
+with Sparse = FakeSparse {}
 with Fs, Disk, FileInfo, FileControl = FakeDisk.new(), Holes = FreeingHoles {}
 
 // Gives the disk back the space of the bytes that it clears.

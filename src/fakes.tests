@@ -3,6 +3,7 @@ import grants
 import io
 import ./holes { Holes }
 import ./spans { Span }
+import ./sparse { Sparse }
 
 // The simulated disk has no holes, so this writes zeros, in any folder but the survey's. Unlike
 // holes, those take up space. So a test of a full disk sets `skips_zeros`, to leave unwritten bytes
@@ -48,4 +49,11 @@ pub NoHoles is Holes {
       fail glue.LibraryError { message: "Operation not supported" }
     }
   }
+}
+
+// Reports holes in every file of the folder named sparse, and in no other.
+pub data FakeSparse {}
+
+pub FakeSparse is Sparse {
+  fn has_holes(self, path: [u8], _inode: Int) -> Bool { path.starts_with("sparse/") }
 }

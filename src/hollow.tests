@@ -1,9 +1,11 @@
 import file_details
 import glue
 import system { FakeDisk }
-import ./fakes { FakeHoles, NoHoles }
+import ./fakes { FakeHoles, FakeSparse, NoHoles }
 import ./layout { Axis, Layout }
+import ./sparse { Sparse }
 
+with Sparse = FakeSparse {}
 with Fs, Disk, FileInfo, FileControl = FakeDisk.new(), Holes = FakeHoles { skips_zeros: true }
 
 // Opens a source of six records, with a header and a trailer of two bytes each.

@@ -1,11 +1,13 @@
 import grants
 import system { FakeDisk }
-import ./fakes { FakeHoles }
+import ./fakes { FakeHoles, FakeSparse }
 import ./holes { Holes }
 import ./hollow { Update }
 import ./layout { Axis }
 import ./spans { SpanSet }
+import ./sparse { Sparse }
 
+with Sparse = FakeSparse {}
 with Fs, Disk, FileInfo, FileControl = FakeDisk.new(), Holes = FakeHoles {}
 
 // Opens a source of a header and four records. Each is all zeros, except for its byte of `ends`.

@@ -16,6 +16,7 @@ import ./problem { Problem }
 import ./report
 import ./source { Source }
 import ./spans { SpanSet }
+import ./sparse { Sparse }
 
 // The records that are asked for are those that the outline on the command line selects.
 claim before commands.sync(from, _, _, wanted, refresh, tied) {
@@ -61,6 +62,17 @@ spec fn was_read(given: cli.File, text: [u8]) -> Bool {
   any io.read(path, _) returned contents { path == given.path() and contents == text }
 }
 
+// A source with no map is used only if its disk reported no hole in it, or the user allowed holes.
+claim before commands.sync(from, _, _, _, _, _) {
+  from.map is not none
+    or from.has_no_holes()
+    or any cli.read<Command> returned :sync(options) { options.allow_holes }
+}
+
+claim before commands.verify(_, _, from) {
+  from.has_no_holes() or any cli.read<Command> returned :verify(options) { options.allow_holes }
+}
+
 // A map is read only after its folder was locked, and changed only after it was locked for writing.
 claim before coverage.load(folder, _) {
   any io.Folder.lock(locked) returned _ { locked.name == folder.name }
@@ -76,6 +88,7 @@ claim before hollow.create(folder, _, from, _) { coverage.was_loaded(folder, fro
 // These are the only ways to change a file, so no command can go round their claims.
 claim never uses files except [
   files.read,
+  Sparse,  // It only reads, but the compiler can't see into its C.
   io.Folder.open_or_create,
   io.Folder.open_to_edit,
   io.Folder.lock,
@@ -103,6 +116,7 @@ data Sync {
   layout: cli.File,   // which files to copy, and how they're laid out
   outline: cli.File,  // the area to hold
   refresh: Bool,      // start a copy again if its source or its layout has changed
+  allow_holes: Bool,  // accept a full file that has holes
 }
 
 data Trim {
@@ -116,8 +130,9 @@ data Status {
 }
 
 data Verify {
-  source: cli.File,  // the folder of the full files
-  copies: cli.File,  // the folder of the hollow copies
+  source: cli.File,   // the folder of the full files
+  copies: cli.File,   // the folder of the hollow copies
+  allow_holes: Bool,  // accept a full file that has holes
 }
 
 Command is cli.Cli
@@ -167,11 +182,16 @@ fn is_hollow(survey: io.Folder, file: SurveyFile) -> Bool {
   survey.exists(file.layout.name + layout.map_suffix) catch _ { false }
 }
 
-fn open_source(survey: io.Folder, file: SurveyFile, takes_hollow: Bool) -> Source {
+fn open_source(
+  survey: io.Folder,
+  file: SurveyFile,
+  takes_hollow: Bool,
+  allow_holes: Bool,
+) -> Source {
   claim if succeeds { result.layout == file.layout }
 
   if takes_hollow and is_hollow(survey, file) { return Source.open_hollow(survey, file.layout) }
-  Source.open(survey, file.layout)
+  Source.open(survey, file.layout, allow_holes)
 }
 
 // Prints what `work` says about one file, or why it failed, and returns the exit code for that
@@ -234,7 +254,7 @@ fn run_sync(options: Sync) -> u8 {
 
     code = handle_file(file.layout.name, () => {
       wanted = area.select(file)
-      from = open_source(survey, file, takes_hollow)
+      from = open_source(survey, file, takes_hollow, options.allow_holes)
       report.change(commands.sync(from, copies, grant, wanted, options.refresh, file.ties))
     })
 
@@ -285,7 +305,7 @@ fn run_verify(options: Verify) -> u8 {
       any commands.verify(held, folder, _) returned _ { held == map and folder.name == copies.name }
     }
 
-    commands.verify(map, copies, Source.open(survey, map.layout))
+    commands.verify(map, copies, Source.open(survey, map.layout, options.allow_holes))
     "{report.status(map)}; matches the source"
   })
 }

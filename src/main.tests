@@ -5,10 +5,11 @@ import server/scenarios {
   CommandResult, main_host, read_file, read_file_bytes, remove_file, run_command, wait, write_file,
 }
 import tasks
-import ./fakes { FakeHoles }
+import ./fakes { FakeHoles, FakeSparse }
 import ./holes { Holes }
 import ./hollow { Update }
 import ./spans { Span, SpanSet }
+import ./sparse { Sparse }
 
 // Three inlines of four records. The second record is all zeros, so it looks just like a hole.
 const original = "HHHaa\0\0ccddeeffgghhiijjkkllT"
@@ -29,7 +30,7 @@ fn rectangle(top: Int, bottom: Int, left: Int, right: Int) -> Text {
 }
 
 fn main_with_fake_holes() -> u8 {
-  with Holes = FakeHoles {} { main() }
+  with Holes = FakeHoles {}, Sparse = FakeSparse {} { main() }
 }
 
 fn with_survey(scene: fn()) {
@@ -659,6 +660,36 @@ test "a folder of copies isn't its own source, however it's spelled" with scenar
     untouched = copy_and_map()
     command = "{sync_between(each("copies", "./copies/"), "copies")} point {each("", "--refresh")}"
     expect is_refused(command, "it's a hollow copy itself") and copy_and_map() == untouched
+  })
+}
+
+test "--allow-holes lifts the refusal of a source with holes, and no other" with scenarios {
+  with_survey(() => {
+    write_file("sparse/a", original)
+    from_sparse = "{sync_between("sparse", "copies")} west"
+    expect is_refused("{from_sparse} --refresh", "has holes") and copy_and_map() == (none, none)
+    _ = output_of("{from_sparse} --allow-holes")
+
+    command = each(from_sparse, "verify --source sparse --copies copies")
+    expect is_refused(command, "has holes")
+    _ = output_of("{command} --allow-holes")
+
+    (path, contents, reason) = each(
+      ("sparse/a", revised, "the source has changed"),
+      ("sparse/a", "short", "the layout describes 28 bytes"),
+      ("sparse/a.coverage.json", "", "hollow copy itself"),
+    )
+
+    write_file(path, contents)
+    expect is_refused("{command} --allow-holes", reason)
+  })
+}
+
+test "a source that has its map may have holes, and no flag makes records of them" with scenarios {
+  with_survey(() => {
+    _ = output_of("{sync_between("survey", "sparse")} west")
+    _ = output_of("{sync_between("sparse", "copies")} west")
+    expect is_refused("{sync_between("sparse", "copies")} east --allow-holes", "lacks 5")
   })
 }
 

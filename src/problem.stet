@@ -3,6 +3,8 @@
 pub type Problem =
   | wrong_size(expected: Int, found: Int)
   | source_is_hollow
+  | source_has_holes
+  | holes_unknown(cause: Text)
   | source_is_being_written
   | source_changed
   | source_in_use
@@ -29,6 +31,8 @@ pub fn Problem.message(self) -> Text {
   match self {
     :wrong_size(expected, found) => "the layout describes {expected.with_commas()} bytes, but the source has {found.with_commas()}"
     :source_is_hollow => "the source has a coverage map, so it's a hollow copy itself"
+    :source_has_holes => "the source has holes, so it may be a hollow copy, and may have lost its map; if it's really the survey, add --allow-holes"
+    :holes_unknown(cause) => "can't look for holes in the source: {cause}"
     :source_is_being_written => "another program has the source open for writing"
     :source_changed => "the source has changed; {start_again}"
     :source_in_use => "the source is a hollow copy that changed while it was read; sync again"

@@ -8,6 +8,7 @@ import ./coverage { Coverage }
 import ./layout { Layout }
 import ./problem { Problem }
 import ./spans { Span }
+import ./sparse
 
 // How much of a long stretch to read at a time.
 pub const piece_bytes = 1 << 20
@@ -57,14 +58,17 @@ pub spec fn Source.has_bytes(self, start: Int, end: Int) -> Bool {
   }
 }
 
+pub spec fn Source.has_no_holes(self) -> Bool { sparse.is_ruled_out(@file) }
+
 // Opens a full file.
-pub fn Source.open(folder: io.Folder, take described: Layout) -> Source {
+pub fn Source.open(folder: io.Folder, take described: Layout, allow_holes: Bool = false) -> Source {
   // The source is the file that the layout names, and it has the size that the layout describes.
   claim if succeeds {
     result.layout == old described and result.version.size == result.layout.file_size()
   }
 
   claim if succeeds { result.map is none and result.own_version == result.version }
+  claim if succeeds { allow_holes or result.has_no_holes() }
   claim before io.Folder.open(opened, name) {
     opened.name == folder.name and name == (old described).name
   }
@@ -92,6 +96,7 @@ pub fn Source.open(folder: io.Folder, take described: Layout) -> Source {
     fail Problem.wrong_size(described.file_size(), version.size)
   }
 
+  if not allow_holes { sparse.check(file) }
   Source { folder, file, layout: described, version, own_version: version, map: none }
 }
 

@@ -1,7 +1,11 @@
+import glue
 import system { FakeDisk }
+import ./fakes { FakeSparse }
 import ./layout { Axis }
 import ./spans { SpanSet }
+import ./sparse { Sparse }
 
+with Sparse = FakeSparse {}
 with Fs, Disk, FileInfo, FileControl = FakeDisk.new()
 
 fn four_records() -> Layout {
@@ -29,6 +33,21 @@ test "a hollow copy doesn't pass for a full file" {
   folder = folder_with("HHabcd")
   folder.save("a.coverage.json", "")
   expect Source.open(folder, four_records()) fails Problem.source_is_hollow
+}
+
+data StaleDisk {}
+
+StaleDisk is Sparse {
+  fn has_holes(self, _path: [u8], _inode: Int) -> Bool {
+    fail glue.LibraryError { message: "Stale file handle" }
+  }
+}
+
+test "a source whose disk can't be asked about holes is refused, unless they're allowed"
+    with Sparse = StaleDisk {} {
+  folder = folder_with("HHabcd")
+  expect Source.open(folder, four_records(), allow_holes: true) succeeds
+  expect Source.open(folder, four_records()) fails Problem.holes_unknown("Stale file handle")
 }
 
 test "a source that's open for writing is refused" {

@@ -36,7 +36,8 @@ def sync_diamond(center, radius, flags="", source="survey", copies="copies"):
     low, high = center - radius, center + radius
     corners = [[low, center], [center, high], [high, center], [center, low]]
     save_json("area", {"polygons": [corners]})
-    return run(f"sync --source {source} --copies {copies} --layout layout --outline area {flags}")
+    folders = f"--source {source} --copies {copies}"
+    return run(f"sync {folders} --layout layout --outline area --allow-holes {flags}")
 
 
 def check_diamond(center, radius, version):
@@ -53,7 +54,7 @@ def check_diamond(center, radius, version):
     stat = os.stat("copies/a.sgy")
     assert stat.st_size == os.path.getsize("survey/a.sgy")
     assert stat.st_blocks * 512 <= len(inside) * RECORD + (2 * len(spans) + 16) * stat.st_blksize
-    assert run("verify --source survey --copies copies") == 0
+    assert run("verify --source survey --copies copies --allow-holes") == 0
 
 
 os.mkdir("survey")

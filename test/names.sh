@@ -1,5 +1,5 @@
 #!/bin/sh
-# Checks that holes.c finds a copy, however its folder is spelled and whatever bytes its name has.
+# Checks that the C code finds a file, however its folder is spelled and whatever bytes its name has.
 set -e
 
 mkdir survey real
@@ -27,3 +27,13 @@ done
 latin1=$(printf 'Sn\370hvit')
 check_names "$latin1" a.sgy a.sgy
 check_names copies "$latin1" 'Sn\udbff\udef8hvit'
+
+# A source may be in any folder, even one that couldn't be granted to a sandbox.
+memory=$(mktemp -d -p /dev/shm || mktemp -d)
+trap 'rm -r "$memory"' EXIT
+for folder in "$PWD/home" "$memory" "$(printf 'two\nlines')" "$latin1/source" link/source; do
+  mkdir -p "$folder"
+  printf abcd > "$folder/$latin1"
+  HOME="$PWD/home" "$PROGRAM" sync --source "$folder" --copies copies --layout layout.json \
+    --outline area.json --refresh
+done

@@ -51,7 +51,7 @@ def check(lines, ties, places, records):
         with open(path, "w") as file:
             json.dump(value, file)
 
-    command = "sync --source survey --copies copies --layout layout --outline area"
+    command = "sync --source survey --copies copies --layout layout --outline area --allow-holes"
     subprocess.run([os.environ["PROGRAM"], *command.split()], check=True, timeout=30)
     with open("copies/a.coverage.json") as file:
         ends = [span[end] for span in json.load(file)["records"]["spans"] for end in ("start", "end")]

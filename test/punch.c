@@ -1,4 +1,4 @@
-// Tests holes.c on a real file, with a fallocate that can be made to fail. punch.sh runs it.
+// Tests holes.c on a real file, with a fallocate that can be made to fail. glue.sh runs it.
 #include <assert.h>
 #include <errno.h>
 #include <fcntl.h>
