@@ -612,6 +612,50 @@ test "a laptop is filled from a workstation and the survey in turn, and then fil
   })
 }
 
+fn two_inlines(name: Str, crosslines: Int) -> Text {
+  "\{\"name\":\"{name}\",\"crosslines\":\{\"first\":1,\"last\":{crosslines}},"
+    + `"inlines":{"first":101,"last":102},"header_bytes":2,"record_bytes":2}`
+}
+
+// Fills the desk with two files, changes the first, and fills the laptop with one inline of each.
+fn outdate_desk() {
+  write_file("survey/a", "HHa1a2a3a4a5a6")
+  write_file("survey/b", "HHb1b2b3b4")
+  write_file("layout", layout_of("{two_inlines("a", 3)},{two_inlines("b", 2)}"))
+  write_file("all", rectangle(101, 102, 1, 3))
+  expect output_of("{to_desk} all") == """
+    a: holds 6 of 6 records; fetched 6 (12 B), freed 0 (0 B)
+    b: holds 4 of 4 records; fetched 4 (8 B), freed 0 (0 B)
+
+    """
+
+  write_file("survey/a", "HHA1A2A3A4A5A6")
+  write_file("line", `{"polygons":[[[101,1],[101,3]]]}`)
+  expect output_of("{sync} line") == """
+    a: holds 3 of 6 records; fetched 3 (6 B), freed 0 (0 B)
+    b: holds 2 of 4 records; fetched 2 (4 B), freed 0 (0 B)
+
+    """
+}
+
+test "an outdated workstation can't refresh a laptop, but the laptop can refresh it"
+    with scenarios {
+  with_survey(() => {
+    outdate_desk()
+    untouched = copy_and_map()
+    result = run_command("{from_desk} all {each("--refresh", "")}")
+    expect result.exit_code == 1 and copy_and_map() == untouched
+    expect result.stderr.contains("earlier version") and not result.stderr.contains("refresh")
+    expect result.stdout == "b: holds 4 of 4 records; fetched 2 (4 B), freed 0 (0 B)\n"
+
+    expect output_of("{sync_between("copies", "desk")} line --refresh") == """
+      a: holds 3 of 6 records; fetched 3 (6 B), freed 0 (0 B)
+      b: holds 2 of 4 records; fetched 0 (0 B), freed 2 (4 B)
+
+      """
+  })
+}
+
 test "a hollow source's holes aren't taken for records, but its records of zeros are"
     with scenarios {
   with_survey(() => {
