@@ -1,5 +1,5 @@
 import file_details
-import system { FakeDisk }
+import system { FakeDisk, FileTime }
 import ./fakes { FakeHoles, FakeSparse }
 import ./holes { Holes }
 import ./layout { Axis, Layout }
@@ -180,6 +180,38 @@ test "a refresh keeps the old copy if a hollow source can't fill the new one" {
   expect sync(from, copies, grant, first(3), refresh: true) fails Problem.source_lacks(1)
   expect Fs.changes_tried == changes
   expect sync(from, copies, grant, first(2), refresh: true).map.source == full.version
+}
+
+test "a source is refused for its age just if it's hollow, and its survey's ctime is earlier" {
+  (survey, grant) = (io.Folder.open_or_create("survey"), grants.fake_folder())
+  full = six_records(survey)
+  desk_copy(full, first(2))
+  (desk, copies) = (io.Folder.open_to_read("desk"), io.Folder.open_or_create("copies"))
+
+  // The copy is of another file, whose mtime is on the other side from its ctime.
+  var held = sync(full, copies, grant, first(2), refresh: false).map
+  nanos = full.version.changed.to_nanos() else panic("the fake disk's time is recent")
+  lead = each(-1_000_000_000, -1, 0, 1, 1_000_000_000)
+  held.source.inode += 1
+  held.source.changed = FileTime.from_nanos(nanos + lead)
+  held.source.modified = FileTime.from_nanos(nanos - lead)
+  held.layout.sorted_by = each(:inline, :crossline)
+  coverage.save(copies, held)
+
+  (is_hollow, changes) = (each(true, false), Fs.changes_tried)
+  from = if is_hollow {
+    Source.open_hollow(desk, full.layout)
+  } else {
+    Source.open(survey, full.layout)
+  }
+
+  if is_hollow and lead > 0 {
+    expect sync(from, copies, grant, first(2), each(true, false)) fails Problem
+    expect Fs.changes_tried == changes
+  } else {
+    expect sync(from, copies, grant, first(2), refresh: false) fails Problem.source_changed
+    expect sync(from, copies, grant, first(2), refresh: true).map.source == full.version
+  }
 }
 
 test "a hollow source isn't changed through a hard link to it" {

@@ -19,6 +19,11 @@ pub fn create(
   from: Source,
   replacing: Coverage? = none,
 ) -> Coverage {
+  // No copy is replaced from a hollow copy of an earlier version.
+  proved require if from.map is some(offered) and replacing is some(held) {
+    held.source.changed <= offered.source.changed
+  }
+
   claim before coverage.save(_, map) { map.records.is_empty() and io.File.sync returned _ }
   claim before io.Folder.rename_new(_, _, _, _, _) {
     last coverage.save(_, saved) returned _ and saved.is_copy_of(from)

@@ -1211,6 +1211,11 @@ fn Model.follow(edit self, step: Step) {
         return
       }
 
+      if is_from_desk and @copied_version is some(copied) and version < copied {
+        expect is_refused(command, "earlier version")
+        return
+      }
+
       if @copied_version is some(copied) and copied != version and not refresh {
         expect is_refused(command, "the source has changed")
         return
