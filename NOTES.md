@@ -4,8 +4,6 @@
 - May the C code that asks a disk about holes run outside a sandbox? It does, and only opens the
   source to read, and seeks. In a sandbox, `--source` couldn't be the home folder or one above it,
   be in /dev/shm or have a line break, and sources on tmpfs are to be accepted.
-- Should `--refresh` go back to an earlier version of the survey? It does, if that's what a hollow
-  source was made from, since versions are only told apart, and not put in order.
 
 ## Rules that must always hold
 1. Every record in my outline, and every header, is at its original offset with its original bytes.
@@ -24,6 +22,7 @@
 11. Switching between a survey file and a hollow copy of it never fetches again a record that I hold
     and still want.
 12. Unless I allow it, no hole that a source's disk reports is passed off as a record.
+13. No copy is replaced from a hollow copy of an earlier version.
 
 ## Other rules
 - A source is refused if its size doesn't match its layout, if it's a symbolic link, if it has a
@@ -33,6 +32,7 @@
   may turn its dead traces into holes.
 - A survey file counts as changed even if it was only touched, moved or given another mode. A hollow
   source counts as the version that its map names.
+- A copy that was removed can be fetched again from any version, whatever its leftover map says.
 - A copy can't be its own source, whether through one folder or a hard link.
 - An interrupted copy can be a source, unless its header, its trailer or a record that's needed is
   all zeros, and so may have been lost.

@@ -76,6 +76,10 @@ If a source or its layout has changed, `sync` leaves the copy alone and says so.
 replace it. A file that isn't the one its map describes, such as a copy that you edited, or whose
 map is damaged, is refused even with that flag. Move or remove the file, and sync again.
 
+So is a hollow source that was made from an earlier version of the survey than the copy was. A
+version is earlier if its survey file's ctime was earlier, so this trusts the clock of the survey's
+machine. A full file is never refused for its age.
+
 Before it carries on with an interrupted copy, `sync` reads what that holds. If the header, the
 trailer or a claimed record is all zeros there but not in the source, the copy is refused in the
 same way. Only those that are all zeros are read from the source again. If a hollow source lacks
@@ -144,6 +148,7 @@ trust a hollow source's map, and what a disk says of holes.
 - A file under a copy's name is replaced only with `--refresh`, only if its source or layout has
   changed, and only if its map recognized it, both at first and again before its removal. One that
   arrives while the name is free is never replaced.
+- No copy is replaced from a hollow source whose map names an earlier ctime than the copy's does.
 - A map is read only after the lock on its folder was taken, and saved only after it was taken for
   writing. That the lock is then kept is only tested.
 

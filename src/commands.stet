@@ -94,6 +94,7 @@ pub fn sync(
 
       found
     }
+    some(found) if found.outdates(from) => fail Problem.source_outdated
     some(found) if refresh => {
       check_source(from, SpanSet.empty(), wanted)
       hollow.create(copies, grant, from, replacing: found)

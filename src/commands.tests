@@ -170,10 +170,11 @@ test "a hollow source has to have just the wanted records that the copy doesn't"
 
 test "a refresh keeps the old copy if a hollow source can't fill the new one" {
   (survey, grant) = (io.Folder.open_or_create("survey"), grants.fake_folder())
+  copies = io.Folder.open_or_create("laptop")
+  _ = sync(six_records(survey), copies, grant, first(3), refresh: false)
   full = six_records(survey)
   desk_copy(full, first(2))
-  (desk, copies) = (io.Folder.open_to_read("desk"), io.Folder.open_or_create("copies"))
-  _ = sync(six_records(survey), copies, grant, first(3), refresh: false)
+  desk = io.Folder.open_to_read("desk")
 
   (from, changes) = (Source.open_hollow(desk, full.layout), Fs.changes_tried)
   expect sync(from, copies, grant, first(2), refresh: false) fails Problem.source_changed
@@ -206,7 +207,7 @@ test "a source is refused for its age just if it's hollow, and its survey's ctim
   }
 
   if is_hollow and lead > 0 {
-    expect sync(from, copies, grant, first(2), each(true, false)) fails Problem
+    expect sync(from, copies, grant, first(2), each(true, false)) fails Problem.source_outdated
     expect Fs.changes_tried == changes
   } else {
     expect sync(from, copies, grant, first(2), refresh: false) fails Problem.source_changed

@@ -32,6 +32,12 @@ pub fn Coverage.is_copy_of(self, from: Source) -> Bool {
   @source == from.version and @layout == from.layout
 }
 
+// Whether the source is a hollow copy of an earlier version than this one's. A full file is the
+// survey as it is now, whatever its age.
+pub fn Coverage.outdates(self, from: Source) -> Bool {
+  from.map is not none and from.version.changed < @source.changed
+}
+
 pub fn finished_stamp(file: io.File) -> Stamp { :finished(file.stat().modified) }
 
 // A removed file's inode is soon reused, so this adds the time of creation, if the disk keeps it.

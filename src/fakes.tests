@@ -1,6 +1,7 @@
 import glue
 import grants
 import io
+import sim
 import ./holes { Holes }
 import ./spans { Span }
 import ./sparse { Sparse }
@@ -55,5 +56,8 @@ pub NoHoles is Holes {
 pub data FakeSparse {}
 
 pub FakeSparse is Sparse {
-  fn has_holes(self, path: [u8], _inode: Int) -> Bool { path.starts_with("sparse/") }
+  fn has_holes(self, path: [u8], _inode: Int) -> Bool {
+    if sim.should_fail("seek") { fail glue.LibraryError { message: "Input/output error" } }
+    path.starts_with("sparse/")
+  }
 }

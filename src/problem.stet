@@ -7,6 +7,7 @@ pub type Problem =
   | holes_unknown(cause: Text)
   | source_is_being_written
   | source_changed
+  | source_outdated
   | source_in_use
   | source_unrecognized
   | source_has_other_layout
@@ -35,6 +36,7 @@ pub fn Problem.message(self) -> Text {
     :holes_unknown(cause) => "can't look for holes in the source: {cause}"
     :source_is_being_written => "another program has the source open for writing"
     :source_changed => "the source has changed; {start_again}"
+    :source_outdated => "the source is a hollow copy of an earlier version of the survey than this copy has; sync from the survey, or bring the source up to date"
     :source_in_use => "the source is a hollow copy that changed while it was read; sync again"
     :source_unrecognized =>
       "the source is a hollow copy itself, but its coverage map is damaged or doesn't describe it"
