@@ -656,6 +656,48 @@ test "an outdated workstation can't refresh a laptop, but the laptop can refresh
   })
 }
 
+const polygons_missed = CommandResult {
+  exit_code: 2,
+  stderr: "hollow: the polygons miss every file; check that inline comes before crossline\n",
+}
+
+test "polygons with swapped axes change nothing, unless another one has a node" with scenarios {
+  with_survey(() => {
+    outdate_desk()
+    _ = run_command("{from_desk} all --refresh")
+    swapped = "[[1,101],[3,101]]"
+    write_file("area", "\{\"polygons\":[{swapped}]}")
+    expect run_command("{trim} area") == polygons_missed
+
+    ties: List<WrittenTie> = [
+      (101, 1, 431000, 6348000.0),
+      (102, 1, 431000, 6348025.0),
+      (101, 2, 431025, 6348000.0),
+    ]
+
+    (a, b) = (with_ties(two_inlines("a", 3), ties), with_ties(two_inlines("b", 2), ties))
+    write_file("layout", layout_of("{a},{b}"))
+    write_file(
+      "area",
+      well(431000, 6348000, 10).replace(`"places"`, "\"polygons\":[{swapped}],\"places\""),
+    )
+    expect run_command("{sync} area") == polygons_missed
+    expect output_of("{verify} --allow-holes") == """
+      a: holds 3 of 6 records; matches the source
+      b: holds 4 of 4 records; matches the source
+
+      """
+
+    // This node is in just one file, and isn't held.
+    write_file("area", "\{\"polygons\":[{swapped},[[102,3]]]}")
+    expect output_of("{trim} area") == """
+      a: holds 0 of 6 records; fetched 0 (0 B), freed 3 (6 B)
+      b: holds 0 of 4 records; fetched 0 (0 B), freed 4 (8 B)
+
+      """
+  })
+}
+
 test "a hollow source's holes aren't taken for records, but its records of zeros are"
     with scenarios {
   with_survey(() => {
