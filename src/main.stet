@@ -45,7 +45,7 @@ claim before commands.sync(_, _, _, _, _, tied) {
   every outline.parse returned area {
     area.places.is_empty()
       or (tied is not none and any layout.parse returned files {
-        any file in files { area.hits(file) }
+        any file in files { area.places_reach(file) }
       })
   }
 }
@@ -54,7 +54,23 @@ claim before commands.trim(held, _, _, _) {
   every outline.parse returned area {
     area.places.is_empty()
       or (held.ties is not none
-        and any coverage.load returned some(map) { area.hits(map.survey_file()) })
+        and any coverage.load returned some(map) { area.places_reach(map.survey_file()) })
+  }
+}
+
+// Nor do polygons change any copy unless they select a node in some file.
+claim before commands.sync(_, _, _, _, _, _) {
+  every outline.parse returned area {
+    area.polygons.is_empty() or any layout.parse returned files {
+      any file in files { area.polygons_reach(file) }
+    }
+  }
+}
+
+claim before commands.trim(_, _, _, _) {
+  every outline.parse returned area {
+    area.polygons.is_empty()
+      or any coverage.load returned some(map) { area.polygons_reach(map.survey_file()) }
   }
 }
 

@@ -1181,8 +1181,8 @@ fn Area.has(self, record: Int, north: Line?) -> Bool {
 
 // The exit code and the words with which a command refuses this area, if it does.
 fn Area.refusal(self, north: Line?) -> (Int, Text)? {
-  if not @is_place or all_records.any(record => @has(record, north)) { return none }
-  if north is none { (1, "no ties") } else { (2, "miss every file") }
+  if all_records.any(record => @has(record, north)) { return none }
+  if @is_place and north is none { (1, "no ties") } else { (2, "miss every file") }
 }
 
 fn Area.outline(self) -> Text {

@@ -58,7 +58,11 @@ pub fn Outline.select(self, file: SurveyFile) -> SpanSet {
   @select_polygons(file.layout).union(SpanSet.of(placed))
 }
 
-pub spec fn Outline.hits(self, file: SurveyFile) -> Bool {
+pub spec fn Outline.polygons_reach(self, file: SurveyFile) -> Bool {
+  any n: Int { @polygons_select(file.layout, n) }
+}
+
+pub spec fn Outline.places_reach(self, file: SurveyFile) -> Bool {
   any n: Int { @places_select(file, n) }
 }
 
@@ -67,7 +71,7 @@ pub fn Outline.misses(self, files: [SurveyFile]) -> Bool {
   claim result
     == (@places.size > 0
       and any file in files { file.ties is not none }
-      and not any file in files { @hits(file) })
+      and not any file in files { @places_reach(file) })
 
   not @places.is_empty()
     and files.any(file => file.ties is not none)
@@ -75,7 +79,7 @@ pub fn Outline.misses(self, files: [SurveyFile]) -> Bool {
 }
 
 fn Outline.places_hit(self, file: SurveyFile) -> Bool {
-  claim result == @hits(file)
+  claim result == @places_reach(file)
 
   file.ties is some(tied) and @places.any(chosen => chosen.hits(file.layout, tied))
 }
