@@ -23,6 +23,7 @@
     and still want.
 12. Unless I allow it, no hole that a source's disk reports is passed off as a record.
 13. No copy is replaced from a hollow copy of an earlier version.
+14. Polygons that miss every file change no copy.
 
 ## Other rules
 - A source is refused if its size doesn't match its layout, if it's a symbolic link, if it has a
@@ -49,11 +50,12 @@
   one with a sync first, or its map won't recognize it.
 - A file that fails doesn't stop the others. `sync` leaves alone the copies that its layout doesn't
   list, and the other commands work on every copy in the folder.
-- An outline may reach past the grid. Polygons that miss it, or empty lists, leave only headers.
+- An outline may reach past the grid. If it misses one file but not another, it leaves the first only
+  its headers. If both its polygons and its places miss every file, the polygons are reported.
 - A distance is rounded before its sign is checked, so -0.004 is 0. Ties are rounded before they're
   checked for a straight line. A number may have an exponent, and no field may be null.
-- For `sync`, places that select a node of any file in the layout don't miss, even if that file is
-  then refused, as for a missing source.
+- Polygons or places don't miss if they select a node, held or not, of any file in the layout or, for
+  `trim`, of any copy that its map recognizes. That's so even if that file is then refused.
 - A sync saves the new ties before it frees anything by them. So if it stops after that, `trim`
   uses the new ones. A sync that refuses a file leaves its old ones.
 - Corners are whole line numbers. A polygon that crosses itself is filled by the even-odd rule.

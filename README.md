@@ -111,7 +111,9 @@ inside too, by the even-odd rule. Coordinates and distances are rounded to hundr
 from zero, and can be up to 100,000,000 in size. Nothing else is rounded.
 
 If an outline has a place, a file with no ties is refused. If some files have ties, and the places
-select no node in any of them, as with swapped axes, nothing is changed and the exit code is 2.
+select no node in any of them, as with swapped axes, nothing is changed and the exit code is 2. The
+same goes for polygons that select no node in any file, whatever the places select. To leave only
+headers, give empty lists.
 
 **A coverage map** is NAME.coverage.json, beside each copy. Its `records.spans` are the records
 that are present, numbered from 0 in the file's order, with each `end` left out. A hole reads as
@@ -129,6 +131,7 @@ trust a hollow source's map, and what a disk says of holes.
 - A grid is placed so that it meets all three ties, with straight, parallel, evenly spaced lines.
 - An outline with places changes no copy of a file that has no ties. It changes none at all unless
   a place selects a node in a file of the layout or, for `trim`, in a copy that its map recognizes.
+- An outline with polygons changes no copy unless one of them selects a node in such a file or copy.
 - `sync` and `trim` ask for exactly the records that your `--outline` selects. `sync` reports
   success only if it has synced every file in your `--layout`.
 

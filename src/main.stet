@@ -253,7 +253,7 @@ fn run_sync(options: Sync) -> u8 {
 
   files = read_input(options.layout.path(), layout.parse)
   area = read_input(options.outline.path(), outline.parse)
-  if area.misses(files) { fail Problem.places_miss }
+  area.check_reach(files)
 
   survey = io.Folder.open_to_read(options.source.path())
   copies = io.Folder.open_or_create(options.copies.path())
@@ -291,13 +291,13 @@ fn run_trim(options: Trim) -> u8 {
   copies = io.Folder.open_to_edit(options.copies.path())
   grant = grants.writable(options.copies.path())
   _lock = lock(copies, shared: false)
-  files = if area.places.is_empty() { List<SurveyFile>() } else { coverage.list_recognized(copies) }
-  if area.misses(files) { fail Problem.places_miss }
+  files = coverage.list_recognized(copies)
+  area.check_reach(files)
 
   handle_copies(copies, map => {
     // A copy wasn't counted above if its map couldn't be read just then.
     file = map.survey_file()
-    if not files.has(file) and area.misses(files + [file]) { fail Problem.places_miss }
+    if not files.has(file) { area.check_reach(files + [file]) }
     report.change(commands.trim(map, copies, grant, area.select(file)))
   })
 }

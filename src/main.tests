@@ -698,6 +698,32 @@ test "polygons with swapped axes change nothing, unless another one has a node" 
   })
 }
 
+test "polygons between the nodes make no copy, but empty lists leave the headers" with scenarios {
+  with_survey(() => {
+    write_file("between", rectangle(1, 3, 11, 19))
+    expect run_command("{sync} between") == polygons_missed and copy_and_map() == (none, none)
+
+    _ = output_of("{sync} west")
+    write_file("empty", each(`{"polygons":[]}`, `{"places":[]}`))
+    _ = output_of("{each(sync, trim)} empty")
+    expect shown() == "HHH........................T"
+
+    write_file("layout", layout_of(""))
+    expect output_of("{sync} between") == ""
+  })
+}
+
+test "polygons count a file that sync refuses, but not a copy that trim doesn't recognize"
+    with scenarios {
+  with_survey(() => {
+    outdate_desk()
+    write_file("copies/a", "my notes")
+    write_file("corner", rectangle(102, 102, 3, 3))
+    expect run_command("{trim} corner") == polygons_missed and shown("b") == "HHb1b2...."
+    expect is_refused("{sync} corner", altered) and shown("b") == "HH........"
+  })
+}
+
 test "a hollow source's holes aren't taken for records, but its records of zeros are"
     with scenarios {
   with_survey(() => {
@@ -904,10 +930,10 @@ test "whatever fails in a run that follows a failed one, the map is true" with s
   })
 }
 
-test "whatever fails, a trim to places that miss frees nothing" with scenarios {
+test "whatever fails, a trim to an outline that misses frees nothing" with scenarios {
   with_survey(() => {
     write_file("layout", layout_of(tied_entry(100)))
-    write_file("astray", well(200, 30, 10))
+    write_file("astray", each(well(200, 30, 10), rectangle(10, 20, 1, 2)))
     _ = output_of("{sync} west")
     untouched = copy_and_map()
     _ = simulate(() => run_command("{trim} astray"))
@@ -972,10 +998,10 @@ test "a file that takes a copy's place mid-run isn't changed, or vouched for" wi
   })
 }
 
-test "a map that only becomes readable during a trim doesn't let places miss" with scenarios {
+test "a map that only becomes readable during a trim doesn't let an outline miss" with scenarios {
   with_survey(() => {
     write_file("layout", layout_of(tied_entry(100)))
-    write_file("astray", well(200, 30, 10))
+    write_file("astray", each(well(200, 30, 10), rectangle(10, 20, 1, 2)))
     _ = output_of("{sync} west")
     untouched = copy_and_map()
     map = untouched.1 else panic("there's no map")

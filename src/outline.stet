@@ -66,8 +66,34 @@ pub spec fn Outline.places_reach(self, file: SurveyFile) -> Bool {
   any n: Int { @places_select(file, n) }
 }
 
-// Places that select nothing anywhere probably have their axes swapped, or are in the wrong zone.
-pub fn Outline.misses(self, files: [SurveyFile]) -> Bool {
+// Polygons or places that select nothing anywhere probably have their axes swapped, so this fails.
+pub fn Outline.check_reach(self, files: [SurveyFile]) {
+  if @polygons_miss(files) { fail Problem.polygons_miss }
+  if @places_miss(files) { fail Problem.places_miss }
+}
+
+fn Outline.polygons_miss(self, files: [SurveyFile]) -> Bool {
+  claim result
+    == (@polygons.size > 0 and files.size > 0 and not any file in files { @polygons_reach(file) })
+
+  not @polygons.is_empty() and not files.is_empty() and not files.any(file => @polygons_hit(file))
+}
+
+fn Outline.polygons_hit(self, file: SurveyFile) -> Bool {
+  claim result == @polygons_reach(file)
+
+  @polygons.any(polygon => has_node(polygon, file.layout))
+}
+
+fn has_node(polygon: Polygon, file: Layout) -> Bool {
+  claim result == any n: Int { holds_record(polygon, file, n) }
+
+  selected = Outline { polygons: [polygon] }.select_polygons(file)
+  prove selected.is_empty() or holds_record(polygon, file, selected.spans[0].start)
+  not selected.is_empty()
+}
+
+fn Outline.places_miss(self, files: [SurveyFile]) -> Bool {
   claim result
     == (@places.size > 0
       and any file in files { file.ties is not none }

@@ -16,6 +16,7 @@ pub type Problem =
   | copy_is_source
   | layout_changed
   | no_ties
+  | polygons_miss
   | places_miss
   | no_copy
   | not_a_copy
@@ -46,6 +47,7 @@ pub fn Problem.message(self) -> Text {
     :copy_is_source => "the copy and its source are one file; sync into another folder"
     :layout_changed => "the copy was made with another layout; {start_again}"
     :no_ties => "the outline has places, but this file has no ties; add them to the layout and sync"
+    :polygons_miss => "the polygons miss every file; check that inline comes before crossline"
     :places_miss => "the places miss every file; check their zone, and that east comes before north"
     :no_copy => "the copy is missing"
     :not_a_copy => "a file of that name has no coverage map, so it isn't a hollow copy"
