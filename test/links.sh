@@ -1,0 +1,29 @@
+#!/bin/sh
+# Checks on a real disk that changing one folder never empties another that `cp -al` made.
+set -e
+
+mkdir survey
+head -c $((3600 + 100 * 1240)) /dev/urandom > survey/a
+cat > layout.json <<END
+{"files": [{"name": "a", "header_bytes": 3600, "record_bytes": 1240,
+  "inlines": {"first": 1, "last": 10}, "crosslines": {"first": 1, "last": 10}}]}
+END
+echo '{"polygons": [[[1, 1], [1, 4]]]}' > few
+echo '{"polygons": [[[1, 1], [1, 10], [10, 10], [10, 1]]]}' > all
+
+fill() { "$PROGRAM" sync --source "$1" --copies "$2" --layout layout.json --outline "$3"; }
+
+fill survey desk all
+cp -al desk laptop
+for area in few all; do
+  "$PROGRAM" trim --copies laptop --outline $area 2>&1 | grep "hard link"
+  fill survey laptop $area 2>&1 | grep "hard link"
+  fill desk laptop $area 2>&1 | grep "hard link"
+done
+
+"$PROGRAM" status --copies laptop | grep "holds 100 of 100"
+"$PROGRAM" verify --source survey --copies desk | grep "holds 100 of 100"
+fill laptop stick few
+
+rm -r desk
+"$PROGRAM" trim --copies laptop --outline few | grep "freed 96 "
