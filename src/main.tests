@@ -998,6 +998,54 @@ test "a file that takes a copy's place mid-run isn't changed, or vouched for" wi
   })
 }
 
+// Does `cp -al desk copies`.
+fn link_to_desk() {
+  main_host().run_function(() => {
+    io.make_folders("copies") catch e { panic("can't make the folder: {e}") }
+    for name in ["a", "a.coverage.json"] {
+      file_details.make_hard_link("desk/{name}", "copies/{name}") catch e {
+        panic("can't link: {e}")
+      }
+    }
+  })
+}
+
+// Leaves the west on the desk, finished or not, and returns each command that could change it.
+fn each_change_of_desk() -> Text {
+  _ = output_of("{to_desk} west")
+  if each(false, true) {
+    main_host()
+      .run_function(() => interrupt_a_trim("desk") catch _ { panic("can't begin the trim") })
+  }
+
+  each("trim --copies desk --outline", copy to_desk)
+}
+
+test "a copy with a second hard link is left alone, until that link is gone" with scenarios {
+  with_survey(() => {
+    change = each_change_of_desk()
+    is_refresh = change == to_desk and each(false, true)
+    if is_refresh { write_file("survey/a", revised) }
+    command = "{change} {each("east", "west")} {if is_refresh { "--refresh" } else { "" }}"
+
+    link_to_desk()
+    untouched = (read_file("desk/a"), read_file("desk/a.coverage.json"))
+    expect is_refused(command, "hard link")
+    expect (read_file("desk/a"), read_file("desk/a.coverage.json")) == untouched
+
+    remove_file("copies/a")
+    _ = output_of(command)
+  })
+}
+
+test "a folder that's linked at any moment of a change keeps all that its map claims"
+    with scenarios {
+  with_survey(() => {
+    _ = at_each_moment("{each_change_of_desk()} east", () => link_to_desk())
+    expect is_true_to(original)
+  })
+}
+
 test "a map that only becomes readable during a trim doesn't let an outline miss" with scenarios {
   with_survey(() => {
     write_file("layout", layout_of(tied_entry(100)))
