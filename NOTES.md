@@ -35,6 +35,8 @@
   source counts as the version that its map names.
 - A copy that was removed can be fetched again from any version, whatever its leftover map says.
 - A copy can't be its own source, whether through one folder or a hard link.
+- A hard link that's made mid-run, before anything is freed, fails that file. Its map may already
+  have given up the unwanted records. A copy's own leftover draft doesn't count as a second link.
 - An interrupted copy can be a source, unless its header, its trailer or a record that's needed is
   all zeros, and so may have been lost.
 - An interrupted copy with a part that's all zeros is only carried on with from the survey, or from

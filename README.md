@@ -80,6 +80,9 @@ So is a hollow source that was made from an earlier version of the survey than t
 version is earlier if its survey file's ctime was earlier, so this trusts the clock of the survey's
 machine. A full file is never refused for its age.
 
+`sync` and `trim` refuse a copy that has a second hard link, as after `cp -al`, until that link is
+gone. It can still be a source, and `status` and `verify` accept it.
+
 Before it carries on with an interrupted copy, `sync` reads what that holds. If the header, the
 trailer or a claimed record is all zeros there but not in the source, the copy is refused in the
 same way. Only those that are all zeros are read from the source again. If a hollow source lacks
@@ -152,6 +155,8 @@ trust a hollow source's map, and what a disk says of holes.
   changed, and only if its map recognized it, both at first and again before its removal. One that
   arrives while the name is free is never replaced.
 - No copy is replaced from a hollow source whose map names an earlier ctime than the copy's does.
+- `sync` and `trim` change an existing copy, or report success for it, only after seeing that it has
+  no other hard link, apart from its own draft. That a link made mid-run is safe is only tested.
 - A map is read only after the lock on its folder was taken, and saved only after it was taken for
   writing. That the lock is then kept is only tested.
 

@@ -3,6 +3,7 @@ import grants
 import io
 import ./coverage { Coverage }
 import ./hollow { Update }
+import ./links
 import ./losses
 import ./problem { Problem }
 import ./source { Source }
@@ -79,12 +80,22 @@ pub fn sync(
   claim before hollow.create(_, _, _, _) { can_supply(from, SpanSet.empty(), wanted) }
   claim before Update.begin(_, _, begun, _) { can_supply(from, begun.records, wanted) }
 
-  held = match coverage.load(copies, from.layout.name) {
+  // A copy with a second hard link is neither changed nor reported as synced.
+  claim before hollow.create(_, _, _, _) { is_new_or_unlinked(copies, from) }
+  claim before Update.begin(_, _, _, _) { is_new_or_unlinked(copies, from) }
+  claim if succeeds { is_new_or_unlinked(copies, from) }
+
+  loaded = coverage.load(copies, from.layout.name)
+  if loaded is not none {
+    if from.is_hollow_copy_in(copies) { fail Problem.copy_is_source }
+    links.check(copies, from.layout.name)
+  }
+
+  held = match take loaded {
     none => {
       check_source(from, SpanSet.empty(), wanted)
       hollow.create(copies, grant, from)
     }
-    some(_) if from.is_hollow_copy_in(copies) => fail Problem.copy_is_source
     some(found) if found.is_copy_of(from) => {
       check_source(from, found.records, wanted)
       if found.stamp is not :finished(_) {
@@ -109,6 +120,10 @@ pub fn sync(
   var update = Update.begin(copies, grant, Coverage { ..held, ties: tied }, wanted)
   update.grow(grant, from, wanted)
   Change { had: held.records, map: update.finish() }
+}
+
+spec fn is_new_or_unlinked(copies: io.Folder, from: Source) -> Bool {
+  coverage.load returned none or links.are_ruled_out(copies, from.layout.name)
 }
 
 // Fails unless the source has every wanted record that the copy doesn't. It comes before any
@@ -174,6 +189,11 @@ pub fn trim(held: Coverage, copies: io.Folder, grant: grants.Writable, wanted: S
     if saved.stamp is :finished(_) { held.stamp is :finished(_) }
   }
 
+  // A copy with a second hard link is neither changed nor reported as trimmed.
+  claim before Update.begin(_, _, _, _) { links.are_ruled_out(copies, held.layout.name) }
+  claim if succeeds { links.are_ruled_out(copies, held.layout.name) }
+
+  links.check(copies, held.layout.name)
   if is_up_to_date(held, held.records.intersection(wanted)) {
     return Change { had: held.records, map: held }
   }

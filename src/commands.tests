@@ -227,6 +227,18 @@ test "a hollow source isn't changed through a hard link to it" {
   expect Fs.changes_tried == changes
 }
 
+test "a draft that a killed rename left as a hard link doesn't count, and hides no other" {
+  (survey, copies) = (io.Folder.open_or_create("survey"), io.Folder.open_or_create("copies"))
+  (from, grant) = (six_records(survey), grants.fake_folder())
+  _ = hollow.create(copies, grant, from)
+  file_details.make_hard_link_in(copies, "a", "a.hollow-draft")
+  expect sync(from, copies, grant, first(2), refresh: false) succeeds
+
+  file_details.make_hard_link_in(copies, "a", "backup")
+  if each(false, true) { copies.save("a.hollow-draft", "another file") }
+  expect sync(from, copies, grant, first(1), refresh: false) fails Problem.copy_linked
+}
+
 // Syncs a copy, and leaves it marked as interrupted.
 fn interrupt(from: Source, records: SpanSet) {
   (copies, grant) = (io.Folder.open_or_create("copies"), grants.fake_folder())

@@ -4,6 +4,7 @@ import io
 import ./coverage { Coverage }
 import ./holes { Holes }
 import ./layout { Positive }
+import ./links
 import ./problem { Problem }
 import ./source { Source }
 import ./spans { Span, SpanSet }
@@ -211,6 +212,9 @@ pub fn Update.begin(
   }
 
   coverage.save(folder, map)
+
+  // A link that was made since the caller looked may have the old map, which claims more.
+  links.check(folder, held.layout.name)
   free_unused(grant, file, map)
   Update { folder, file, map }
 }

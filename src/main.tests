@@ -1010,6 +1010,11 @@ fn link_to_desk() {
   })
 }
 
+// This is needed since `read_file` and `remove_file` know a linked file by only one of its names.
+fn unlink_folder(folder: Path) {
+  main_host().run_function(() => io.remove_tree(folder) catch e { panic("can't remove: {e}") })
+}
+
 // Leaves the west on the desk, finished or not, and returns each command that could change it.
 fn each_change_of_desk() -> Text {
   _ = output_of("{to_desk} west")
@@ -1028,12 +1033,12 @@ test "a copy with a second hard link is left alone, until that link is gone" wit
     if is_refresh { write_file("survey/a", revised) }
     command = "{change} {each("east", "west")} {if is_refresh { "--refresh" } else { "" }}"
 
-    link_to_desk()
     untouched = (read_file("desk/a"), read_file("desk/a.coverage.json"))
+    link_to_desk()
     expect is_refused(command, "hard link")
     expect (read_file("desk/a"), read_file("desk/a.coverage.json")) == untouched
 
-    remove_file("copies/a")
+    unlink_folder("copies")
     _ = output_of(command)
   })
 }
@@ -1041,8 +1046,9 @@ test "a copy with a second hard link is left alone, until that link is gone" wit
 test "a folder that's linked at any moment of a change keeps all that its map claims"
     with scenarios {
   with_survey(() => {
-    _ = at_each_moment("{each_change_of_desk()} east", () => link_to_desk())
-    expect is_true_to(original)
+    (_, some(_)) = at_each_moment("{each_change_of_desk()} east", () => link_to_desk()) else return
+    unlink_folder("desk")
+    expect copy_and_map() is (some(_), some(_)) and is_true_to(original)
   })
 }
 

@@ -14,6 +14,7 @@ pub type Problem =
   | source_lacks(records: Int)
   | source_in_doubt
   | copy_is_source
+  | copy_linked
   | layout_changed
   | no_ties
   | polygons_miss
@@ -44,7 +45,10 @@ pub fn Problem.message(self) -> Text {
     :source_has_other_layout => "the source is a hollow copy that was made with another layout"
     :source_lacks(records) => "the source is a hollow copy that lacks {records.with_commas()} of the records to fetch; grow it, or sync from the survey"
     :source_in_doubt => "the source is an interrupted copy, and may have lost a part that's needed; finish its sync first"
-    :copy_is_source => "the copy and its source are one file; sync into another folder"
+    :copy_is_source =>
+      "the copy and its source are one file, as with a hard link; sync into another folder"
+    :copy_linked =>
+      "the copy has a second hard link, which would change with it; remove one of them first"
     :layout_changed => "the copy was made with another layout; {start_again}"
     :no_ties => "the outline has places, but this file has no ties; add them to the layout and sync"
     :polygons_miss => "the polygons miss every file; check that inline comes before crossline"

@@ -38,6 +38,7 @@ fill away laptop 30 | grep "fetched 0 "
 cp -al laptop linked
 fill laptop linked 10 2>&1 | grep "are one file"
 cmp direct/a laptop/a
+rm -r linked
 
 # Syncs in opposite directions, at the same time, all finish.
 for _ in 1 2 3 4 5; do
