@@ -197,6 +197,18 @@ test "a copy that was removed is fetched again, whatever its old map says" with 
   })
 }
 
+test "a copy that was removed is fetched again, though its old map is read-only" with scenarios {
+  with_survey(() => {
+    _ = output_of("{sync} west")
+    main_host().run_function(() => {
+      file_details.chmod("copies/a.coverage.json", 0o444) catch e { panic("can't chmod: {e}") }
+    })
+
+    remove_file("copies/a")
+    expect output_of("{sync} west").contains("fetched 4")
+  })
+}
+
 test "a mistake in the folders never harms a full file" with scenarios {
   with_survey(() => {
     _ = output_of("{sync} west")
