@@ -89,6 +89,34 @@ test "a sync that fails to make a copy keeps no space for it" {
   expect fetched_bytes() == if copies.exists("a") { 1000 } else { 0 }
 }
 
+type Leftover = nothing | read_only | unreadable | symlink | dangling_symlink | hard_link | pipe
+
+// Leaves this under a name in the folder of copies. A link leads to the file named notes.
+fn Leftover.leave_as(self, name: Str) {
+  path: Path = "copies/{name}"
+  match self {
+    :nothing => {}
+    :read_only | :unreadable => {
+      io.save(path, "left over")
+      file_details.chmod(path, if self is :read_only { 0o444 } else { 0 })
+    }
+    :symlink => file_details.make_symlink("../notes", path)
+    :dangling_symlink => file_details.make_symlink("../nowhere", path)
+    :hard_link => file_details.make_hard_link("notes", path)
+    :pipe => file_details.make_pipe(path, 0o600)
+  }
+}
+
+test "whatever is left as a missing copy's map or draft, it's made, and no other file changes" {
+  (survey, copies) = (io.Folder.open_or_create("survey"), io.Folder.open_or_create("copies"))
+  io.save("notes", "my notes")
+  for name in ["a.coverage.json", "a.hollow-draft"] { each(Leftover.all).leave_as(name) }
+
+  made = sync(six_records(survey), copies, grants.fake_folder(), first(2), each(false, true))
+  expect made.map.records == first(2) and coverage.load(copies, "a") == made.map
+  expect io.read_text("notes") == "my notes" and not io.exists("nowhere")
+}
+
 type Length = Int where 0 <= it <= 2
 
 // A header, a record or a trailer. Each Bool says whether one of its bytes is zero.
