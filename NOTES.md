@@ -34,6 +34,7 @@
 - A survey file counts as changed even if it was only touched, moved or given another mode. A hollow
   source counts as the version that its map names.
 - A copy that was removed can be fetched again from any version, whatever its leftover map says.
+  That map is replaced even if it's read-only or a symbolic link, whose target is left alone.
 - A copy can't be its own source, whether through one folder or a hard link.
 - A hard link that's made mid-run, before anything is freed, fails that file. Its map may already
   have given up the unwanted records. A copy's own leftover draft doesn't count as a second link.

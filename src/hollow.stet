@@ -97,7 +97,13 @@ pub fn create(
     }
 
     // The old copy goes first, since a stop could leave it beside a map that doesn't recognize it.
-    if replacing is some(outdated) { discard(folder, outdated) }
+    if replacing is some(outdated) {
+      discard(folder, outdated)
+    } else {
+      // A save can't replace a leftover map that's read-only, or a link.
+      coverage.remove(folder, from.layout.name)
+    }
+
     coverage.save(folder, map)
     put_in_place(folder, draft_name, from.layout.name)
     map

@@ -1,5 +1,5 @@
 #!/bin/sh
-# Checks on a real disk that changing one folder never empties another that `cp -al` made.
+# Checks on a real disk that no file is changed through a hard or a symbolic link.
 set -e
 
 mkdir survey
@@ -27,3 +27,9 @@ fill laptop stick few
 
 rm -r desk
 "$PROGRAM" trim --copies laptop --outline few | grep "freed 96 "
+
+# A leftover map may be a link that leads out of the folder.
+rm laptop/a
+ln -sf ../stick/a.coverage.json laptop/a.coverage.json
+fill survey laptop all 2>&1 | grep "fetched 100 "
+"$PROGRAM" verify --source survey --copies stick | grep "holds 4 of 100"
