@@ -53,16 +53,18 @@
   one with a sync first, or its map won't recognize it.
 - A file that fails doesn't stop the others. `sync` leaves alone the copies that its layout doesn't
   list, and the other commands work on every copy in the folder.
-- An outline may reach past the grid. If it misses one file but not another, it leaves the first only
-  its headers. If both its polygons and its places miss every file, the polygons are reported.
+- An outline may reach past the grid. If it misses one file but not another, it leaves the first
+  only its headers. If both its polygons and its places miss every file, the polygons are reported.
 - A distance is rounded before its sign is checked, so -0.004 is 0. Ties are rounded before they're
-  checked for a straight line. A number may have an exponent, and no field may be null.
-- Polygons or places don't miss if they select a node, held or not, of any file in the layout or, for
-  `trim`, of any copy that its map recognizes. That's so even if that file is then refused.
+  checked for a straight line. No field may be null.
+- Only coordinates (east and north) and distances may have exponents.
+- Polygons or places don't miss if they select a node, held or not, of any file in the layout or,
+  for `trim`, of any copy that its map recognizes. That's so even if that file is then refused.
 - A sync saves the new ties before it frees anything by them. So if it stops after that, `trim`
   uses the new ones. A sync that refuses a file leaves its old ones.
 - Corners are whole line numbers. A polygon that crosses itself is filled by the even-odd rule.
-- Runs on one folder of copies take turns. `status` and `verify` wait for a sync, but not each other.
+- Runs on one folder of copies take turns. `status` and `verify` wait for a sync, but not each
+  other.
 - Progress is saved every 256 MiB. Freeing records needs enough room to save the map first.
 - A new copy gives its group and others only the rights that its source's mode gives to both, and
   none if the source has an ACL. The permissions of the source's folder aren't looked at.

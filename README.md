@@ -76,9 +76,9 @@ If a source or its layout has changed, `sync` leaves the copy alone and says so.
 replace it. A file that isn't the one its map describes, such as a copy that you edited, or whose
 map is damaged, is refused even with that flag. Move or remove the file, and sync again.
 
-So is a hollow source that was made from an earlier version of the survey than the copy was. A
-version is earlier if its survey file's ctime was earlier, so this trusts the clock of the survey's
-machine. A full file is never refused for its age.
+Even with `--refresh`, a hollow source is refused if it was made from an earlier version of the
+survey than the copy was. A version is earlier if its survey file's ctime was earlier, so this
+trusts the clock of the survey's machine. A full file is never refused for its age.
 
 `sync` and `trim` refuse a copy that has a second hard link, as after `cp -al`, until that link is
 gone. It can still be a source, and `status` and `verify` accept it.
@@ -190,6 +190,7 @@ trust a hollow source's map, and what a disk says of holes.
 - That working out a place never panics, and is quick on a grid of 5,000 by 5,000.
 - That a copy is never its own source, and that syncs in opposite directions don't deadlock.
 - Recognizing a copy that was edited or replaced. Only the check of its size is proved.
+- That a removed copy is fetched again whatever map was left, and a linked map's target left alone.
 - That resuming reads nothing from the source for a held record that's only partly zeros.
 - That the wait before a new copy's first read outlasts a tick of the source's clock, so that a
   later write shows. It's proved only that the wait comes first.
@@ -211,17 +212,31 @@ src/sparse.c, which looks for a source's holes outside any sandbox, so the proof
 - The copies' disk can punch holes, as ext4, XFS and Btrfs can. One that can't is refused.
 - A change to a source shows in its size, inode, mtime or ctime. A write that's already under way
   on another machine, or by another user, may not, and nor may one through a mapping on tmpfs.
-  A source on tmpfs is still accepted. `verify` compares the bytes themselves.
+  A source on tmpfs is still accepted, as is another user's file that's mapped for writing, on any
+  disk. `verify` compares the bytes themselves.
 - A hollow copy stays with its map. Without one, only its holes tell it from a full file. Holes that
   were filled in, as by copying it to exFAT, or that its disk doesn't report, go unnoticed.
 - A hollow source has the bytes that its map says. Damage that its map can't recognize is passed on,
-  and only `verify`, with the survey, finds it.
+  and only `verify`, with the survey, finds it. That includes another version's backup that was put
+  over an interrupted source.
 - A finished copy is known by its size and mtime, so that `cp -a` can move it. Another file with the
   same ones passes for it, and only `verify` can tell.
 - An interrupted copy is known by its size and inode. A change in place that leaves no header,
   trailer or claimed record all zeros is found only by `verify`. If its source or layout has
   changed, it can't be checked, and `--refresh` replaces it along with any such change.
+  One failed read of the source can leave a copy interrupted, though nothing was fetched or freed.
 - You don't write to a copy while a sync or a trim works on it. A change in place may then be found
   only by `verify`, and work that's saved just as a refresh removes the old copy is lost.
 - `trim` keeps no room in reserve. If something else has filled the disk, first free enough for a
   map.
+
+## Known limits
+- `sync` and `trim` fail if the `--copies` path has a line break. Use `--copies .` from inside it.
+- A new hard link to a survey file, as from a backup by `cp -al`, makes it a later version.
+- An interrupted copy with a dead trace that its hollow source lacks is told to sync from the
+  survey, even if that trace is no longer wanted. Trimming the copy first works too.
+- A copy that's moved by `tar` is refused, unless `--format=posix` kept its exact time. If a move
+  filled in its holes, a `sync` or a `trim` with the same outline gives no space back.
+- An area of thousands of points with a wide `within` is slow, and again for every file. On a grid
+  of 5,000 by 5,000, one of 5,000 points within 5 km takes about 5 seconds a file.
+- A run panics if its process that punches holes is killed. The maps stay true.
