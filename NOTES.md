@@ -1,29 +1,20 @@
 # Notes
 
-## Open questions
-- May the C code that asks a disk about holes run outside a sandbox? It does, and only opens the
-  source to read, and seeks. In a sandbox, `--source` couldn't be the home folder or one above it,
-  be in /dev/shm or have a line break, and sources on tmpfs are to be accepted.
-
 ## Rules that must always hold
 1. Every record in my outline, and every header, is at its original offset with its original bytes.
 2. The coverage map never claims a record that wasn't copied, even if it would read as zeros, and
    even after a crash, a power cut or a full disk.
 3. A changed source is never mixed with records from its earlier version.
-4. Changing my outline fetches only what's new, and frees only what I no longer want.
-5. My sources, and any file that has no coverage map, are never changed.
-6. No command, with any flag, changes a file that its map doesn't recognize.
-7. A sync never finishes an interrupted copy that has lost a record.
-8. A place selects exactly the nodes in it or within its distance, however the file is numbered,
+4. A record that I hold and still want is never freed or fetched again, whether I change my outline,
+   change the ties, or switch between a survey file and a hollow copy of it.
+5. No command, with any flag, changes my sources, or a file that no coverage map recognizes.
+6. A sync never finishes an interrupted copy that has lost a record.
+7. A place selects exactly the nodes in it or within its distance, however the file is numbered,
    sorted or turned.
-9. Changing ties never frees, or fetches again, a record that I hold and still want.
-10. Places that miss every file with ties change no copy, and no place changes the copy of a file
-    that has no ties.
-11. Switching between a survey file and a hollow copy of it never fetches again a record that I hold
-    and still want.
-12. Unless I allow it, no hole that a source's disk reports is passed off as a record.
-13. No copy is replaced from a hollow copy of an earlier version.
-14. Polygons that miss every file change no copy.
+8. No copy is changed by polygons that miss every file, by places that miss every file with ties, or
+   by any place if its own file has no ties.
+9. Unless I allow it, no hole that a source's disk reports is passed off as a record.
+10. No copy is replaced from a hollow copy of an earlier version.
 
 ## Other rules
 - A source is refused if its size doesn't match its layout, if it's a symbolic link, if it has a
