@@ -18,6 +18,10 @@ static StetOutcome ok(bool result) { return result ? "holes" : "none"; }
 static int planned_error;
 
 static off_t failing_lseek(int file, off_t offset, int whence) {
+  // No sandbox or claim keeps sparse.c from changing a source, so it may only open one to read.
+  // A read-only file wouldn't show that, since root can open it for writing.
+  assert((fcntl(file, F_GETFL) & O_ACCMODE) == O_RDONLY);
+
   if (planned_error == 0) return lseek(file, offset, whence);
   errno = planned_error;
   return -1;
