@@ -8,6 +8,7 @@ import tasks
 import ./fakes { FakeHoles, FakeSparse }
 import ./holes { Holes }
 import ./hollow { Update }
+import ./scenes/helpers/inputs { Entry, GroundTie, Lines, layout_of, rectangle, well }
 import ./spans { Span, SpanSet }
 import ./sparse { Sparse }
 
@@ -15,19 +16,20 @@ import ./sparse { Sparse }
 const original = "HHHaa\0\0ccddeeffgghhiijjkkllT"
 const revised = "hhhAABBCCDDEEFFGGHHIIJJKKLLt"
 
-const entry = `{"name":"a","header_bytes":3,"record_bytes":2,"trailer_bytes":1,`
-  + `"inlines":{"first":1,"last":3},"crosslines":{"first":10,"last":40,"step":10}}`
+const entry = Entry {
+  header_bytes: 3,
+  record_bytes: 2,
+  trailer_bytes: 1,
+  inlines: Lines { first: 1, last: 3 },
+  crosslines: Lines { first: 10, last: 40, step: 10 },
+}
 
 const sync = "sync --source survey --copies copies --layout layout --outline"
 const trim = "trim --copies copies --outline"
 const status = "status --copies copies"
 const verify = "verify --source survey --copies copies"
 
-fn layout_of(entries: Str) -> Text { "\{\"files\":[{entries}]}" }
-
-fn rectangle(top: Int, bottom: Int, left: Int, right: Int) -> Text {
-  "\{\"polygons\":[[[{top},{left}],[{top},{right}],[{bottom},{right}],[{bottom},{left}]]]}"
-}
+fn write_layout(entries: [Entry]) { write_file("layout", layout_of(entries)) }
 
 fn main_with_fake_holes() -> u8 {
   with Holes = FakeHoles {}, Sparse = FakeSparse {} { main() }
@@ -36,7 +38,7 @@ fn main_with_fake_holes() -> u8 {
 fn with_survey(scene: fn()) {
   scenarios.run(main_with_fake_holes, autostart: false, () => {
     write_file("survey/a", original)
-    write_file("layout", layout_of(entry))
+    write_layout([entry])
     write_file("west", rectangle(1, 2, 10, 20))
     write_file("east", rectangle(2, 3, 20, 40))
     scene()
@@ -73,10 +75,7 @@ test "each file has its own layout, and one that fails doesn't stop the rest" wi
   with_survey(() => {
     write_file("survey/b", revised)
     write_file("survey/a", "short")
-    write_file(
-      "layout",
-      layout_of(entry + "," + entry.replace(`"a"`, `"b","sorted_by":"crossline"`)),
-    )
+    write_layout([entry, Entry { ..entry, name: "b", sorted_by: "crossline" }])
     expect is_refused("{sync} west", "a: the layout describes 28 bytes, but the source has 5")
     expect shown() is none and shown("b") == "hhhAABB..DDEE..............t"
   })
@@ -97,7 +96,7 @@ test "a changed source is refused, until a refresh replaces the whole copy" with
 test "a changed layout needs a refresh too" with scenarios {
   with_survey(() => {
     _ = output_of("{sync} west")
-    write_file("layout", layout_of(entry.replace(`1,"last":3`, `3,"last":1`)))
+    write_layout([entry.reversed()])
     untouched = shown()
     expect is_refused("{sync} east", "another layout") and shown() == untouched
     expect output_of("{sync} east --refresh").contains("fetched 6")
@@ -154,11 +153,10 @@ test "every command refuses a file that its map doesn't recognize, until it's go
 
 test "a refresh does the other files, and leaves the user's own alone" with scenarios {
   with_survey(() => {
-    small = `{"name":"a","header_bytes":2,"record_bytes":2,`
-      + `"inlines":{"first":1,"last":2},"crosslines":{"first":1,"last":2}}`
+    small = Entry.grid("a", 2, 2)
     write_file("survey/a", "HHa1a2a3a4")
     write_file("survey/b", "HHb1b2b3b4")
-    write_file("layout", layout_of(small + "," + small.replace(`"a"`, `"b"`)))
+    write_layout([small, Entry.grid("b", 2, 2)])
     write_file("area", `{"polygons":[[[1,1],[1,2]]]}`)
     fetched = "holds 2 of 4 records; fetched 2 (4 B), freed 0 (0 B)\n"
     expect output_of("{sync} area") == "a: {fetched}b: {fetched}"
@@ -173,7 +171,7 @@ test "a refresh does the other files, and leaves the user's own alone" with scen
     expect run_command("{sync} area --refresh")
       == refusal(altered, "b: holds 2 of 4 records; fetched 1 (2 B), freed 0 (0 B)\n")
 
-    write_file("layout", layout_of(small))
+    write_layout([small])
     write_file("copies/a", "my notes")
     write_file("copies/a.coverage.json", "not a map")
     expect run_command("{sync} area --refresh") == refusal(damaged)
@@ -181,8 +179,7 @@ test "a refresh does the other files, and leaves the user's own alone" with scen
     remove_file("copies/a")
     expect output_of("{sync} area") == "a: {fetched}"
 
-    finer = small.replace(`record_bytes":2`, `record_bytes":1`).replace("2}}", "4}}")
-    write_file("layout", layout_of(finer))
+    write_layout([Entry { ..Entry.grid("a", 2, 4), record_bytes: 1 }])
     expect output_of("{sync} area --refresh")
       == "a: holds 2 of 8 records; fetched 2 (2 B), freed 0 (0 B)\n"
   })
@@ -250,7 +247,7 @@ test "status tells a record of zeros that was copied from one that wasn't" with 
 
 test "status splits a stretch at the ends of the file's rows" with scenarios {
   with_survey(() => {
-    write_file("layout", layout_of(entry.replace(`"a"`, `"a","sorted_by":"crossline"`)))
+    write_layout([Entry { ..entry, sorted_by: "crossline" }])
     write_file("middle", rectangle(1, 3, 20, 30))
     _ = output_of("{sync} middle")
     expect output_of("status --copies copies --lines")
@@ -312,10 +309,7 @@ test "a backup that's put over an interrupted copy isn't passed off as that copy
     expect copy_and_map() == untouched
 
     // With another source or layout it can't be checked, and a refresh replaces it.
-    (path, contents) = each(
-      ("survey/a", copy revised),
-      ("layout", layout_of(entry.replace(`1,"last":3`, `3,"last":1`))),
-    )
+    (path, contents) = each(("survey/a", copy revised), ("layout", layout_of([entry.reversed()])))
 
     write_file(path, contents)
     expect output_of("{sync} east --refresh").contains("fetched 6")
@@ -331,23 +325,6 @@ test "trim shrinks a copy with no source at hand" with scenarios {
   })
 }
 
-// An inline, a crossline, an easting and a northing.
-type WrittenTie = (Int, Int, Int, F64)
-
-fn with_ties(file: Str, ties: [WrittenTie]) -> Text {
-  written = ties.map(((inline, crossline, east, north)) => {
-    "\{\"inline\":{inline},\"crossline\":{crossline},\"east\":{east},\"north\":{north}}"
-  })
-
-  file.replace(`"name"`, "\"ties\":[{written.join(",")}],\"name\"")
-}
-
-// The entry, with ties that put a node as far east as its crossline's number. Inline 1 is at
-// `north`, and each of the others is 100 further.
-fn tied_entry(north: Int, file: Str = entry) -> Text {
-  with_ties(file, [(1, 0, 0, F64(north)), (2, 0, 0, F64(north + 100)), (1, 7, 7, F64(north))])
-}
-
 // Where the ties in the map put inline 1.
 fn saved_north() -> Int? {
   map = json.parse(try read_file("copies/a.coverage.json"))
@@ -359,7 +336,7 @@ test "ties are added, corrected and removed without fetching or freeing" with sc
     _ = output_of("{sync} west")
     flag = each("", "--refresh")
     for north in [some(100), some(200), none] {
-      write_file("layout", layout_of(north.map(tied => tied_entry(tied)) else entry))
+      write_layout([north.map(tied => entry.tied_at(tied)) else entry])
       expect output_of("{sync} west {flag}")
         == "a: holds 4 of 12 records; fetched 0 (0 B), freed 0 (0 B)\n"
       expect saved_north() == north
@@ -373,7 +350,7 @@ test "an interrupted copy is still checked, and carried on with, if its ties cha
   with_survey(() => {
     _ = output_of("{sync} west")
     main_host().run_function(() => interrupt_a_trim() catch _ { panic("can't begin the trim") })
-    write_file("layout", layout_of(tied_entry(100)))
+    write_layout([entry.tied_at(100)])
     command = "{sync} west {each("", "--refresh")}"
 
     edit_copy(3, "\0\0")
@@ -386,15 +363,11 @@ test "an interrupted copy is still checked, and carried on with, if its ties cha
   })
 }
 
-fn well(east: Int, north: Int, within: Int) -> Text {
-  "\{\"places\":[\{\"path\":[[{east},{north}]],\"within\":{within}}]}"
-}
-
 test "a copy has no ties until a sync gives it some, and then trim uses those" with scenarios {
   with_survey(() => {
     _ = output_of("{sync} west")
     write_file("well", well(30, 200, 10))
-    write_file("layout", layout_of(tied_entry(100)))
+    write_layout([entry.tied_at(100)])
     expect is_refused("{trim} well", "no ties")
 
     _ = output_of("{sync} west")
@@ -408,10 +381,10 @@ test "a copy has no ties until a sync gives it some, and then trim uses those" w
 test "a place never makes or changes the copy of a file with no ties" with scenarios {
   with_survey(() => {
     write_file("well", well(30, 200, 10))
-    write_file("layout", layout_of(tied_entry(100)))
+    write_layout([entry.tied_at(100)])
     if each(true, false) { _ = output_of("{sync} well") }
     if each(true, false) { write_file("survey/a", revised) }
-    write_file("layout", layout_of(entry))
+    write_layout([entry])
 
     untouched = copy_and_map()
     expect is_refused("{sync} well {each("", "--refresh")}", "no ties")
@@ -427,7 +400,7 @@ const missed = CommandResult {
 test "places that miss every file change nothing, whatever the polygons select" with scenarios {
   with_survey(() => {
     write_file("survey/b", revised)
-    write_file("layout", layout_of(tied_entry(100) + "," + entry.replace(`"a"`, `"b"`)))
+    write_layout([entry.tied_at(100), Entry { ..entry, name: "b" }])
 
     // The first has its axes swapped, and the second lies between nodes.
     astray = each(well(200, 30, 10), well(25, 200, 4))
@@ -446,7 +419,7 @@ test "places that miss every file change nothing, whatever the polygons select" 
 // Syncs the west of two files, and outlines a well in the east of the second.
 fn sync_two_tied_files() {
   write_file("survey/b", revised)
-  write_file("layout", layout_of(tied_entry(100) + "," + tied_entry(900).replace(`"a"`, `"b"`)))
+  write_layout([entry.tied_at(100), Entry { ..entry.tied_at(900), name: "b" }])
   write_file("well", well(40, 1100, 0))
   _ = output_of("{sync} west")
 }
@@ -473,35 +446,45 @@ test "for trim, a place doesn't hit a copy that its map doesn't recognize" with 
   })
 }
 
-const four_by_four = `{"name":"a","header_bytes":2,"record_bytes":1,`
-  + `"inlines":{"first":1,"last":4},"crosslines":{"first":10,"last":16,"step":2}}`
+const four_by_four = Entry {
+  ..Entry.grid("a", 4, 4),
+  record_bytes: 1,
+  crosslines: Lines { first: 10, last: 16, step: 2 },
+}
 
-fn rotated(first_inline: Int) -> Text {
-  with_ties(four_by_four, [
-    (first_inline, 10, 431000, 6348000.0),
-    (first_inline + 3, 10, 431045, 6348060.0),
-    (first_inline, 15, 431050, 6347962.5),
-  ])
+fn rotated_ties(first_inline: Int) -> List<GroundTie> {
+  [
+    GroundTie { inline: first_inline, crossline: 10, east: 431000.0, north: 6348000.0 },
+    GroundTie { inline: first_inline + 3, crossline: 10, east: 431045.0, north: 6348060.0 },
+    GroundTie { inline: first_inline, crossline: 15, east: 431050.0, north: 6347962.5 },
+  ]
+}
+
+fn rotated(first_inline: Int) -> Entry {
+  Entry { ..four_by_four, ties: rotated_ties(first_inline) }
 }
 
 test "a well selects the same ground in files that are numbered and sorted differently"
     with scenarios {
   with_survey(() => {
     for name in ["a", "b", "c"] { write_file("survey/{name}", "HHabcdefghijklmnop") }
-    write_file("layout", layout_of(four_by_four))
+    write_layout([four_by_four])
     write_file("area", `{"polygons":[[[2,10],[2,16]]]}`)
     expect output_of("{sync} area") == "a: holds 4 of 16 records; fetched 4 (4 B), freed 0 (0 B)\n"
 
-    renumbered = with_ties(
-      `{"name":"b","header_bytes":2,"record_bytes":1,"sorted_by":"crossline",`
-        + `"inlines":{"first":104,"last":101},"crosslines":{"first":1,"last":4}}`,
-      [(100, 1, 431060, 6348080.0), (104, 0, 430980, 6348015.0), (104, 11, 431200, 6347850.0)],
-    )
+    renumbered = Entry {
+      ..Entry.grid("b", 4, 4),
+      record_bytes: 1,
+      sorted_by: "crossline",
+      inlines: Lines { first: 104, last: 101 },
+      ties: [
+        GroundTie { inline: 100, crossline: 1, east: 431060.0, north: 6348080.0 },
+        GroundTie { inline: 104, crossline: 0, east: 430980.0, north: 6348015.0 },
+        GroundTie { inline: 104, crossline: 11, east: 431200.0, north: 6347850.0 },
+      ],
+    }
 
-    write_file(
-      "layout",
-      layout_of("{rotated(1)},{four_by_four.replace(`"a"`, `"c"`)},{renumbered}"),
-    )
+    write_layout([rotated(1), Entry { ..four_by_four, name: "c" }, renumbered])
     write_file("area", `{"places":[{"path":[[431035,6348005]],"within":24.995}]}`)
     result = run_command("{sync} area")
     expect result.exit_code == 1 and result.stderr.contains("no ties") and shown("c") is none
@@ -534,7 +517,7 @@ test "a well selects the same ground in files that are numbered and sorted diffe
 test "a corridor, a block and a polygon are selected together, and follow the ties" with scenarios {
   with_survey(() => {
     write_file("survey/a", "HHabcdefghijklmnop")
-    write_file("layout", layout_of(rotated(1)))
+    write_layout([rotated(1)])
     write_file(
       "area",
       `{"polygons":[[[3,14]]],"places":[`
@@ -546,12 +529,13 @@ test "a corridor, a block and a polygon are selected together, and follow the ti
     expect output_of("{sync} area")
       == "a: holds 11 of 16 records; fetched 11 (11 B), freed 0 (0 B)\n"
 
-    write_file("layout", layout_of(rotated(0)))
+    write_layout([rotated(0)])
     expect output_of("{sync} area --refresh")
       == "a: holds 7 of 16 records; fetched 2 (2 B), freed 6 (6 B)\n"
 
-    in_line = rotated(1).replace("431050", "431090").replace("6347962.5", "6348120")
-    write_file("layout", layout_of(in_line))
+    var in_line = rotated_ties(1)
+    (in_line[2].east, in_line[2].north) = (431090.0, 6348120.0)
+    write_layout([Entry { ..four_by_four, ties: in_line }])
     result = run_command("{sync} area")
     expect result.exit_code == 2 and result.stdout == "" and result.stderr.contains("straight line")
   })
@@ -564,12 +548,6 @@ fn sync_between(from: Str, to: Str) -> Text {
 const to_desk = sync_between("survey", "desk")
 const from_desk = sync_between("desk", "copies")
 
-fn three_by_four(name: Str) -> Text {
-  "\{\"name\":\"{name}\","
-    + `"header_bytes":2,"record_bytes":2,"trailer_bytes":1,`
-    + `"inlines":{"first":1,"last":3},"crosslines":{"first":1,"last":4}}`
-}
-
 fn for_both(summary: Str) -> Text { "a: {summary}\nb: {summary}\n" }
 
 test "a laptop is filled from a workstation and the survey in turn, and then fills a stick"
@@ -577,8 +555,9 @@ test "a laptop is filled from a workstation and the survey in turn, and then fil
   with_survey(() => {
     write_file("survey/a", "HHa1a2a3a4a5a6a7a8a9axayazT")
     write_file("survey/b", "HHb1b2b3b4b5b6b7b8b9bxbybzT")
-    (a, b, c) = (three_by_four("a"), three_by_four("b"), three_by_four("c"))
-    write_file("layout", layout_of("{a},{b}"))
+    a = Entry { ..Entry.grid("a", 3, 4), trailer_bytes: 1 }
+    (b, c) = (Entry { ..a, name: "b" }, Entry { ..a, name: "c" })
+    write_layout([a, b])
     write_file("area", `{"polygons":[[[1,1],[1,4],[2,4],[2,1]]]}`)
     expect output_of("{to_desk} area")
       == for_both("holds 8 of 12 records; fetched 8 (16 B), freed 0 (0 B)")
@@ -596,19 +575,14 @@ test "a laptop is filled from a workstation and the survey in turn, and then fil
     expect output_of("trim --copies desk --outline area")
       == for_both("holds 4 of 12 records; fetched 0 (0 B), freed 4 (8 B)")
 
-    ties: List<WrittenTie> = [
-      (1, 1, 431000, 6348000.0),
-      (3, 1, 431000, 6348050.0),
-      (1, 4, 431075, 6348000.0),
-    ]
-    write_file("layout", layout_of("{with_ties(a, ties)},{with_ties(b, ties)}"))
+    write_layout([a, b].map(file => file.starting_at(431000.0, 6348000.0)))
     write_file("area", `{"places":[{"path":[[431000,6348025],[431075,6348025]],"within":10}]}`)
     expect output_of("{from_desk} area --refresh")
       == for_both("holds 4 of 12 records; fetched 2 (4 B), freed 4 (8 B)")
     expect output_of(verify) == for_both("holds 4 of 12 records; matches the source")
 
     write_file("copies/c", "HHc1c2c3c4c5c6c7c8c9cxcyczT")
-    write_file("layout", layout_of("{a.replace(`"a"`, `"a","sorted_by":"crossline"`)},{b},{c}"))
+    write_layout([Entry { ..a, sorted_by: "crossline" }, b, c])
     write_file("area", `{"polygons":[[[2,2],[2,3]]]}`)
     fetched = "holds 2 of 12 records; fetched 2 (4 B), freed 0 (0 B)\n"
     expect run_command("{sync_between("copies", "stick")} area --refresh") == CommandResult {
@@ -624,16 +598,14 @@ test "a laptop is filled from a workstation and the survey in turn, and then fil
   })
 }
 
-fn two_inlines(name: Str, crosslines: Int) -> Text {
-  "\{\"name\":\"{name}\",\"crosslines\":\{\"first\":1,\"last\":{crosslines}},"
-    + `"inlines":{"first":101,"last":102},"header_bytes":2,"record_bytes":2}`
-}
+const wide = Entry { ..Entry.grid("a", 2, 3), inlines: Lines { first: 101, last: 102 } }
+const narrow = Entry { ..wide, name: "b", crosslines: Lines { first: 1, last: 2 } }
 
 // Fills the desk with two files, changes the first, and fills the laptop with one inline of each.
 fn outdate_desk() {
   write_file("survey/a", "HHa1a2a3a4a5a6")
   write_file("survey/b", "HHb1b2b3b4")
-  write_file("layout", layout_of("{two_inlines("a", 3)},{two_inlines("b", 2)}"))
+  write_layout([wide, narrow])
   write_file("all", rectangle(101, 102, 1, 3))
   expect output_of("{to_desk} all") == """
     a: holds 6 of 6 records; fetched 6 (12 B), freed 0 (0 B)
@@ -681,14 +653,7 @@ test "polygons with swapped axes change nothing, unless another one has a node" 
     write_file("area", "\{\"polygons\":[{swapped}]}")
     expect run_command("{trim} area") == polygons_missed
 
-    ties: List<WrittenTie> = [
-      (101, 1, 431000, 6348000.0),
-      (102, 1, 431000, 6348025.0),
-      (101, 2, 431025, 6348000.0),
-    ]
-
-    (a, b) = (with_ties(two_inlines("a", 3), ties), with_ties(two_inlines("b", 2), ties))
-    write_file("layout", layout_of("{a},{b}"))
+    write_layout([wide, narrow].map(file => file.starting_at(431000.0, 6348000.0)))
     write_file(
       "area",
       well(431000, 6348000, 10).replace(`"places"`, "\"polygons\":[{swapped}],\"places\""),
@@ -720,7 +685,7 @@ test "polygons between the nodes make no copy, but empty lists leave the headers
     _ = output_of("{each(sync, trim)} empty")
     expect shown() == "HHH........................T"
 
-    write_file("layout", layout_of(""))
+    write_layout([])
     expect output_of("{sync} between") == ""
   })
 }
@@ -754,7 +719,7 @@ test "a hollow source's holes aren't taken for records, but its records of zeros
 test "a layout that isn't the hollow source's changes no copy" with scenarios {
   with_survey(() => {
     _ = output_of("{to_desk} west")
-    write_file("layout", layout_of(entry.replace(`1,"last":3`, `3,"last":1`)))
+    write_layout([entry.reversed()])
     _ = output_of("{sync} west")
     untouched = copy_and_map()
     expect is_refused(
@@ -767,9 +732,9 @@ test "a layout that isn't the hollow source's changes no copy" with scenarios {
 
 test "a hollow source's ties aren't passed on" with scenarios {
   with_survey(() => {
-    write_file("layout", layout_of(tied_entry(100)))
+    write_layout([entry.tied_at(100)])
     _ = output_of("{to_desk} west")
-    write_file("layout", layout_of(entry))
+    write_layout([entry])
     write_file("well", well(10, 100, 0))
     expect is_refused("{from_desk} well", "no ties")
     _ = output_of("{from_desk} west")
@@ -843,7 +808,7 @@ test "verify finds any wrong byte that's claimed, and a changed source" with sce
 test "a copy that fails doesn't stop the others, and still sets the exit code" with scenarios {
   with_survey(() => {
     write_file("survey/b", revised)
-    write_file("layout", layout_of(entry + "," + entry.replace(`"a"`, `"b"`)))
+    write_layout([entry, Entry { ..entry, name: "b" }])
     _ = output_of("{sync} west")
     (broken, sound) = each(("a", "b"), ("b", "a"))
     write_file("copies/{broken}.coverage.json", "")
@@ -858,7 +823,7 @@ test "sync leaves alone a copy that its layout doesn't list" with scenarios {
   with_survey(() => {
     _ = output_of("{sync} west")
     write_file("survey/b", revised)
-    write_file("layout", layout_of(entry.replace(`"a"`, `"b"`)))
+    write_layout([Entry { ..entry, name: "b" }])
     _ = output_of("{sync} east --refresh")
     expect shown() == "HHHaa......eeff............T" and claimed_records() == [0, 1, 4, 5]
   })
@@ -944,7 +909,7 @@ test "whatever fails in a run that follows a failed one, the map is true" with s
 
 test "whatever fails, a trim to an outline that misses frees nothing" with scenarios {
   with_survey(() => {
-    write_file("layout", layout_of(tied_entry(100)))
+    write_layout([entry.tied_at(100)])
     write_file("astray", each(well(200, 30, 10), rectangle(10, 20, 1, 2)))
     _ = output_of("{sync} west")
     untouched = copy_and_map()
@@ -956,9 +921,9 @@ test "whatever fails, a trim to an outline that misses frees nothing" with scena
 test "whatever fails as ties are corrected, what's still wanted is kept" with scenarios {
   with_survey(() => {
     write_file("well", well(20, 150, 50))
-    write_file("layout", layout_of(tied_entry(100)))
+    write_layout([entry.tied_at(100)])
     _ = output_of("{sync} well")
-    write_file("layout", layout_of(tied_entry(0)))
+    write_layout([entry.tied_at(0)])
     _ = simulate(() => run_command("{sync} well --refresh"))
     expect is_true_to(original) and claimed_records().has(5)
 
@@ -1066,7 +1031,7 @@ test "a folder that's linked at any moment of a change keeps all that its map cl
 
 test "a map that only becomes readable during a trim doesn't let an outline miss" with scenarios {
   with_survey(() => {
-    write_file("layout", layout_of(tied_entry(100)))
+    write_layout([entry.tied_at(100)])
     write_file("astray", each(well(200, 30, 10), rectangle(10, 20, 1, 2)))
     _ = output_of("{sync} west")
     untouched = copy_and_map()
@@ -1313,12 +1278,15 @@ fn Model.contents(self, version: Int, records: [Int]) -> List<u8> {
   })
 }
 
-fn Model.described(self) -> Text {
-  file = entry
-    .replace(`header_bytes":3`, "header_bytes\":{@header_bytes}")
-    .replace(`record_bytes":2`, "record_bytes\":{@record_bytes}")
-    .replace(`trailer_bytes":1`, "trailer_bytes\":{@trailer_bytes}")
-  layout_of(if @north is some(north) { tied_entry(north * 100, file) } else { file })
+fn Model.described(self) -> Entry {
+  file = Entry {
+    ..entry,
+    header_bytes: @header_bytes,
+    record_bytes: @record_bytes,
+    trailer_bytes: @trailer_bytes,
+  }
+
+  if @north is some(north) { file.tied_at(north * 100) } else { file }
 }
 
 const all_records = List.filled_by(12, record => Int(record))
@@ -1385,7 +1353,7 @@ fn Model.follow(edit self, step: Step) {
     }
     :tie(north) => {
       @north = north
-      write_file("layout", @described())
+      write_layout([@described()])
     }
     :rewrite_source => {
       @version += 1
@@ -1416,7 +1384,7 @@ test "any series of commands agrees with a plain model" (
     }
 
     write_file("survey/a", model.contents(0, all_records))
-    write_file("layout", model.described())
+    write_layout([model.described()])
     fill_desk()
 
     for step in steps {
