@@ -114,18 +114,21 @@ fn refusal(reason: Str, stdout: Str = "") -> CommandResult {
 
 fn copy_and_map() -> (Text?, Text?) { (shown(), read_file("copies/a.coverage.json")) }
 
-// Writes into the copy, which keeps its inode, as it does under `cp -a`.
-fn edit_copy(offset: Size, bytes: [u8]) {
-  main_host().run_function(() => {
-    io.open_to_write("copies/a").write_at(offset, bytes) catch e { panic("can't edit: {e}") }
-  })
+// Does something to the machine's files, as another program might. It has to succeed.
+fn on_machine(work: fn() fails io.Error | Problem | glue.LibraryError) {
+  main_host().run_function(() => work() catch e { panic("can't change the machine's files: {e}") })
+}
+
+// Writes into the file, which keeps its inode, as it does under `cp -a`.
+fn edit_file(path: Path, offset: Size, bytes: [u8]) {
+  on_machine(() => io.open_to_write(path).write_at(offset, bytes))
 }
 
 type Mishap = edited | own_file | own_file_of_same_size | damaged_map
 
 fn Mishap.happen(self) {
   match self {
-    :edited => edit_copy(1, "!")
+    :edited => edit_file("copies/a", 1, "!")
     :own_file | :own_file_of_same_size => {
       remove_file("copies/a")
       write_file("copies/a", if self is :own_file { "my notes" } else { revised })
@@ -197,10 +200,7 @@ test "a copy that was removed is fetched again, whatever its old map says" with 
 test "a copy that was removed is fetched again, though its old map is read-only" with scenarios {
   with_survey(() => {
     _ = output_of("{sync} west")
-    main_host().run_function(() => {
-      file_details.chmod("copies/a.coverage.json", 0o444) catch e { panic("can't chmod: {e}") }
-    })
-
+    on_machine(() => file_details.chmod("copies/a.coverage.json", 0o444))
     remove_file("copies/a")
     expect output_of("{sync} west").contains("fetched 4")
   })
@@ -270,17 +270,19 @@ test "status claims nothing for a copy that's been edited or removed" with scena
 
 // Begins to trim the copy to its first row, and stops there.
 fn interrupt_a_trim(folder: Path = "copies") {
-  copies = io.Folder.open_to_edit(folder)
   first_row = SpanSet.of([Span { start: 0, end: 4 }])
-  with Holes = FakeHoles {} {
-    _ = Update.begin(copies, grants.fake_folder(), coverage.load_existing(copies, "a"), first_row)
-  }
+  on_machine(() => {
+    copies = io.Folder.open_to_edit(folder)
+    with Holes = FakeHoles {} {
+      _ = Update.begin(copies, grants.fake_folder(), coverage.load_existing(copies, "a"), first_row)
+    }
+  })
 }
 
 test "status says that a change was interrupted, until a sync finishes it" with scenarios {
   with_survey(() => {
     _ = output_of("{sync} west")
-    main_host().run_function(() => interrupt_a_trim() catch _ { panic("can't begin the trim") })
+    interrupt_a_trim()
     expect output_of("status --copies copies")
       == "a: holds 2 of 12 records; its last change was interrupted\n"
 
@@ -300,8 +302,8 @@ test "a backup that's put over an interrupted copy isn't passed off as that copy
     _ = output_of("{sync} east")
     backup = read_file_bytes("copies/a") else panic("there's no copy")
     _ = output_of("{sync} west")
-    main_host().run_function(() => interrupt_a_trim() catch _ { panic("can't begin the trim") })
-    edit_copy(0, backup)
+    interrupt_a_trim()
+    edit_file("copies/a", 0, backup)
     if each(false, true) { _ = output_of("{trim} west") }
 
     untouched = copy_and_map()
@@ -349,15 +351,15 @@ test "an interrupted copy is still checked, and carried on with, if its ties cha
     with scenarios {
   with_survey(() => {
     _ = output_of("{sync} west")
-    main_host().run_function(() => interrupt_a_trim() catch _ { panic("can't begin the trim") })
+    interrupt_a_trim()
     write_layout([entry.tied_at(100)])
     command = "{sync} west {each("", "--refresh")}"
 
-    edit_copy(3, "\0\0")
+    edit_file("copies/a", 3, "\0\0")
     untouched = copy_and_map()
     expect run_command(command) == refusal(lost) and copy_and_map() == untouched
 
-    edit_copy(3, "aa")
+    edit_file("copies/a", 3, "aa")
     expect output_of(command) == "a: holds 4 of 12 records; fetched 2 (4 B), freed 0 (0 B)\n"
     expect saved_north() == 100
   })
@@ -784,16 +786,18 @@ test "a source that has its map may have holes, and no flag makes records of the
 
 // Changes a byte of the copy as a failing disk would, with no change to the file's time.
 fn decay(offset: Size) {
-  time = io.open("copies/a").stat().modified
-  io.open_to_write("copies/a").write_at(offset, "?")
-  file_details.set_times("copies/a", time, time)
+  on_machine(() => {
+    time = io.open("copies/a").stat().modified
+    io.open_to_write("copies/a").write_at(offset, "?")
+    file_details.set_times("copies/a", time, time)
+  })
 }
 
 test "verify finds any wrong byte that's claimed, and a changed source" with scenarios {
   with_survey(() => {
     _ = output_of("{sync} west")
     offset = each(0..original.size)
-    main_host().run_function(() => decay(offset) catch e { panic("can't change the copy: {e}") })
+    decay(offset)
     if offset is 0..=6 | 11..=14 | 27 {
       expect is_refused(verify, "differs from the source at byte {offset};")
     } else {
@@ -948,10 +952,7 @@ fn at_each_moment<T: Owned>(command: Str, meanwhile: concurrent fn() -> T) -> (C
 test "a source that's overwritten at any moment of a sync isn't mixed in" with scenarios {
   with_survey(() => {
     if each(true, false) { _ = output_of("{sync} west") }
-    (result, _) = at_each_moment("{sync} east", () => main_host().run_function(() => {
-      io.open_to_write("survey/a").write_at(0, revised) catch e { panic("can't overwrite: {e}") }
-    }))
-
+    (result, _) = at_each_moment("{sync} east", () => edit_file("survey/a", 0, revised))
     expect is_true_to(original) or is_true_to(revised)
     if result.exit_code == 0 {
       expect claimed_records().size == 6
@@ -964,9 +965,9 @@ test "a source that's overwritten at any moment of a sync isn't mixed in" with s
 test "a file that takes a copy's place mid-run isn't changed, or vouched for" with scenarios {
   with_survey(() => {
     _ = output_of("{sync} west")
-    (_, replaced) = at_each_moment("{each(sync, trim)} east", () => main_host().run_function(() => {
+    (_, replaced) = at_each_moment("{each(sync, trim)} east", () => on_machine(() => {
       _ = tasks.sleep(1s)  // With the copy's exact size and time, it would pass for a moved copy.
-      io.save("copies/a", revised) catch e { panic("can't replace the copy: {e}") }
+      io.save("copies/a", revised)
     }))
 
     if replaced is none { return }
@@ -977,29 +978,21 @@ test "a file that takes a copy's place mid-run isn't changed, or vouched for" wi
 
 // Does `cp -al desk copies`.
 fn link_to_desk() {
-  main_host().run_function(() => {
-    io.make_folders("copies") catch e { panic("can't make the folder: {e}") }
+  on_machine(() => {
+    io.make_folders("copies")
     for name in ["a", "a.coverage.json"] {
-      file_details.make_hard_link("desk/{name}", "copies/{name}") catch e {
-        panic("can't link: {e}")
-      }
+      file_details.make_hard_link("desk/{name}", "copies/{name}")
     }
   })
 }
 
 // This is needed since `read_file` and `remove_file` know a linked file by only one of its names.
-fn unlink_folder(folder: Path) {
-  main_host().run_function(() => io.remove_tree(folder) catch e { panic("can't remove: {e}") })
-}
+fn unlink_folder(folder: Path) { on_machine(() => io.remove_tree(folder)) }
 
 // Leaves the west on the desk, finished or not, and returns each command that could change it.
 fn each_change_of_desk() -> Text {
   _ = output_of("{to_desk} west")
-  if each(false, true) {
-    main_host()
-      .run_function(() => interrupt_a_trim("desk") catch _ { panic("can't begin the trim") })
-  }
-
+  if each(false, true) { interrupt_a_trim("desk") }
   each("trim --copies desk --outline", copy to_desk)
 }
 
@@ -1066,7 +1059,7 @@ test "work that's saved while a refresh makes its new copy isn't lost" with scen
     (result, has_saved) = at_each_moment("{sync} east --refresh", () => {
       // This leaves out the moment of the old copy's removal, which no check can be one step with.
       is_in_time = claimed_records() == [0, 1, 4, 5] or shown() is none
-      if is_in_time { edit_copy(0, original) }
+      if is_in_time { edit_file("copies/a", 0, original) }
       is_in_time
     })
 
@@ -1180,10 +1173,7 @@ test "a trim that the lock doesn't keep out never gets holes claimed" with scena
   with_survey(() => {
     fill_desk()
     if each(true, false) { _ = output_of("{sync} west") }
-    (result, _) = at_each_moment("{from_desk} east", () => main_host().run_function(() => {
-      interrupt_a_trim("desk") catch _ { panic("can't begin the trim") }
-    }))
-
+    (result, _) = at_each_moment("{from_desk} east", () => interrupt_a_trim("desk"))
     expect is_true_to(original) and not result.stderr.contains("--refresh")
     expect (result.exit_code == 0) == (claimed_records().size == 6)
   })
