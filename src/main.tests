@@ -1,65 +1,26 @@
 // These tests run the real main on a simulated machine.
 import file_details
-import sim
-import server/scenarios {
-  CommandResult, main_host, read_file, read_file_bytes, remove_file, run_command, wait, write_file,
-}
 import tasks
+import server/scenarios {
+  CommandResult, read_file, read_file_bytes, remove_file, run_command, write_file,
+}
 import ./fakes { FakeHoles, FakeSparse }
 import ./holes { Holes }
-import ./hollow { Update }
-import ./scenes/helpers/inputs { Entry, GroundTie, Lines, layout_of, rectangle, well }
-import ./spans { Span, SpanSet }
 import ./sparse { Sparse }
-
-// Three inlines of four records. The second record is all zeros, so it looks just like a hole.
-const original = "HHHaa\0\0ccddeeffgghhiijjkkllT"
-const revised = "hhhAABBCCDDEEFFGGHHIIJJKKLLt"
-
-const entry = Entry {
-  header_bytes: 3,
-  record_bytes: 2,
-  trailer_bytes: 1,
-  inlines: Lines { first: 1, last: 3 },
-  crosslines: Lines { first: 10, last: 40, step: 10 },
+import ./scenes/helpers/disk {
+  Mishap, claimed_records, copy_and_map, edit_file, interrupt_a_trim, is_true_to, on_machine,
+  saved_north, shown,
+}
+import ./scenes/helpers/inputs { Entry, GroundTie, Lines, layout_of, rectangle, well }
+import ./scenes/helpers/scene {
+  altered, at_each_moment, damaged, entry, fill_desk, from_desk, is_refused, narrow, original,
+  outdate_desk, output_of, refusal, revised, status, sync, sync_between, to_desk, trim, verify,
+  wide, with_survey, write_layout,
 }
 
-const sync = "sync --source survey --copies copies --layout layout --outline"
-const trim = "trim --copies copies --outline"
-const status = "status --copies copies"
-const verify = "verify --source survey --copies copies"
-
-fn write_layout(entries: [Entry]) { write_file("layout", layout_of(entries)) }
-
-fn main_with_fake_holes() -> u8 {
+pub fn main_with_fake_holes() -> u8 {
   with Holes = FakeHoles {}, Sparse = FakeSparse {} { main() }
 }
-
-fn with_survey(scene: fn()) {
-  scenarios.run(main_with_fake_holes, autostart: false, () => {
-    write_file("survey/a", original)
-    write_layout([entry])
-    write_file("west", rectangle(1, 2, 10, 20))
-    write_file("east", rectangle(2, 3, 20, 40))
-    scene()
-  })
-}
-
-// Returns what a command prints, which has to succeed.
-fn output_of(arguments: Str) -> Text {
-  result = run_command(arguments)
-  expect (result.exit_code, result.stderr) == (0, "")
-  wait(5s)
-  result.stdout
-}
-
-fn is_refused(arguments: Str, reason: Str, exit_code: Int = 1) -> Bool {
-  result = run_command(arguments)
-  result.exit_code == exit_code and result.stderr.contains(reason)
-}
-
-// The copy, with a dot for each zero.
-fn shown(name: Str = "a") -> Text? { read_file("copies/{name}")?.replace("\0", ".") }
 
 test "a copy follows its outline" with scenarios {
   with_survey(() => {
@@ -101,40 +62,6 @@ test "a changed layout needs a refresh too" with scenarios {
     expect is_refused("{sync} east", "another layout") and shown() == untouched
     expect output_of("{sync} east --refresh").contains("fetched 6")
   })
-}
-
-const altered = "the copy isn't the file that its coverage map describes"
-const damaged = "the coverage map can't be understood"
-
-// How a command ends if the file named a is in its way.
-fn refusal(reason: Str, stdout: Str = "") -> CommandResult {
-  stderr = "hollow: a: {reason}; move or remove the file and sync again\n"
-  CommandResult { exit_code: 1, stdout, stderr }
-}
-
-fn copy_and_map() -> (Text?, Text?) { (shown(), read_file("copies/a.coverage.json")) }
-
-// Does something to the machine's files, as another program might. It has to succeed.
-fn on_machine(work: fn() fails io.Error | Problem | glue.LibraryError) {
-  main_host().run_function(() => work() catch e { panic("can't change the machine's files: {e}") })
-}
-
-// Writes into the file, which keeps its inode, as it does under `cp -a`.
-fn edit_file(path: Path, offset: Size, bytes: [u8]) {
-  on_machine(() => io.open_to_write(path).write_at(offset, bytes))
-}
-
-type Mishap = edited | own_file | own_file_of_same_size | damaged_map
-
-fn Mishap.happen(self) {
-  match self {
-    :edited => edit_file("copies/a", 1, "!")
-    :own_file | :own_file_of_same_size => {
-      remove_file("copies/a")
-      write_file("copies/a", if self is :own_file { "my notes" } else { revised })
-    }
-    :damaged_map => write_file("copies/a.coverage.json", "\{")
-  }
 }
 
 test "every command refuses a file that its map doesn't recognize, until it's gone" with scenarios {
@@ -268,17 +195,6 @@ test "status claims nothing for a copy that's been edited or removed" with scena
   })
 }
 
-// Begins to trim the copy to its first row, and stops there.
-fn interrupt_a_trim(folder: Path = "copies") {
-  first_row = SpanSet.of([Span { start: 0, end: 4 }])
-  on_machine(() => {
-    copies = io.Folder.open_to_edit(folder)
-    with Holes = FakeHoles {} {
-      _ = Update.begin(copies, grants.fake_folder(), coverage.load_existing(copies, "a"), first_row)
-    }
-  })
-}
-
 test "status says that a change was interrupted, until a sync finishes it" with scenarios {
   with_survey(() => {
     _ = output_of("{sync} west")
@@ -325,12 +241,6 @@ test "trim shrinks a copy with no source at hand" with scenarios {
     expect output_of("{trim} east") == "a: holds 1 of 12 records; fetched 0 (0 B), freed 3 (6 B)\n"
     expect shown() == "HHH..........ff............T"
   })
-}
-
-// Where the ties in the map put inline 1.
-fn saved_north() -> Int? {
-  map = json.parse(try read_file("copies/a.coverage.json"))
-  map.at("ties").item(0).at("north").as_float()?.to_int()
 }
 
 test "ties are added, corrected and removed without fetching or freeing" with scenarios {
@@ -543,13 +453,6 @@ test "a corridor, a block and a polygon are selected together, and follow the ti
   })
 }
 
-fn sync_between(from: Str, to: Str) -> Text {
-  "sync --source {from} --copies {to} --layout layout --outline"
-}
-
-const to_desk = sync_between("survey", "desk")
-const from_desk = sync_between("desk", "copies")
-
 fn for_both(summary: Str) -> Text { "a: {summary}\nb: {summary}\n" }
 
 test "a laptop is filled from a workstation and the survey in turn, and then fills a stick"
@@ -598,30 +501,6 @@ test "a laptop is filled from a workstation and the survey in turn, and then fil
     expect (result.exit_code, result.stdout) == (1, "")
     expect result.stderr.contains("hollow copy itself")
   })
-}
-
-const wide = Entry { ..Entry.grid("a", 2, 3), inlines: Lines { first: 101, last: 102 } }
-const narrow = Entry { ..wide, name: "b", crosslines: Lines { first: 1, last: 2 } }
-
-// Fills the desk with two files, changes the first, and fills the laptop with one inline of each.
-fn outdate_desk() {
-  write_file("survey/a", "HHa1a2a3a4a5a6")
-  write_file("survey/b", "HHb1b2b3b4")
-  write_layout([wide, narrow])
-  write_file("all", rectangle(101, 102, 1, 3))
-  expect output_of("{to_desk} all") == """
-    a: holds 6 of 6 records; fetched 6 (12 B), freed 0 (0 B)
-    b: holds 4 of 4 records; fetched 4 (8 B), freed 0 (0 B)
-
-    """
-
-  write_file("survey/a", "HHA1A2A3A4A5A6")
-  write_file("line", `{"polygons":[[[101,1],[101,3]]]}`)
-  expect output_of("{sync} line") == """
-    a: holds 3 of 6 records; fetched 3 (6 B), freed 0 (0 B)
-    b: holds 2 of 4 records; fetched 2 (4 B), freed 0 (0 B)
-
-    """
 }
 
 test "an outdated workstation can't refresh a laptop, but the laptop can refresh it"
@@ -833,31 +712,6 @@ test "sync leaves alone a copy that its layout doesn't list" with scenarios {
   })
 }
 
-// The records that the map lists, read as another program would, without this one's checks.
-fn claimed_records() -> List<Int> {
-  map = json.parse(read_file("copies/a.coverage.json") else return [])
-  var records = List<Int>()
-  for span in map.at("records").at("spans").items() {
-    for record in span.at("start").int()..span.at("end").int() { records.push(record) }
-  }
-
-  records
-}
-
-// Whether the copy has this version's headers and all that its map claims, and no other bytes.
-fn is_true_to(version: Str) -> Bool {
-  held = read_file_bytes("copies/a") else return claimed_records().is_empty()
-  if held.size != version.size { return false }
-
-  claimed = claimed_records()
-  for at, byte in held {
-    is_promised = at < 3 or at == 27 or claimed.has((at - 3) / 2)
-    if byte != version[at] and (is_promised or byte != 0) { return false }
-  }
-
-  true
-}
-
 type Start = no_copy | other_area | changed_source
 
 fn check_faults(start: Start) {
@@ -936,17 +790,6 @@ test "whatever fails as ties are corrected, what's still wanted is kept" with sc
     _ = output_of("{sync} well")
     expect claimed_records() == [5, 9] and saved_north() == 0
   })
-}
-
-// Runs a command once for each of its file operations, and does `meanwhile` just before that one.
-// Returns the command's result, and none for the other if the command had ended by then.
-fn at_each_moment<T: Owned>(command: Str, meanwhile: concurrent fn() -> T) -> (CommandResult, T?) {
-  operation = each(1..=150)
-
-  // The pause outlasts a first try at the lock, but isn't so long that the operation times out.
-  results = sim.pause_at_file_operation(operation, 3s, () => run_command(command), _ => meanwhile())
-  if operation == 150 { expect results.1 is none }  // So no operation was left out.
-  results
 }
 
 test "a source that's overwritten at any moment of a sync isn't mixed in" with scenarios {
@@ -1123,11 +966,6 @@ test "status and verify don't wait for each other" with scenarios {
     (_, some(seen)) = at_each_moment(verify, () => run_command(status)) else return
     expect seen == CommandResult { stdout: "a: holds 4 of 12 records\n" }
   })
-}
-
-fn fill_desk() {
-  write_file("all", rectangle(1, 3, 10, 40))
-  _ = output_of("{to_desk} all")
 }
 
 test "whatever fails in a sync from a hollow source, the map is true" with scenarios {
