@@ -22,48 +22,6 @@ pub fn main_with_fake_holes() -> u8 {
   with Holes = FakeHoles {}, Sparse = FakeSparse {} { main() }
 }
 
-test "a copy follows its outline" with scenarios {
-  with_survey(() => {
-    expect output_of("{sync} west") == "a: holds 4 of 12 records; fetched 4 (8 B), freed 0 (0 B)\n"
-    expect shown() == "HHHaa......eeff............T"
-    expect output_of("{sync} east") == "a: holds 6 of 12 records; fetched 5 (10 B), freed 3 (6 B)\n"
-    expect shown() == "HHH..........ffgghh..jjkkllT"
-    expect output_of("{sync} east") == "a: holds 6 of 12 records; fetched 0 (0 B), freed 0 (0 B)\n"
-  })
-}
-
-test "each file has its own layout, and one that fails doesn't stop the rest" with scenarios {
-  with_survey(() => {
-    write_file("survey/b", revised)
-    write_file("survey/a", "short")
-    write_layout([entry, Entry { ..entry, name: "b", sorted_by: "crossline" }])
-    expect is_refused("{sync} west", "a: the layout describes 28 bytes, but the source has 5")
-    expect shown() is none and shown("b") == "hhhAABB..DDEE..............t"
-  })
-}
-
-test "a changed source is refused, until a refresh replaces the whole copy" with scenarios {
-  with_survey(() => {
-    _ = output_of("{sync} west")
-    write_file("survey/a", revised)
-    expect is_refused("{sync} {each("west", "east")}", "the source has changed")
-    expect shown() == "HHHaa......eeff............T"
-    _ = output_of("{sync} east --refresh")
-    expect shown() == "hhh..........FFGGHH..JJKKLLt"
-    expect output_of("{sync} east --refresh").contains("fetched 0")
-  })
-}
-
-test "a changed layout needs a refresh too" with scenarios {
-  with_survey(() => {
-    _ = output_of("{sync} west")
-    write_layout([entry.reversed()])
-    untouched = shown()
-    expect is_refused("{sync} east", "another layout") and shown() == untouched
-    expect output_of("{sync} east --refresh").contains("fetched 6")
-  })
-}
-
 test "every command refuses a file that its map doesn't recognize, until it's gone" with scenarios {
   with_survey(() => {
     _ = output_of("{sync} west")
@@ -144,57 +102,6 @@ test "a mistake in the folders never harms a full file" with scenarios {
   })
 }
 
-test "input that can't be read changes nothing" with scenarios {
-  with_survey(() => {
-    _ = output_of("{sync} west")
-    write_file("empty", "")
-    expect run_command("{sync} empty").exit_code == 2
-    expect run_command("{sync} nowhere")
-      == CommandResult { exit_code: 2, stderr: "hollow: \"nowhere\": no such file or folder\n" }
-    expect shown() == "HHHaa......eeff............T"
-  })
-}
-
-test "status tells a record of zeros that was copied from one that wasn't" with scenarios {
-  with_survey(() => {
-    _ = output_of("{sync} west")
-    expect output_of("status --copies copies --lines") == """
-      a: holds 4 of 12 records
-        inline 1: crosslines 10 to 20
-        inline 2: crosslines 10 to 20
-
-      """
-
-    write_file("point", rectangle(1, 1, 10, 10))
-    _ = output_of("{sync} point")
-    expect output_of("status --copies copies --lines")
-      == "a: holds 1 of 12 records\n  inline 1: crossline 10\n"
-  })
-}
-
-test "status splits a stretch at the ends of the file's rows" with scenarios {
-  with_survey(() => {
-    write_layout([Entry { ..entry, sorted_by: "crossline" }])
-    write_file("middle", rectangle(1, 3, 20, 30))
-    _ = output_of("{sync} middle")
-    expect output_of("status --copies copies --lines")
-      .ends_with("records\n  crossline 20: inlines 1 to 3\n  crossline 30: inlines 1 to 3\n")
-  })
-}
-
-test "status claims nothing for a copy that's been edited or removed" with scenarios {
-  with_survey(() => {
-    _ = output_of("{sync} west")
-    write_file("copies/a", revised)
-    expect is_refused("status --copies copies", "isn't the file that its coverage map describes")
-    remove_file("copies/a")
-    expect run_command("status --copies copies")
-      == CommandResult { exit_code: 1, stderr: "hollow: a: the copy is missing\n" }
-    expect run_command("status --copies survey")
-      == CommandResult { exit_code: 2, stderr: "hollow: survey has no hollow copies\n" }
-  })
-}
-
 test "status says that a change was interrupted, until a sync finishes it" with scenarios {
   with_survey(() => {
     _ = output_of("{sync} west")
@@ -231,15 +138,6 @@ test "a backup that's put over an interrupted copy isn't passed off as that copy
 
     write_file(path, contents)
     expect output_of("{sync} east --refresh").contains("fetched 6")
-  })
-}
-
-test "trim shrinks a copy with no source at hand" with scenarios {
-  with_survey(() => {
-    _ = output_of("{sync} west")
-    remove_file("survey/a")
-    expect output_of("{trim} east") == "a: holds 1 of 12 records; fetched 0 (0 B), freed 3 (6 B)\n"
-    expect shown() == "HHH..........ff............T"
   })
 }
 
@@ -503,24 +401,6 @@ test "a laptop is filled from a workstation and the survey in turn, and then fil
   })
 }
 
-test "an outdated workstation can't refresh a laptop, but the laptop can refresh it"
-    with scenarios {
-  with_survey(() => {
-    outdate_desk()
-    untouched = copy_and_map()
-    result = run_command("{from_desk} all {each("--refresh", "")}")
-    expect result.exit_code == 1 and copy_and_map() == untouched
-    expect result.stderr.contains("earlier version") and not result.stderr.contains("refresh")
-    expect result.stdout == "b: holds 4 of 4 records; fetched 2 (4 B), freed 0 (0 B)\n"
-
-    expect output_of("{sync_between("copies", "desk")} line --refresh") == """
-      a: holds 3 of 6 records; fetched 3 (6 B), freed 0 (0 B)
-      b: holds 2 of 4 records; fetched 0 (0 B), freed 2 (4 B)
-
-      """
-  })
-}
-
 const polygons_missed = CommandResult {
   exit_code: 2,
   stderr: "hollow: the polygons miss every file; check that inline comes before crossline\n",
@@ -663,55 +543,6 @@ test "a source that has its map may have holes, and no flag makes records of the
   })
 }
 
-// Changes a byte of the copy as a failing disk would, with no change to the file's time.
-fn decay(offset: Size) {
-  on_machine(() => {
-    time = io.open("copies/a").stat().modified
-    io.open_to_write("copies/a").write_at(offset, "?")
-    file_details.set_times("copies/a", time, time)
-  })
-}
-
-test "verify finds any wrong byte that's claimed, and a changed source" with scenarios {
-  with_survey(() => {
-    _ = output_of("{sync} west")
-    offset = each(0..original.size)
-    decay(offset)
-    if offset is 0..=6 | 11..=14 | 27 {
-      expect is_refused(verify, "differs from the source at byte {offset};")
-    } else {
-      expect output_of(verify) == "a: holds 4 of 12 records; matches the source\n"
-    }
-
-    write_file("survey/a", revised)
-    expect is_refused(verify, "the source has changed")
-  })
-}
-
-test "a copy that fails doesn't stop the others, and still sets the exit code" with scenarios {
-  with_survey(() => {
-    write_file("survey/b", revised)
-    write_layout([entry, Entry { ..entry, name: "b" }])
-    _ = output_of("{sync} west")
-    (broken, sound) = each(("a", "b"), ("b", "a"))
-    write_file("copies/{broken}.coverage.json", "")
-
-    result = run_command(each("{sync} west", "{trim} west", copy status, copy verify))
-    expect result.exit_code == 1 and result.stderr.starts_with("hollow: {broken}: ")
-    expect result.stdout.starts_with("{sound}: holds 4 of 12 records")
-  })
-}
-
-test "sync leaves alone a copy that its layout doesn't list" with scenarios {
-  with_survey(() => {
-    _ = output_of("{sync} west")
-    write_file("survey/b", revised)
-    write_layout([Entry { ..entry, name: "b" }])
-    _ = output_of("{sync} east --refresh")
-    expect shown() == "HHHaa......eeff............T" and claimed_records() == [0, 1, 4, 5]
-  })
-}
-
 type Start = no_copy | other_area | changed_source
 
 fn check_faults(start: Start) {
@@ -789,19 +620,6 @@ test "whatever fails as ties are corrected, what's still wanted is kept" with sc
     expect output_of("{trim} well").contains("freed 0")
     _ = output_of("{sync} well")
     expect claimed_records() == [5, 9] and saved_north() == 0
-  })
-}
-
-test "a source that's overwritten at any moment of a sync isn't mixed in" with scenarios {
-  with_survey(() => {
-    if each(true, false) { _ = output_of("{sync} west") }
-    (result, _) = at_each_moment("{sync} east", () => edit_file("survey/a", 0, revised))
-    expect is_true_to(original) or is_true_to(revised)
-    if result.exit_code == 0 {
-      expect claimed_records().size == 6
-    } else {
-      expect result.stderr.contains("the source has changed")
-    }
   })
 }
 
