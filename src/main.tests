@@ -11,207 +11,14 @@ import ./scenes/helpers/disk {
   Mishap, claimed_records, copy_and_map, interrupt_a_trim, is_true_to, on_machine, saved_north,
   shown,
 }
-import ./scenes/helpers/inputs { Entry, GroundTie, Lines, rectangle, well }
+import ./scenes/helpers/inputs { Entry, rectangle, well }
 import ./scenes/helpers/scene {
-  altered, at_each_moment, entry, fill_desk, from_desk, is_refused, narrow, original, outdate_desk,
-  output_of, revised, status, sync, sync_between, to_desk, trim, verify, wide, with_survey,
-  write_layout,
+  at_each_moment, entry, fill_desk, from_desk, is_refused, original, output_of, revised, status,
+  sync, sync_between, to_desk, trim, verify, with_survey, write_layout,
 }
 
 pub fn main_with_fake_holes() -> u8 {
   with Holes = FakeHoles {}, Sparse = FakeSparse {} { main() }
-}
-
-test "ties are added, corrected and removed without fetching or freeing" with scenarios {
-  with_survey(() => {
-    _ = output_of("{sync} west")
-    flag = each("", "--refresh")
-    for north in [some(100), some(200), none] {
-      write_layout([north.map(tied => entry.tied_at(tied)) else entry])
-      expect output_of("{sync} west {flag}")
-        == "a: holds 4 of 12 records; fetched 0 (0 B), freed 0 (0 B)\n"
-      expect saved_north() == north
-      expect output_of(verify) == "a: holds 4 of 12 records; matches the source\n"
-    }
-  })
-}
-
-test "a copy has no ties until a sync gives it some, and then trim uses those" with scenarios {
-  with_survey(() => {
-    _ = output_of("{sync} west")
-    write_file("well", well(30, 200, 10))
-    write_layout([entry.tied_at(100)])
-    expect is_refused("{trim} well", "no ties")
-
-    _ = output_of("{sync} west")
-    remove_file("layout")
-    remove_file("survey/a")
-    expect output_of("{trim} well") == "a: holds 1 of 12 records; fetched 0 (0 B), freed 3 (6 B)\n"
-    expect shown() == "HHH..........ff............T" and saved_north() == 100
-  })
-}
-
-test "a place never makes or changes the copy of a file with no ties" with scenarios {
-  with_survey(() => {
-    write_file("well", well(30, 200, 10))
-    write_layout([entry.tied_at(100)])
-    if each(true, false) { _ = output_of("{sync} well") }
-    if each(true, false) { write_file("survey/a", revised) }
-    write_layout([entry])
-
-    untouched = copy_and_map()
-    expect is_refused("{sync} well {each("", "--refresh")}", "no ties")
-    expect copy_and_map() == untouched
-  })
-}
-
-const missed = CommandResult {
-  exit_code: 2,
-  stderr: "hollow: the places miss every file; check their zone, and that east comes before north\n",
-}
-
-test "places that miss every file change nothing, whatever the polygons select" with scenarios {
-  with_survey(() => {
-    write_file("survey/b", revised)
-    write_layout([entry.tied_at(100), Entry { ..entry, name: "b" }])
-
-    // The first has its axes swapped, and the second lies between nodes.
-    astray = each(well(200, 30, 10), well(25, 200, 4))
-    write_file("astray", astray.replace(`"places"`, `"polygons":[[[1,10]]],"places"`))
-    expect run_command("{sync} astray") == missed and shown() is none
-
-    _ = output_of("{sync} west")
-    write_file("survey/a", revised)
-    untouched = (copy_and_map(), shown("b"))
-    for command in ["{sync} astray", "{sync} astray --refresh", "{trim} astray"] {
-      expect run_command(command) == missed and (copy_and_map(), shown("b")) == untouched
-    }
-  })
-}
-
-// Syncs the west of two files, and outlines a well in the east of the second.
-fn sync_two_tied_files() {
-  write_file("survey/b", revised)
-  write_layout([entry.tied_at(100), Entry { ..entry.tied_at(900), name: "b" }])
-  write_file("well", well(40, 1100, 0))
-  _ = output_of("{sync} west")
-}
-
-test "a place may miss one file if it has a node in another, held or not" with scenarios {
-  with_survey(() => {
-    sync_two_tied_files()
-    _ = output_of("{each(sync, trim)} well")
-    expect shown() == "HHH........................T"
-  })
-}
-
-test "for trim, a place doesn't hit a copy that its map doesn't recognize" with scenarios {
-  with_survey(() => {
-    sync_two_tied_files()
-    if each(true, false) { remove_file("copies/b") } else { write_file("copies/b", revised) }
-    untouched = copy_and_map()
-    expect run_command("{trim} well") == missed and copy_and_map() == untouched
-
-    write_file("well", well(10, 100, 0))
-    result = run_command("{trim} well")
-    expect result.exit_code == 1 and result.stderr.starts_with("hollow: b: ")
-    expect result.stdout == "a: holds 1 of 12 records; fetched 0 (0 B), freed 3 (6 B)\n"
-  })
-}
-
-const four_by_four = Entry {
-  ..Entry.grid("a", 4, 4),
-  record_bytes: 1,
-  crosslines: Lines { first: 10, last: 16, step: 2 },
-}
-
-fn rotated_ties(first_inline: Int) -> List<GroundTie> {
-  [
-    GroundTie { inline: first_inline, crossline: 10, east: 431000.0, north: 6348000.0 },
-    GroundTie { inline: first_inline + 3, crossline: 10, east: 431045.0, north: 6348060.0 },
-    GroundTie { inline: first_inline, crossline: 15, east: 431050.0, north: 6347962.5 },
-  ]
-}
-
-fn rotated(first_inline: Int) -> Entry {
-  Entry { ..four_by_four, ties: rotated_ties(first_inline) }
-}
-
-test "a well selects the same ground in files that are numbered and sorted differently"
-    with scenarios {
-  with_survey(() => {
-    for name in ["a", "b", "c"] { write_file("survey/{name}", "HHabcdefghijklmnop") }
-    write_layout([four_by_four])
-    write_file("area", `{"polygons":[[[2,10],[2,16]]]}`)
-    expect output_of("{sync} area") == "a: holds 4 of 16 records; fetched 4 (4 B), freed 0 (0 B)\n"
-
-    renumbered = Entry {
-      ..Entry.grid("b", 4, 4),
-      record_bytes: 1,
-      sorted_by: "crossline",
-      inlines: Lines { first: 104, last: 101 },
-      ties: [
-        GroundTie { inline: 100, crossline: 1, east: 431060.0, north: 6348080.0 },
-        GroundTie { inline: 104, crossline: 0, east: 430980.0, north: 6348015.0 },
-        GroundTie { inline: 104, crossline: 11, east: 431200.0, north: 6347850.0 },
-      ],
-    }
-
-    write_layout([rotated(1), Entry { ..four_by_four, name: "c" }, renumbered])
-    write_file("area", `{"places":[{"path":[[431035,6348005]],"within":24.995}]}`)
-    result = run_command("{sync} area")
-    expect result.exit_code == 1 and result.stderr.contains("no ties") and shown("c") is none
-    expect result.stdout == """
-      a: holds 5 of 16 records; fetched 2 (2 B), freed 1 (1 B)
-      b: holds 5 of 16 records; fetched 5 (5 B), freed 0 (0 B)
-
-      """
-
-    write_file("area", well(6348005, 431035, 25))
-    expect run_command("{sync} area") == missed
-    expect output_of("{status} --lines") == """
-      a: holds 5 of 16 records
-        inline 1: crossline 12
-        inline 2: crosslines 10 to 14
-        inline 3: crossline 12
-      b: holds 5 of 16 records
-        crossline 1: inline 103
-        crossline 2: inlines 104 to 102
-        crossline 3: inline 103
-
-      """
-
-    write_file("area", `{"places":[{"path":[[431035.01,6348005.0049]],"within":25}]}`)
-    trimmed = "holds 3 of 16 records; fetched 0 (0 B), freed 2 (2 B)\n"
-    expect output_of("{trim} area") == "a: {trimmed}b: {trimmed}"
-  })
-}
-
-test "a corridor, a block and a polygon are selected together, and follow the ties" with scenarios {
-  with_survey(() => {
-    write_file("survey/a", "HHabcdefghijklmnop")
-    write_layout([rotated(1)])
-    write_file(
-      "area",
-      `{"polygons":[[[3,14]]],"places":[`
-        + `{"path":[[431002,6347998.5],[431047,6348058.5],[431107,6348013.5]],"within":2.5},`
-        + `{"area":[[431030,6347950],[431055,6347950],[431055,6347980],[431030,6347980]],`
-        + `"within":10}]}`,
-    )
-
-    expect output_of("{sync} area")
-      == "a: holds 11 of 16 records; fetched 11 (11 B), freed 0 (0 B)\n"
-
-    write_layout([rotated(0)])
-    expect output_of("{sync} area --refresh")
-      == "a: holds 7 of 16 records; fetched 2 (2 B), freed 6 (6 B)\n"
-
-    var in_line = rotated_ties(1)
-    (in_line[2].east, in_line[2].north) = (431090.0, 6348120.0)
-    write_layout([Entry { ..four_by_four, ties: in_line }])
-    result = run_command("{sync} area")
-    expect result.exit_code == 2 and result.stdout == "" and result.stderr.contains("straight line")
-  })
 }
 
 fn for_both(summary: Str) -> Text { "a: {summary}\nb: {summary}\n" }
@@ -261,67 +68,6 @@ test "a laptop is filled from a workstation and the survey in turn, and then fil
     result = run_command("verify --source desk --copies copies")
     expect (result.exit_code, result.stdout) == (1, "")
     expect result.stderr.contains("hollow copy itself")
-  })
-}
-
-const polygons_missed = CommandResult {
-  exit_code: 2,
-  stderr: "hollow: the polygons miss every file; check that inline comes before crossline\n",
-}
-
-test "polygons with swapped axes change nothing, unless another one has a node" with scenarios {
-  with_survey(() => {
-    outdate_desk()
-    _ = run_command("{from_desk} all --refresh")
-    swapped = "[[1,101],[3,101]]"
-    write_file("area", "\{\"polygons\":[{swapped}]}")
-    expect run_command("{trim} area") == polygons_missed
-
-    write_layout([wide, narrow].map(file => file.starting_at(431000.0, 6348000.0)))
-    write_file(
-      "area",
-      well(431000, 6348000, 10).replace(`"places"`, "\"polygons\":[{swapped}],\"places\""),
-    )
-    expect run_command("{sync} area") == polygons_missed
-    expect output_of("{verify} --allow-holes") == """
-      a: holds 3 of 6 records; matches the source
-      b: holds 4 of 4 records; matches the source
-
-      """
-
-    // This node is in just one file, and isn't held.
-    write_file("area", "\{\"polygons\":[{swapped},[[102,3]]]}")
-    expect output_of("{trim} area") == """
-      a: holds 0 of 6 records; fetched 0 (0 B), freed 3 (6 B)
-      b: holds 0 of 4 records; fetched 0 (0 B), freed 4 (8 B)
-
-      """
-  })
-}
-
-test "polygons between the nodes make no copy, but empty lists leave the headers" with scenarios {
-  with_survey(() => {
-    write_file("between", rectangle(1, 3, 11, 19))
-    expect run_command("{sync} between") == polygons_missed and copy_and_map() == (none, none)
-
-    _ = output_of("{sync} west")
-    write_file("empty", each(`{"polygons":[]}`, `{"places":[]}`))
-    _ = output_of("{each(sync, trim)} empty")
-    expect shown() == "HHH........................T"
-
-    write_layout([])
-    expect output_of("{sync} between") == ""
-  })
-}
-
-test "polygons count a file that sync refuses, but not a copy that trim doesn't recognize"
-    with scenarios {
-  with_survey(() => {
-    outdate_desk()
-    write_file("copies/a", "my notes")
-    write_file("corner", rectangle(102, 102, 3, 3))
-    expect run_command("{trim} corner") == polygons_missed and shown("b") == "HHb1b2...."
-    expect is_refused("{sync} corner", altered) and shown("b") == "HH........"
   })
 }
 
@@ -459,17 +205,6 @@ test "whatever fails in a run that follows a failed one, the map is true" with s
   })
 }
 
-test "whatever fails, a trim to an outline that misses frees nothing" with scenarios {
-  with_survey(() => {
-    write_layout([entry.tied_at(100)])
-    write_file("astray", each(well(200, 30, 10), rectangle(10, 20, 1, 2)))
-    _ = output_of("{sync} west")
-    untouched = copy_and_map()
-    _ = simulate(() => run_command("{trim} astray"))
-    expect copy_and_map() == untouched
-  })
-}
-
 test "whatever fails as ties are corrected, what's still wanted is kept" with scenarios {
   with_survey(() => {
     write_file("well", well(20, 150, 50))
@@ -529,21 +264,6 @@ test "a folder that's linked at any moment of a change keeps all that its map cl
     (_, some(_)) = at_each_moment("{each_change_of_desk()} east", () => link_to_desk()) else return
     unlink_folder("desk")
     expect copy_and_map() is (some(_), some(_)) and is_true_to(original)
-  })
-}
-
-test "a map that only becomes readable during a trim doesn't let an outline miss" with scenarios {
-  with_survey(() => {
-    write_layout([entry.tied_at(100)])
-    write_file("astray", each(well(200, 30, 10), rectangle(10, 20, 1, 2)))
-    _ = output_of("{sync} west")
-    untouched = copy_and_map()
-    map = untouched.1 else panic("there's no map")
-    Mishap.damaged_map.happen()
-
-    (result, some(_)) =
-      at_each_moment("{trim} astray", () => write_file("copies/a.coverage.json", map)) else return
-    expect result.stdout == "" and copy_and_map() == untouched
   })
 }
 

@@ -62,6 +62,16 @@ pub fn refusal(reason: Str, stdout: Str = "") -> CommandResult {
   CommandResult { exit_code: 1, stdout, stderr }
 }
 
+pub const polygons_missed = CommandResult {
+  exit_code: 2,
+  stderr: "hollow: the polygons miss every file; check that inline comes before crossline\n",
+}
+
+pub const places_missed = CommandResult {
+  exit_code: 2,
+  stderr: "hollow: the places miss every file; check their zone, and that east comes before north\n",
+}
+
 // Runs a command once for each of its file operations, and does `meanwhile` just before that one.
 // Returns the command's result, and none for the other if the command had ended by then.
 pub fn at_each_moment<T: Owned>(
