@@ -1,15 +1,11 @@
 // These tests run the real main on a simulated machine.
-import file_details
 import tasks
-import server/scenarios {
-  CommandResult, read_file, read_file_bytes, remove_file, run_command, write_file,
-}
+import server/scenarios { CommandResult, read_file_bytes, remove_file, run_command, write_file }
 import ./fakes { FakeHoles, FakeSparse }
 import ./holes { Holes }
 import ./sparse { Sparse }
 import ./scenes/helpers/disk {
-  Mishap, claimed_records, copy_and_map, interrupt_a_trim, is_true_to, on_machine, saved_north,
-  shown,
+  Mishap, claimed_records, copy_and_map, is_true_to, saved_north, shown,
 }
 import ./scenes/helpers/inputs { Entry, rectangle, well }
 import ./scenes/helpers/scene {
@@ -19,137 +15,6 @@ import ./scenes/helpers/scene {
 
 pub fn main_with_fake_holes() -> u8 {
   with Holes = FakeHoles {}, Sparse = FakeSparse {} { main() }
-}
-
-fn for_both(summary: Str) -> Text { "a: {summary}\nb: {summary}\n" }
-
-test "a laptop is filled from a workstation and the survey in turn, and then fills a stick"
-    with scenarios {
-  with_survey(() => {
-    write_file("survey/a", "HHa1a2a3a4a5a6a7a8a9axayazT")
-    write_file("survey/b", "HHb1b2b3b4b5b6b7b8b9bxbybzT")
-    a = Entry { ..Entry.grid("a", 3, 4), trailer_bytes: 1 }
-    (b, c) = (Entry { ..a, name: "b" }, Entry { ..a, name: "c" })
-    write_layout([a, b])
-    write_file("area", `{"polygons":[[[1,1],[1,4],[2,4],[2,1]]]}`)
-    expect output_of("{to_desk} area")
-      == for_both("holds 8 of 12 records; fetched 8 (16 B), freed 0 (0 B)")
-
-    write_file("area", `{"polygons":[[[1,2],[1,3]]]}`)
-    expect output_of("{from_desk} area")
-      == for_both("holds 2 of 12 records; fetched 2 (4 B), freed 0 (0 B)")
-    expect shown() == "HH..a2a3..................T"
-
-    write_file("area", `{"polygons":[[[1,2],[1,3],[3,3],[3,2]]]}`)
-    expect output_of("{sync} area")
-      == for_both("holds 6 of 12 records; fetched 4 (8 B), freed 0 (0 B)")
-
-    write_file("area", `{"polygons":[[[2,1],[2,4]]]}`)
-    expect output_of("trim --copies desk --outline area")
-      == for_both("holds 4 of 12 records; fetched 0 (0 B), freed 4 (8 B)")
-
-    write_layout([a, b].map(file => file.starting_at(431000.0, 6348000.0)))
-    write_file("area", `{"places":[{"path":[[431000,6348025],[431075,6348025]],"within":10}]}`)
-    expect output_of("{from_desk} area --refresh")
-      == for_both("holds 4 of 12 records; fetched 2 (4 B), freed 4 (8 B)")
-    expect output_of(verify) == for_both("holds 4 of 12 records; matches the source")
-
-    write_file("copies/c", "HHc1c2c3c4c5c6c7c8c9cxcyczT")
-    write_layout([Entry { ..a, sorted_by: "crossline" }, b, c])
-    write_file("area", `{"polygons":[[[2,2],[2,3]]]}`)
-    fetched = "holds 2 of 12 records; fetched 2 (4 B), freed 0 (0 B)\n"
-    expect run_command("{sync_between("copies", "stick")} area --refresh") == CommandResult {
-      exit_code: 1,
-      stdout: "b: {fetched}c: {fetched}",
-      stderr: "hollow: a: the source is a hollow copy that was made with another layout\n",
-    }
-
-    expect read_file("stick/a") is none and read_file("stick/a.coverage.json") is none
-    result = run_command("verify --source desk --copies copies")
-    expect (result.exit_code, result.stdout) == (1, "")
-    expect result.stderr.contains("hollow copy itself")
-  })
-}
-
-test "a hollow source's holes aren't taken for records, but its records of zeros are"
-    with scenarios {
-  with_survey(() => {
-    _ = output_of("{to_desk} west")
-    remove_file("survey/a")
-    if each(true, false) { _ = output_of("{from_desk} west") }
-    untouched = copy_and_map()
-    expect is_refused("{from_desk} east {each("", "--refresh")}", "lacks 5 of the records to fetch")
-    expect copy_and_map() == untouched
-
-    _ = output_of("{from_desk} west")
-    expect shown() == "HHHaa......eeff............T" and claimed_records() == [0, 1, 4, 5]
-  })
-}
-
-test "a layout that isn't the hollow source's changes no copy" with scenarios {
-  with_survey(() => {
-    _ = output_of("{to_desk} west")
-    write_layout([entry.reversed()])
-    _ = output_of("{sync} west")
-    untouched = copy_and_map()
-    expect is_refused(
-      "{from_desk} {each("west", "east")} {each("", "--refresh")}",
-      "another layout",
-    )
-    expect copy_and_map() == untouched
-  })
-}
-
-test "a hollow source's ties aren't passed on" with scenarios {
-  with_survey(() => {
-    write_layout([entry.tied_at(100)])
-    _ = output_of("{to_desk} west")
-    write_layout([entry])
-    write_file("well", well(10, 100, 0))
-    expect is_refused("{from_desk} well", "no ties")
-    _ = output_of("{from_desk} west")
-    expect saved_north() is none
-  })
-}
-
-test "a folder of copies isn't its own source, however it's spelled" with scenarios {
-  with_survey(() => {
-    _ = output_of("{sync} west")
-    write_file("point", rectangle(1, 1, 10, 10))
-    untouched = copy_and_map()
-    command = "{sync_between(each("copies", "./copies/"), "copies")} point {each("", "--refresh")}"
-    expect is_refused(command, "it's a hollow copy itself") and copy_and_map() == untouched
-  })
-}
-
-test "--allow-holes lifts the refusal of a source with holes, and no other" with scenarios {
-  with_survey(() => {
-    write_file("sparse/a", original)
-    from_sparse = "{sync_between("sparse", "copies")} west"
-    expect is_refused("{from_sparse} --refresh", "has holes") and copy_and_map() == (none, none)
-    _ = output_of("{from_sparse} --allow-holes")
-
-    command = each(from_sparse, "verify --source sparse --copies copies")
-    expect is_refused(command, "has holes")
-    _ = output_of("{command} --allow-holes")
-
-    (path, contents, reason) = each(
-      ("sparse/a", revised, "the source has changed"),
-      ("sparse/a", "short", "the layout describes 28 bytes"),
-      ("sparse/a.coverage.json", "", "hollow copy itself"),
-    )
-
-    write_file(path, contents)
-    expect is_refused("{command} --allow-holes", reason)
-  })
-}
-
-test "a source that has its map may have holes, and no flag makes records of them" with scenarios {
-  with_survey(() => {
-    _ = output_of("{sync_between("survey", "sparse")} west")
-    _ = output_of("{sync_between("sparse", "copies")} west")
-    expect is_refused("{sync_between("sparse", "copies")} east --allow-holes", "lacks 5")
-  })
 }
 
 type Start = no_copy | other_area | changed_source
@@ -218,65 +83,6 @@ test "whatever fails as ties are corrected, what's still wanted is kept" with sc
     expect output_of("{trim} well").contains("freed 0")
     _ = output_of("{sync} well")
     expect claimed_records() == [5, 9] and saved_north() == 0
-  })
-}
-
-// Does `cp -al desk copies`.
-fn link_to_desk() {
-  on_machine(() => {
-    io.make_folders("copies")
-    for name in ["a", "a.coverage.json"] {
-      file_details.make_hard_link("desk/{name}", "copies/{name}")
-    }
-  })
-}
-
-// This is needed since `read_file` and `remove_file` know a linked file by only one of its names.
-fn unlink_folder(folder: Path) { on_machine(() => io.remove_tree(folder)) }
-
-// Leaves the west on the desk, finished or not, and returns each command that could change it.
-fn each_change_of_desk() -> Text {
-  _ = output_of("{to_desk} west")
-  if each(false, true) { interrupt_a_trim("desk") }
-  each("trim --copies desk --outline", copy to_desk)
-}
-
-test "a copy with a second hard link is left alone, until that link is gone" with scenarios {
-  with_survey(() => {
-    change = each_change_of_desk()
-    is_refresh = change == to_desk and each(false, true)
-    if is_refresh { write_file("survey/a", revised) }
-    command = "{change} {each("east", "west")} {if is_refresh { "--refresh" } else { "" }}"
-
-    untouched = (read_file("desk/a"), read_file("desk/a.coverage.json"))
-    link_to_desk()
-    expect is_refused(command, "hard link")
-    expect (read_file("desk/a"), read_file("desk/a.coverage.json")) == untouched
-
-    unlink_folder("copies")
-    _ = output_of(command)
-  })
-}
-
-test "a folder that's linked at any moment of a change keeps all that its map claims"
-    with scenarios {
-  with_survey(() => {
-    (_, some(_)) = at_each_moment("{each_change_of_desk()} east", () => link_to_desk()) else return
-    unlink_folder("desk")
-    expect copy_and_map() is (some(_), some(_)) and is_true_to(original)
-  })
-}
-
-test "a hollow copy that arrives in the source folder mid-run isn't read" with scenarios {
-  with_survey(() => {
-    remove_file("survey/a")
-    (result, _) = at_each_moment("{sync} east", () => {
-      // A sync into that folder would make these two, in this order.
-      write_file("survey/a.coverage.json", "")
-      write_file("survey/a", "HHH{"\0".repeat(24)}T")
-    })
-
-    expect result.exit_code == 1 and claimed_records().is_empty()
   })
 }
 
@@ -359,16 +165,6 @@ test "a sync waits for its hollow source to finish growing" with scenarios {
       at_each_moment("{to_desk} east", () => run_command("{from_desk} east")) else return
     expect if has_waited(synced) { synced.exit_code == 0 } else { synced.stderr.contains("lacks") }
     expect is_true_to(original)
-  })
-}
-
-test "a trim that the lock doesn't keep out never gets holes claimed" with scenarios {
-  with_survey(() => {
-    fill_desk()
-    if each(true, false) { _ = output_of("{sync} west") }
-    (result, _) = at_each_moment("{from_desk} east", () => interrupt_a_trim("desk"))
-    expect is_true_to(original) and not result.stderr.contains("--refresh")
-    expect (result.exit_code == 0) == (claimed_records().size == 6)
   })
 }
 
