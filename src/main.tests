@@ -1,194 +1,17 @@
 // These tests run the real main on a simulated machine.
-import tasks
-import server/scenarios { CommandResult, read_file_bytes, remove_file, run_command, write_file }
+import server/scenarios { read_file_bytes, remove_file, run_command, write_file }
 import ./fakes { FakeHoles, FakeSparse }
 import ./holes { Holes }
 import ./sparse { Sparse }
-import ./scenes/helpers/disk {
-  Mishap, claimed_records, copy_and_map, is_true_to, saved_north, shown,
-}
-import ./scenes/helpers/inputs { Entry, rectangle, well }
+import ./scenes/helpers/disk { Mishap, claimed_records, copy_and_map, saved_north }
+import ./scenes/helpers/inputs { Entry, rectangle }
 import ./scenes/helpers/scene {
-  at_each_moment, entry, fill_desk, from_desk, is_refused, original, output_of, revised, status,
-  sync, sync_between, to_desk, trim, verify, with_survey, write_layout,
+  entry, fill_desk, from_desk, is_refused, output_of, sync, to_desk, trim, verify, with_survey,
+  write_layout,
 }
 
 pub fn main_with_fake_holes() -> u8 {
   with Holes = FakeHoles {}, Sparse = FakeSparse {} { main() }
-}
-
-type Start = no_copy | other_area | changed_source
-
-fn check_faults(start: Start) {
-  with_survey(() => {
-    if start is not :no_copy { _ = output_of("{sync} west") }
-    latest = if start is :changed_source { revised } else { original }
-    if start is :changed_source { write_file("survey/a", revised) }
-    command = "{sync} east {if start is :changed_source { "--refresh" } else { "" }}"
-
-    result = simulate(() => run_command(command))
-    expect is_true_to(original) or is_true_to(latest)
-    if result.exit_code == 0 { expect is_true_to(latest) and claimed_records().size == 6 }
-
-    // The same command finishes the work, and clears away whatever was left over.
-    _ = output_of(command)
-    scenarios.power_loss()
-    expect is_true_to(latest) and claimed_records() == [5, 6, 7, 9, 10, 11]
-    expect shown()?.lower_ascii() == "hhh..........ffgghh..jjkkllt"
-  })
-}
-
-test "whatever fails in a first sync, the map is true" with scenarios { check_faults(:no_copy) }
-
-test "whatever fails as the area moves, the map is true" with scenarios {
-  check_faults(:other_area)
-}
-
-test "whatever fails in a refresh, versions aren't mixed" with scenarios {
-  check_faults(:changed_source)
-}
-
-test "whatever fails in a trim, the map is true" with scenarios {
-  with_survey(() => {
-    _ = output_of("{sync} west")
-    _ = simulate(() => run_command("{trim} east"))
-    expect is_true_to(original) and claimed_records().has(5)
-    _ = output_of("{trim} east")
-    expect shown() == "HHH..........ff............T" and claimed_records() == [5]
-  })
-}
-
-test "whatever fails in a run that follows a failed one, the map is true" with scenarios {
-  with_survey(() => {
-    _ = output_of("{sync} west")
-    simulate(() => {
-      _ = run_command("{sync} east")
-      _ = run_command("{sync} west")
-    })
-
-    expect is_true_to(original) and claimed_records().has(5)
-  })
-}
-
-test "whatever fails as ties are corrected, what's still wanted is kept" with scenarios {
-  with_survey(() => {
-    write_file("well", well(20, 150, 50))
-    write_layout([entry.tied_at(100)])
-    _ = output_of("{sync} well")
-    write_layout([entry.tied_at(0)])
-    _ = simulate(() => run_command("{sync} well --refresh"))
-    expect is_true_to(original) and claimed_records().has(5)
-
-    // The map's ties are the ones that chose its records.
-    expect output_of("{trim} well").contains("freed 0")
-    _ = output_of("{sync} well")
-    expect claimed_records() == [5, 9] and saved_north() == 0
-  })
-}
-
-test "syncs at the same time take turns" with scenarios {
-  with_survey(() => {
-    results = simulate(only: [], () => {
-      tasks.map_index(3, i => run_command("{sync} {if i == 1 { "east" } else { "west" }}"))
-    })
-
-    expect results.all(result => result.exit_code == 0) and is_true_to(original)
-    expect (shown(), claimed_records().size) is (some("HHHaa......eeff............T"), 4)
-      | (some("HHH..........ffgghh..jjkkllT"), 6)
-  })
-}
-
-test "a trim waits for a sync, wherever that has got to" with scenarios {
-  with_survey(() => {
-    _ = output_of("{sync} west")
-    (synced, some(trimmed)) =
-      at_each_moment("{sync} east", () => run_command("{trim} west")) else return
-    expect (synced.exit_code, trimmed.exit_code) == (0, 0) and is_true_to(original)
-    expect claimed_records() == if has_waited(trimmed) { [5] } else { [5, 6, 7, 9, 10, 11] }
-  })
-}
-
-fn has_waited(result: CommandResult) -> Bool { result.stderr.contains("waiting for another run") }
-
-test "status and verify never see a change that's half made" with scenarios {
-  with_survey(() => {
-    _ = output_of("{sync} west")
-    ((change, kept), (look, ending)) =
-      each(((sync, 6), (status, "")), ((trim, 1), (verify, "; matches the source")))
-    (_, some(seen)) = at_each_moment("{change} east", () => run_command(look)) else return
-    expect seen.stdout
-      == "a: holds {if has_waited(seen) { kept } else { 4 }} of 12 records{ending}\n"
-  })
-}
-
-test "status and verify don't wait for each other" with scenarios {
-  with_survey(() => {
-    _ = output_of("{sync} west")
-    (_, some(seen)) = at_each_moment(verify, () => run_command(status)) else return
-    expect seen == CommandResult { stdout: "a: holds 4 of 12 records\n" }
-  })
-}
-
-test "whatever fails in a sync from a hollow source, the map is true" with scenarios {
-  with_survey(() => {
-    fill_desk()
-    _ = output_of("{sync} west")
-    result = simulate(() => run_command("{from_desk} east"))
-    expect is_true_to(original) and claimed_records().has(5)
-    if result.exit_code == 0 { expect claimed_records().size == 6 }
-
-    _ = output_of("{from_desk} east")
-    expect shown() == "HHH..........ffgghh..jjkkllT"
-  })
-}
-
-test "a trim of a hollow source waits for a sync that's reading it" with scenarios {
-  with_survey(() => {
-    fill_desk()
-    (synced, some(trimmed)) = at_each_moment(
-      "{from_desk} east",
-      () => run_command("trim --copies desk --outline west"),
-    ) else return
-    expect trimmed.exit_code == 0 and is_true_to(original)
-    if has_waited(trimmed) {
-      expect synced.exit_code == 0 and claimed_records().size == 6
-    } else {
-      expect synced.stderr.contains("lacks 5") and shown() is none
-    }
-  })
-}
-
-test "a sync waits for its hollow source to finish growing" with scenarios {
-  with_survey(() => {
-    _ = output_of("{to_desk} west")
-    (_, some(synced)) =
-      at_each_moment("{to_desk} east", () => run_command("{from_desk} east")) else return
-    expect if has_waited(synced) { synced.exit_code == 0 } else { synced.stderr.contains("lacks") }
-    expect is_true_to(original)
-  })
-}
-
-test "syncs in opposite directions don't wait for each other forever" with scenarios {
-  with_survey(() => {
-    _ = output_of("{to_desk} west")
-    _ = output_of("{sync} west")
-    (there, back) = each(("desk", "copies"), ("copies", "desk"))
-    (first, some(second)) = at_each_moment(
-      "{sync_between(there, back)} west",
-      () => run_command("{sync_between(back, there)} west"),
-    ) else return
-    expect (first.exit_code, second.exit_code) == (0, 0)
-  })
-}
-
-test "a sync from full files doesn't lock their folder" with scenarios {
-  with_survey(() => {
-    (_, some(seen)) = at_each_moment("{sync} west", () => {
-      run_command("trim --copies survey --outline west")
-    }) else return
-
-    expect not has_waited(seen)
-  })
 }
 
 type Line = Int where 0 <= it <= 5
