@@ -1,8 +1,8 @@
 import file_details
 import system { FakeDisk, FileTime }
 import ./fakes { FakeHoles, FakeSparse }
+import ./folders { Folders, first, interrupt, records, sync_into, two_inlines }
 import ./holes { Holes }
-import ./layout { Axis, Layout }
 import ./sparse { Sparse }
 
 with Sparse = FakeSparse {}
@@ -32,61 +32,52 @@ fn fetched_bytes() -> Int {
   total
 }
 
-// Opens a source of a header and six records. Each is larger than a map.
-fn six_records(survey: io.Folder) -> Source {
-  survey.save("a", List.filled(7 * 1000, sample))
-  Source.open(survey, Layout {
-    name: "a",
-    header_bytes: 1000,
-    record_bytes: 1000,
-    inlines: Axis { first: 1, last: 2 },
-    crosslines: Axis { first: 1, last: 3 },
-  })
-}
-
-fn first(count: Size) -> SpanSet { SpanSet.of([Span { start: 0, end: count }]) }
+// A header and six records. Each is larger than a map.
+const six_records = two_inlines(crosslines: 3, header_bytes: 1000, record_bytes: 1000)
+const samples = List.filled(7 * 1000, sample)
 
 test "a copy can be trimmed after a sync whose records just filled the disk" {
-  (survey, copies) = (io.Folder.open_or_create("survey"), io.Folder.open_or_create("copies"))
-  (from, grant) = (six_records(survey), grants.fake_folder())
-  _ = sync(from, copies, grant, first(2), refresh: false)
+  disk = Folders()
+  from = disk.source_of(six_records, samples)
+  _ = sync_into(disk.copies, from, first(2))
   Fs.free_bytes = 4100
-  expect sync(from, copies, grant, first(6), refresh: false) fails io.Error { reason: :full, .. }
+  expect sync_into(disk.copies, from, first(6)) fails io.Error { reason: :full, .. }
 
-  expect trim(coverage.load_existing(copies, "a"), copies, grant, first(1)).map.records == first(1)
+  held = coverage.load_existing(disk.copies, "a")
+  expect trim(held, disk.copies, disk.grant, first(1)).map.records == first(1)
 }
 
 test "wherever a sync stops, the space that it wasted lets the copy shrink on a full disk" {
-  (survey, copies) = (io.Folder.open_or_create("survey"), io.Folder.open_or_create("copies"))
-  (from, grant) = (six_records(survey), grants.fake_folder())
-  _ = sync(from, copies, grant, first(3), refresh: false)
+  disk = Folders()
+  from = disk.source_of(six_records, samples)
+  _ = sync_into(disk.copies, from, first(3))
 
   // Every later change fails too, so that it can't clean up, as if it had been killed.
   passed = each(0..=60)
   Fs.failing_changes = List.filled_by(20, i => if i == 0 { passed } else { 0 })
-  _ = sync(from, copies, grant, first(each(2, 6)), refresh: false) catch _ { expect passed < 60 }
+  _ = sync_into(disk.copies, from, first(each(2, 6))) catch _ { expect passed < 60 }
   Fs.failing_changes = []
 
-  held = coverage.load_existing(copies, "a")
+  held = coverage.load_existing(disk.copies, "a")
   wasted = fetched_bytes() - 1000 * (1 + held.records.count())
   Fs.free_bytes = max(1000 - wasted, 0)
   shrunk = if each(true, false) {
-    trim(held, copies, grant, first(1))
+    trim(held, disk.copies, disk.grant, first(1))
   } else {
-    sync(from, copies, grant, first(1), refresh: false)
+    sync_into(disk.copies, from, first(1))
   }
 
   expect shrunk.map.records == first(1) and fetched_bytes() == 2000
-  expect verify(shrunk.map, copies, from) succeeds
+  expect verify(shrunk.map, disk.copies, from) succeeds
 }
 
 test "a sync that fails to make a copy keeps no space for it" {
-  (survey, copies) = (io.Folder.open_or_create("survey"), io.Folder.open_or_create("copies"))
-  (from, grant) = (six_records(survey), grants.fake_folder())
+  disk = Folders()
+  from = disk.source_of(six_records, samples)
   passed = each(0..=60)
   Fs.failing_changes = [passed]
-  _ = sync(from, copies, grant, first(0), refresh: false) catch _ { expect passed < 60 }
-  expect fetched_bytes() == if copies.exists("a") { 1000 } else { 0 }
+  _ = sync_into(disk.copies, from, first(0)) catch _ { expect passed < 60 }
+  expect fetched_bytes() == if disk.copies.exists("a") { 1000 } else { 0 }
 }
 
 type Leftover = nothing | read_only | unreadable | symlink | dangling_symlink | hard_link | pipe
@@ -108,12 +99,13 @@ fn Leftover.leave_as(self, name: Str) {
 }
 
 test "whatever is left as a missing copy's map or draft, it's made, and no other file changes" {
-  (survey, copies) = (io.Folder.open_or_create("survey"), io.Folder.open_or_create("copies"))
+  disk = Folders()
   io.save("notes", "my notes")
   for name in ["a.coverage.json", "a.hollow-draft"] { each(Leftover.all).leave_as(name) }
 
-  made = sync(six_records(survey), copies, grants.fake_folder(), first(2), each(false, true))
-  expect made.map.records == first(2) and coverage.load(copies, "a") == made.map
+  from = disk.source_of(six_records, samples)
+  made = sync_into(disk.copies, from, first(2), each(false, true))
+  expect made.map.records == first(2) and coverage.load(disk.copies, "a") == made.map
   expect io.read_text("notes") == "my notes" and not io.exists("nowhere")
 }
 
@@ -146,131 +138,104 @@ test "an interrupted copy is refused just if a part that it claims has become al
     if before.has(sample) and not after.has(sample) { has_lost = true }
   }
 
-  (survey, copies) = (io.Folder.open_or_create("survey"), io.Folder.open_or_create("copies"))
-  described = Layout {
-    ..six_records(survey).layout,
-    header_bytes: lengths[0],
-    record_bytes: lengths[1] + 1,
-    trailer_bytes: lengths[2],
-  }
-
-  survey.save("a", original)
-  (from, grant) = (Source.open(survey, described), grants.fake_folder())
-  var interrupted = Update.begin(copies, grant, hollow.create(copies, grant, from), first(0))
-  interrupted.grow(grant, from, SpanSet.of(claimed))
-  copies.open_to_write("a").write_at(0, changed)
+  disk = Folders()
+  from = disk.source_of(two_inlines(3, lengths[0], lengths[1] + 1, lengths[2]), original)
+  _ = sync_into(disk.copies, from, SpanSet.of(claimed))
+  _ = interrupt(disk.copies, SpanSet.of(claimed))
+  disk.copies.open_to_write("a").write_at(0, changed)
 
   if has_lost {
     changes = Fs.changes_tried
-    expect sync(from, copies, grant, first(3), refresh) fails Problem
+    expect sync_into(disk.copies, from, first(3), refresh) fails Problem
     expect Fs.changes_tried == changes
   } else {
-    expect sync(from, copies, grant, first(3), refresh).had == SpanSet.of(claimed)
+    expect sync_into(disk.copies, from, first(3), refresh).had == SpanSet.of(claimed)
   }
 }
 
-// Makes a hollow copy that has these records, and moves it to the folder named desk.
-fn desk_copy(from: Source, records: SpanSet) {
-  _ = sync(from, io.Folder.open_or_create("copies"), grants.fake_folder(), records, refresh: false)
-  io.rename("copies", "desk")
-}
-
 test "a hollow source has to have just the wanted records that the copy doesn't" {
-  (survey, grant) = (io.Folder.open_or_create("survey"), grants.fake_folder())
-  full = six_records(survey)
-  desk_copy(full, first(4).without(first(2)))
-  (desk, copies) = (io.Folder.open_to_read("desk"), io.Folder.open_or_create("copies"))
-  from = Source.open_hollow(desk, full.layout)
-  expect sync(from, copies, grant, first(4), refresh: false) fails Problem.source_lacks(2)
-  expect copies.list_names().is_empty()
+  disk = Folders()
+  full = disk.source_of(six_records, samples)
+  _ = sync_into(disk.desk, full, records(2, 4))
+  from = Source.open_hollow(disk.desk, full.layout)
+  expect sync_into(disk.copies, from, first(4)) fails Problem.source_lacks(2)
+  expect disk.copies.list_names().is_empty()
 
-  _ = sync(full, copies, grant, first(2), refresh: false)
+  _ = sync_into(disk.copies, full, first(2))
   (changes, refresh) = (Fs.changes_tried, each(true, false))
-  expect sync(from, copies, grant, first(5).without(first(1)), refresh) fails Problem.source_lacks(
-    1
-  )
+  expect sync_into(disk.copies, from, records(1, 5), refresh) fails Problem.source_lacks(1)
   expect Fs.changes_tried == changes
 
-  grown = sync(from, copies, grant, first(4), refresh)
+  grown = sync_into(disk.copies, from, first(4), refresh)
   expect grown.had == first(2) and grown.map.records == first(4)
-  expect verify(grown.map, copies, full) succeeds
+  expect verify(grown.map, disk.copies, full) succeeds
 }
 
 test "a refresh keeps the old copy if a hollow source can't fill the new one" {
-  (survey, grant) = (io.Folder.open_or_create("survey"), grants.fake_folder())
-  copies = io.Folder.open_or_create("laptop")
-  _ = sync(six_records(survey), copies, grant, first(3), refresh: false)
-  full = six_records(survey)
-  desk_copy(full, first(2))
-  desk = io.Folder.open_to_read("desk")
+  disk = Folders()
+  _ = sync_into(disk.copies, disk.source_of(six_records, samples), first(3))
+  full = disk.source_of(six_records, samples)
+  _ = sync_into(disk.desk, full, first(2))
 
-  (from, changes) = (Source.open_hollow(desk, full.layout), Fs.changes_tried)
-  expect sync(from, copies, grant, first(2), refresh: false) fails Problem.source_changed
-  expect sync(from, copies, grant, first(3), refresh: true) fails Problem.source_lacks(1)
+  (from, changes) = (Source.open_hollow(disk.desk, full.layout), Fs.changes_tried)
+  expect sync_into(disk.copies, from, first(2)) fails Problem.source_changed
+  expect sync_into(disk.copies, from, first(3), refresh: true) fails Problem.source_lacks(1)
   expect Fs.changes_tried == changes
-  expect sync(from, copies, grant, first(2), refresh: true).map.source == full.version
+  expect sync_into(disk.copies, from, first(2), refresh: true).map.source == full.version
 }
 
 test "a source is refused for its age just if it's hollow, and its survey's ctime is earlier" {
-  (survey, grant) = (io.Folder.open_or_create("survey"), grants.fake_folder())
-  full = six_records(survey)
-  desk_copy(full, first(2))
-  (desk, copies) = (io.Folder.open_to_read("desk"), io.Folder.open_or_create("copies"))
+  disk = Folders()
+  full = disk.source_of(six_records, samples)
+  _ = sync_into(disk.desk, full, first(2))
 
   // The copy is of another file, whose mtime is on the other side from its ctime.
-  var held = sync(full, copies, grant, first(2), refresh: false).map
+  var held = sync_into(disk.copies, full, first(2)).map
   nanos = full.version.changed.to_nanos() else panic("the fake disk's time is recent")
   lead = each(-1_000_000_000, -1, 0, 1, 1_000_000_000)
   held.source.inode += 1
   held.source.changed = FileTime.from_nanos(nanos + lead)
   held.source.modified = FileTime.from_nanos(nanos - lead)
   held.layout.sorted_by = each(:inline, :crossline)
-  coverage.save(copies, held)
+  coverage.save(disk.copies, held)
 
   (is_hollow, changes) = (each(true, false), Fs.changes_tried)
   from = if is_hollow {
-    Source.open_hollow(desk, full.layout)
+    Source.open_hollow(disk.desk, full.layout)
   } else {
-    Source.open(survey, full.layout)
+    Source.open(disk.survey, full.layout)
   }
 
   if is_hollow and lead > 0 {
-    expect sync(from, copies, grant, first(2), each(true, false)) fails Problem.source_outdated
+    expect sync_into(disk.copies, from, first(2), each(true, false)) fails Problem.source_outdated
     expect Fs.changes_tried == changes
   } else {
-    expect sync(from, copies, grant, first(2), refresh: false) fails Problem.source_changed
-    expect sync(from, copies, grant, first(2), refresh: true).map.source == full.version
+    expect sync_into(disk.copies, from, first(2)) fails Problem.source_changed
+    expect sync_into(disk.copies, from, first(2), refresh: true).map.source == full.version
   }
 }
 
 test "a hollow source isn't changed through a hard link to it" {
-  (survey, grant) = (io.Folder.open_or_create("survey"), grants.fake_folder())
-  full = six_records(survey)
-  desk_copy(full, first(4))
-  (desk, copies) = (io.Folder.open_to_read("desk"), io.Folder.open_or_create("copies"))
-  for name in desk.list_names() { file_details.make_hard_link("desk/{name}", "copies/{name}") }
+  disk = Folders()
+  full = disk.source_of(six_records, samples)
+  _ = sync_into(disk.desk, full, first(4))
+  for name in disk.desk.list_names() { file_details.make_hard_link("desk/{name}", "copies/{name}") }
 
-  (from, changes) = (Source.open_hollow(desk, full.layout), Fs.changes_tried)
-  expect sync(from, copies, grant, first(1), each(true, false)) fails Problem.copy_is_source
+  (from, changes) = (Source.open_hollow(disk.desk, full.layout), Fs.changes_tried)
+  expect sync_into(disk.copies, from, first(1), each(true, false)) fails Problem.copy_is_source
   expect Fs.changes_tried == changes
 }
 
 test "a draft that a killed rename left as a hard link doesn't count, and hides no other" {
-  (survey, copies) = (io.Folder.open_or_create("survey"), io.Folder.open_or_create("copies"))
-  (from, grant) = (six_records(survey), grants.fake_folder())
-  _ = hollow.create(copies, grant, from)
-  file_details.make_hard_link_in(copies, "a", "a.hollow-draft")
-  expect sync(from, copies, grant, first(2), refresh: false) succeeds
+  disk = Folders()
+  from = disk.source_of(six_records, samples)
+  _ = hollow.create(disk.copies, disk.grant, from)
+  file_details.make_hard_link_in(disk.copies, "a", "a.hollow-draft")
+  expect sync_into(disk.copies, from, first(2)) succeeds
 
-  file_details.make_hard_link_in(copies, "a", "backup")
-  if each(false, true) { copies.save("a.hollow-draft", "another file") }
-  expect sync(from, copies, grant, first(1), refresh: false) fails Problem.copy_linked
-}
-
-// Syncs a copy, and leaves it marked as interrupted.
-fn interrupt(from: Source, records: SpanSet) {
-  (copies, grant) = (io.Folder.open_or_create("copies"), grants.fake_folder())
-  _ = Update.begin(copies, grant, sync(from, copies, grant, records, refresh: false).map, records)
+  file_details.make_hard_link_in(disk.copies, "a", "backup")
+  if each(false, true) { disk.copies.save("a.hollow-draft", "another file") }
+  expect sync_into(disk.copies, from, first(1)) fails Problem.copy_linked
 }
 
 // Parts are numbered from the header, which is 0.
@@ -279,54 +244,49 @@ fn wipe(path: Path, part: Size) {
 }
 
 test "an interrupted source serves unless a part that's needed is all zeros" {
-  (survey, grant) = (io.Folder.open_or_create("survey"), grants.fake_folder())
-  full = six_records(survey)
-  interrupt(full, first(4))
-  io.rename("copies", "desk")
+  disk = Folders()
+  full = disk.source_of(six_records, samples)
+  _ = sync_into(disk.desk, full, first(4))
+  _ = interrupt(disk.desk, first(4))
   part = each(0..=4)
   wipe("desk/a", part)
 
-  (desk, copies) = (io.Folder.open_to_read("desk"), io.Folder.open_or_create("copies"))
   had = each(0, 1)
-  if had > 0 { _ = sync(full, copies, grant, first(had), refresh: false) }
-  (from, changes) = (Source.open_hollow(desk, full.layout), Fs.changes_tried)
+  if had > 0 { _ = sync_into(disk.copies, full, first(had)) }
+  (from, changes) = (Source.open_hollow(disk.desk, full.layout), Fs.changes_tried)
   if part == 0 or had < part <= 3 {
-    expect sync(from, copies, grant, first(3), refresh: false) fails Problem.source_in_doubt
+    expect sync_into(disk.copies, from, first(3)) fails Problem.source_in_doubt
     expect Fs.changes_tried == changes
   } else {
-    expect verify(sync(from, copies, grant, first(3), refresh: false).map, copies, full) succeeds
+    expect verify(sync_into(disk.copies, from, first(3)).map, disk.copies, full) succeeds
   }
 }
 
 test "only zeros that a finished source holds clear those of an interrupted copy" {
-  (survey, grant) = (io.Folder.open_or_create("survey"), grants.fake_folder())
-  saved = six_records(survey)
+  disk = Folders()
+  _ = disk.source_of(six_records, samples)
   (is_dead, is_held, is_finished) = (each(true, false), each(true, false), each(true, false))
   if is_dead { wipe("survey/a", 3) }
-  full = Source.open(survey, saved.layout)
+  full = Source.open(disk.survey, six_records)
 
   at_desk = first(if is_held { 3 } else { 2 })
-  if is_finished {
-    desk_copy(full, at_desk)
-  } else {
-    interrupt(full, at_desk)
-    io.rename("copies", "desk")
-  }
+  _ = sync_into(disk.desk, full, at_desk)
+  if not is_finished { _ = interrupt(disk.desk, at_desk) }
 
-  interrupt(full, first(4))
+  _ = sync_into(disk.copies, full, first(4))
+  _ = interrupt(disk.copies, first(4))
   wipe("copies/a", 3)
-  (desk, copies) = (io.Folder.open_to_read("desk"), io.Folder.open_to_edit("copies"))
-  (from, changes) = (Source.open_hollow(desk, full.layout), Fs.changes_tried)
+  (from, changes) = (Source.open_hollow(disk.desk, full.layout), Fs.changes_tried)
   if is_held and is_finished and is_dead {
-    expect sync(from, copies, grant, first(4), refresh: false).had == first(4)
+    expect sync_into(disk.copies, from, first(4)).had == first(4)
     return
   }
 
   refresh = each(true, false)
   if is_held and is_finished {
-    expect sync(from, copies, grant, first(4), refresh) fails Problem.part_lost
+    expect sync_into(disk.copies, from, first(4), refresh) fails Problem.part_lost
   } else {
-    expect sync(from, copies, grant, first(4), refresh) fails Problem.part_in_doubt
+    expect sync_into(disk.copies, from, first(4), refresh) fails Problem.part_in_doubt
   }
 
   expect Fs.changes_tried == changes

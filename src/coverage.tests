@@ -1,7 +1,7 @@
 import file_details
 import system { FakeDisk }
 import tasks
-import ./layout { Axis }
+import ./folders { two_inlines }
 import ./spans { Span }
 
 with Fs, Disk, FileInfo, FileControl = FakeDisk.new()
@@ -12,9 +12,9 @@ const map_name = "a.coverage.json"
 fn save_copy(folder: io.Folder, is_finished: Bool) -> Coverage {
   folder.save("a", "HH.bc.")
   file = folder.open("a")
-  (axis, time) = (Axis { first: 1, last: 2 }, FileTime.from_seconds(5))
+  time = FileTime.from_seconds(5)
   map = Coverage {
-    layout: Layout { name: "a", header_bytes: 2, record_bytes: 1, inlines: axis, crosslines: axis },
+    layout: two_inlines(crosslines: 2, header_bytes: 2, record_bytes: 1),
     source: Version { size: 6, inode: 7, modified: time, changed: time },
     stamp: if is_finished { finished_stamp(file) } else { updating_stamp(file) },
     records: SpanSet.of([Span { start: 1, end: 3 }]),

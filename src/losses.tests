@@ -1,36 +1,21 @@
-import grants
 import system { FakeDisk }
 import ./fakes { FakeHoles, FakeSparse }
+import ./folders { Folders, first, interrupt, sync_into, two_inlines }
 import ./holes { Holes }
-import ./hollow { Update }
-import ./layout { Axis }
-import ./spans { SpanSet }
 import ./sparse { Sparse }
 
 with Sparse = FakeSparse {}
 with Fs, Disk, FileInfo, FileControl = FakeDisk.new(), Holes = FakeHoles {}
 
-// Opens a source of a header and four records. Each is all zeros, except for its byte of `ends`.
-fn source_of(survey: io.Folder, part_bytes: Size, ends: [u8; 5]) -> Source {
+// A header and four records. Each is all zeros, except for its byte of `ends`.
+fn parts_ending(ends: [u8; 5], part_bytes: Positive) -> List<u8> {
   var contents = List.filled(5 * part_bytes, u8(0))
   for part, end in ends { contents[(part + 1) * part_bytes - 1] = end }
-  survey.save("a", contents)
-
-  axis = Axis { first: 1, last: 2 }
-  Source.open(survey, Layout {
-    name: "a",
-    header_bytes: part_bytes,
-    record_bytes: part_bytes,
-    inlines: axis,
-    crosslines: axis,
-  })
+  contents
 }
 
-fn interrupted_copy(from: Source, copies: io.Folder) -> Coverage {
-  (grant, all) = (grants.fake_folder(), SpanSet.of([Span { start: 0, end: 4 }]))
-  var update = Update.begin(copies, grant, hollow.create(copies, grant, from), all)
-  update.grow(grant, from, all)
-  update.map
+fn four_records(part_bytes: Positive) -> Layout {
+  two_inlines(crosslines: 2, header_bytes: part_bytes, record_bytes: part_bytes)
 }
 
 const small_piece = 16
@@ -43,25 +28,27 @@ fn bytes_read() -> Int {
 }
 
 test "a check reads the copy once, and of the source only the parts that are all zeros" {
-  (survey, copies) = (io.Folder.open_or_create("survey"), io.Folder.open_or_create("copies"))
+  disk = Folders()
   part_bytes = each(part_sizes)
   ends: [u8; 5] = each([1, 1, 1, 1, 1], [0, 0, 0, 1, 0])
-  from = source_of(survey, part_bytes, ends)
-  held = interrupted_copy(from, copies)
+  from = disk.source_of(four_records(part_bytes), parts_ending(ends, part_bytes))
+  _ = sync_into(disk.copies, from, first(4))
+  held = interrupt(disk.copies, first(4))
 
   earlier = bytes_read()
-  check(held, copies, from, small_piece)
+  check(held, disk.copies, from, small_piece)
   expect bytes_read() - earlier == (5 + ends.count(end => end == 0)) * part_bytes
 }
 
 test "a part is lost even if only its last byte wasn't zero" {
-  (survey, copies) = (io.Folder.open_or_create("survey"), io.Folder.open_or_create("copies"))
+  disk = Folders()
   (part_bytes, part) = (each(part_sizes), each(0..5))
   var ends: [u8; 5] = [0; 5]
   ends[part] = 1
-  from = source_of(survey, part_bytes, ends)
-  held = interrupted_copy(from, copies)
+  from = disk.source_of(four_records(part_bytes), parts_ending(ends, part_bytes))
+  _ = sync_into(disk.copies, from, first(4))
+  held = interrupt(disk.copies, first(4))
 
-  copies.open_to_write("a").write_at((part + 1) * part_bytes - 1, [0])
-  expect check(held, copies, from, small_piece) fails Problem.part_lost
+  disk.copies.open_to_write("a").write_at((part + 1) * part_bytes - 1, [0])
+  expect check(held, disk.copies, from, small_piece) fails Problem.part_lost
 }

@@ -1,15 +1,12 @@
 // Looks at the simulated machine's files, and changes them as other programs might.
 import glue
-import grants
 import io
 import json
 import server/scenarios { main_host, read_file, read_file_bytes, remove_file, write_file }
-import /src/coverage
 import /src/fakes { FakeHoles }
+import /src/folders { first, interrupt }
 import /src/holes { Holes }
-import /src/hollow { Update }
 import /src/problem { Problem }
-import /src/spans { Span, SpanSet }
 import ./scene { revised }
 
 // The copy, with a dot for each zero.
@@ -60,12 +57,8 @@ pub fn edit_file(path: Path, offset: Size, bytes: [u8]) {
 
 // Begins to trim the copy to its first row, and stops there.
 pub fn interrupt_a_trim(folder: Path = "copies") {
-  first_row = SpanSet.of([Span { start: 0, end: 4 }])
   on_machine(() => {
-    copies = io.Folder.open_to_edit(folder)
-    with Holes = FakeHoles {} {
-      _ = Update.begin(copies, grants.fake_folder(), coverage.load_existing(copies, "a"), first_row)
-    }
+    with Holes = FakeHoles {} { _ = interrupt(io.Folder.open_to_edit(folder), first(4)) }
   })
 }
 
