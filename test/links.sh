@@ -1,18 +1,9 @@
 #!/bin/sh
 # Checks on a real disk that no file is changed through a hard or a symbolic link.
 set -e
+. "$(dirname "$0")/survey.sh"
 
-mkdir survey
-head -c $((3600 + 100 * 1240)) /dev/urandom > survey/a
-cat > layout.json <<END
-{"files": [{"name": "a", "header_bytes": 3600, "record_bytes": 1240,
-  "inlines": {"first": 1, "last": 10}, "crosslines": {"first": 1, "last": 10}}]}
-END
-echo '{"polygons": [[[1, 1], [1, 4]]]}' > few
-echo '{"polygons": [[[1, 1], [1, 10], [10, 10], [10, 1]]]}' > all
-
-fill() { "$PROGRAM" sync --source "$1" --copies "$2" --layout layout.json --outline "$3"; }
-
+make_small_survey
 fill survey desk all
 cp -al desk laptop
 for area in few all; do

@@ -1,19 +1,11 @@
 #!/bin/sh
 # Checks on a real disk that a hollow copy that has lost its map doesn't pass for the survey.
 set -e
+. "$(dirname "$0")/survey.sh"
 
-mkdir survey stick
-head -c $((3600 + 100 * 1240)) /dev/urandom > survey/a
-cat > layout.json <<END
-{"files": [{"name": "a", "header_bytes": 3600, "record_bytes": 1240,
-  "inlines": {"first": 1, "last": 10}, "crosslines": {"first": 1, "last": 10}}]}
-END
-echo '{"polygons": [[[1, 1], [1, 4]]]}' > few
-echo '{"polygons": [[[1, 1], [1, 10], [10, 10], [10, 1]]]}' > all
-
-fill() { "$PROGRAM" sync --source "$1" --copies "$2" --layout layout.json --outline "$3" $4; }
-
+make_small_survey
 fill survey desk few
+mkdir stick
 cp -a desk/a stick
 fill stick laptop all 2>&1 | grep "has holes.*may have lost its"
 [ -z "$(ls -A laptop)" ]
