@@ -1,6 +1,4 @@
-fn tie(inline: Int, crossline: Int, east: length.Hundredths, north: length.Hundredths) -> Tie {
-  Tie { inline, crossline, east: Length { hundredths: east }, north: Length { hundredths: north } }
-}
+import ./grids { tie }
 
 test "ties place the nodes between and beyond them, with no rounding, in any order" {
   (a, b, c) = (tie(1, 10, 0, 0), tie(4, 10, 100, 0), tie(1, 13, 30, -200))
