@@ -1,20 +1,23 @@
 import file_details
 import system { FakeDisk, FileTime }
-import ./fakes { FakeHoles, FakeSparse }
+import ./fakes { FakePuncher, FakeFinder }
 import ./folders { Folders, first, interrupt, records, sync_into, two_inlines }
-import ./holes { Holes }
-import ./sparse { Sparse }
+import ./holes { HolePuncher }
+import ./sparse { HoleFinder }
 
-with Sparse = FakeSparse {}
-with Fs, Disk, FileInfo, FileControl = FakeDisk.new(), Holes = FreeingHoles {}
+with HoleFinder = FakeFinder {}
+with Fs, Disk, FileInfo, FileControl = FakeDisk.new(), HolePuncher = FreeingPuncher {}
 
 // Gives the disk back the space of the bytes that it clears.
-data FreeingHoles {}
+data FreeingPuncher {}
 
-FreeingHoles is Holes {
+FreeingPuncher is HolePuncher {
   fn punch(self, folder: grants.Writable, path: [u8], inode: Int, freed: [Span]) {
     had = fetched_bytes()
-    with Holes = FakeHoles { skips_zeros: true } { Holes.punch(folder, path, inode, freed) }
+    with HolePuncher = FakePuncher { skips_zeros: true } {
+      HolePuncher.punch(folder, path, inode, freed)
+    }
+
     Fs.free_bytes += had - fetched_bytes()
   }
 }
@@ -203,7 +206,7 @@ test "a source is refused for its age just if it's hollow, and its survey's ctim
   from = if is_hollow {
     Source.open_hollow(disk.desk, full.layout)
   } else {
-    Source.open(disk.survey, full.layout)
+    Source.open_full(disk.survey, full.layout)
   }
 
   if is_hollow and lead > 0 {
@@ -267,7 +270,7 @@ test "only zeros that a finished source holds clear those of an interrupted copy
   _ = disk.source_of(six_records, samples)
   (is_dead, is_held, is_finished) = (each(true, false), each(true, false), each(true, false))
   if is_dead { wipe("survey/a", 3) }
-  full = Source.open(disk.survey, six_records)
+  full = Source.open_full(disk.survey, six_records)
 
   at_desk = first(if is_held { 3 } else { 2 })
   _ = sync_into(disk.desk, full, at_desk)

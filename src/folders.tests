@@ -44,7 +44,7 @@ pub fn Folders.new() -> Folders {
 // Saves a new version of the survey file, and opens it.
 pub fn Folders.source_of(self, described: Layout, contents: [u8]) -> Source {
   @survey.save(described.name, contents)
-  Source.open(@survey, described)
+  Source.open_full(@survey, described)
 }
 
 // Syncs a file that has no ties.

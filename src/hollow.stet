@@ -2,7 +2,7 @@
 import grants
 import io
 import ./coverage { Coverage }
-import ./holes { Holes }
+import ./holes { HolePuncher }
 import ./layout { Positive }
 import ./links
 import ./problem { Problem }
@@ -48,12 +48,12 @@ pub fn create(
   claim if succeeds { put_in_place returned _ }
 
   // Nothing wipes the headers once they're written.
-  claim before Holes.punch(_, _, _, _) { not io.File.write_at called }
+  claim before HolePuncher.punch(_, _, _, _) { not io.File.write_at called }
   claim before io.File.resize(_, size) { size == from.layout.file_size() }
 
   // On a disk with no holes, such as exFAT, it fails before the resize can fill that with zeros.
   claim before io.File.resize(_, _) {
-    any Holes.punch(_, _, _, freed) returned _ { spans.covers(freed, 0) }
+    any HolePuncher.punch(_, _, _, freed) returned _ { spans.covers(freed, 0) }
   }
 
   // A write to the source that comes after a read is late enough to show in its times.
@@ -164,7 +164,7 @@ pub fn Update.begin(
     }
   }
 
-  claim before Holes.punch(_, _, _, freed) {
+  claim before HolePuncher.punch(_, _, _, freed) {
     if coverage.save called {
       last coverage.save(_, saved) returned _ and frees_just_unused(saved, freed)
     } else {
@@ -186,7 +186,7 @@ pub fn Update.begin(
   }
 
   claim if succeeds {
-    after coverage.save returned _ { Holes.punch returned _ }
+    after coverage.save returned _ { HolePuncher.punch returned _ }
   }
 
   claim never uses files except [
@@ -199,7 +199,7 @@ pub fn Update.begin(
 
   // Another file may have taken the copy's place since its map was loaded.
   claim before coverage.save(_, _) { Coverage.describes(held) returned true }
-  claim before Holes.punch(_, _, _, _) { Coverage.describes(held) returned true }
+  claim before HolePuncher.punch(_, _, _, _) { Coverage.describes(held) returned true }
 
   file = folder.open_to_write(held.layout.name, create: false)
   if not held.describes(file) { fail Problem.copy_altered }
@@ -295,7 +295,7 @@ fn Update.fetch(edit self, grant: grants.Writable, from: Source, batch: SpanSet)
   claim before io.File.write_at(_, _, _) { not io.File.sync called }
   claim before Source.read(_, _) { not Source.confirm_version called }
   claim never uses files except [files.read, copy_bytes, io.File.sync, coverage.save, holes.punch]
-  claim before Holes.punch(_, _, _, freed) {
+  claim before HolePuncher.punch(_, _, _, freed) {
     frees_just_unused(old @map, freed) and not coverage.save called
   }
 

@@ -1,13 +1,15 @@
 import file_details
 import glue
 import system { FakeDisk }
-import ./fakes { FakeHoles, FakeSparse, NoHoles }
+import ./fakes { FakePuncher, FakeFinder, NoHoles }
 import ./folders { Folders, records, two_inlines }
 import ./layout { Layout }
-import ./sparse { Sparse }
+import ./sparse { HoleFinder }
 
-with Sparse = FakeSparse {}
-with Fs, Disk, FileInfo, FileControl = FakeDisk.new(), Holes = FakeHoles { skips_zeros: true }
+with HoleFinder = FakeFinder {}
+
+with Fs, Disk, FileInfo, FileControl = FakeDisk.new(),
+  HolePuncher = FakePuncher { skips_zeros: true }
 
 const six_records = two_inlines(crosslines: 3, header_bytes: 2, record_bytes: 2, trailer_bytes: 2)
 const lettered = "HHaabbccddeeffTT"
@@ -69,7 +71,7 @@ test "a full disk keeps the batches that were done, and gets back the one that w
 test "a disk with no holes is refused before the draft is given its size" {
   disk = Folders()
   from = disk.source_of(six_records, lettered)
-  with Holes = NoHoles {} { expect disk.new_copy(from) fails glue.LibraryError { .. } }
+  with HolePuncher = NoHoles {} { expect disk.new_copy(from) fails glue.LibraryError { .. } }
 
   expect Disk.resize never called
   expect disk.copies.list_names().is_empty()
@@ -80,7 +82,7 @@ fn mode_of_copy(source_mode: Int) -> Int {
   disk = Folders()
   saved = disk.source_of(six_records, lettered)
   file_details.set_metadata(disk.survey, "a", mode: source_mode, group: 1234)
-  _ = disk.new_copy(Source.open(disk.survey, saved.layout))
+  _ = disk.new_copy(Source.open_full(disk.survey, saved.layout))
   file_details.metadata_of(disk.copies.open("a")).mode
 }
 

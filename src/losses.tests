@@ -1,11 +1,11 @@
 import system { FakeDisk }
-import ./fakes { FakeHoles, FakeSparse }
+import ./fakes { FakePuncher, FakeFinder }
 import ./folders { Folders, first, interrupt, sync_into, two_inlines }
-import ./holes { Holes }
-import ./sparse { Sparse }
+import ./holes { HolePuncher }
+import ./sparse { HoleFinder }
 
-with Sparse = FakeSparse {}
-with Fs, Disk, FileInfo, FileControl = FakeDisk.new(), Holes = FakeHoles {}
+with HoleFinder = FakeFinder {}
+with Fs, Disk, FileInfo, FileControl = FakeDisk.new(), HolePuncher = FakePuncher {}
 
 // A header and four records. Each is all zeros, except for its byte of `ends`.
 fn parts_ending(ends: [u8; 5], part_bytes: Positive) -> List<u8> {

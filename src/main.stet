@@ -8,7 +8,7 @@ import printf
 import system
 import ./commands
 import ./coverage { Coverage }
-import ./holes { Holes }
+import ./holes { HolePuncher }
 import ./hollow { Update }
 import ./layout { SurveyFile }
 import ./outline
@@ -16,7 +16,7 @@ import ./problem { Problem }
 import ./report
 import ./source { Source }
 import ./spans { SpanSet }
-import ./sparse { Sparse }
+import ./sparse { HoleFinder }
 
 // The records that are asked for are those that the outline on the command line selects.
 claim before commands.sync(from, _, _, wanted, refresh, tied) {
@@ -104,7 +104,7 @@ claim before hollow.create(folder, _, from, _) { coverage.was_loaded(folder, fro
 // These are the only ways to change a file, so no command can go round their claims.
 claim never uses files except [
   files.read,
-  Sparse,  // It only reads, but the compiler can't see into its C.
+  HoleFinder,  // It only reads, but the compiler can't see into its C.
   io.Folder.open_or_create,
   io.Folder.open_to_edit,
   io.Folder.lock,
@@ -115,8 +115,8 @@ claim never uses files except [
   Update.leave_unfinished,
 ]
 
-claim never uses Holes except [hollow.create, Update.begin, Update.grow]
-claim never uses Holes except [holes.punch]
+claim never uses HolePuncher except [hollow.create, Update.begin, Update.grow]
+claim never uses HolePuncher except [holes.punch]
 claim never uses Update.finish except [commands.sync, commands.trim]
 
 // Keeps sparse copies that hold one area of a survey.
@@ -193,7 +193,7 @@ fn lock_both(survey: io.Folder, copies: io.Folder) -> List<io.Lock> {
   }
 }
 
-// If it can't tell, Source.open looks again, and reports why.
+// If it can't tell, Source.open_full looks again, and reports why.
 fn is_hollow(survey: io.Folder, file: SurveyFile) -> Bool {
   survey.exists(file.layout.name + layout.map_suffix) catch _ { false }
 }
@@ -207,7 +207,7 @@ fn open_source(
   claim if succeeds { result.layout == file.layout }
 
   if takes_hollow and is_hollow(survey, file) { return Source.open_hollow(survey, file.layout) }
-  Source.open(survey, file.layout, allow_holes)
+  Source.open_full(survey, file.layout, allow_holes)
 }
 
 // Prints what `work` says about one file, or why it failed, and returns the exit code for that
@@ -321,7 +321,7 @@ fn run_verify(options: Verify) -> u8 {
       any commands.verify(held, folder, _) returned _ { held == map and folder.name == copies.name }
     }
 
-    commands.verify(map, copies, Source.open(survey, map.layout, options.allow_holes))
+    commands.verify(map, copies, Source.open_full(survey, map.layout, options.allow_holes))
     "{report.status(map)}; matches the source"
   })
 }

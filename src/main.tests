@@ -1,9 +1,9 @@
 // The tests that run the real main on a simulated machine are in scenes/, with a file for each
 // subject.
-import ./fakes { FakeHoles, FakeSparse }
-import ./holes { Holes }
-import ./sparse { Sparse }
+import ./fakes { FakePuncher, FakeFinder }
+import ./holes { HolePuncher }
+import ./sparse { HoleFinder }
 
 pub fn main_with_fake_holes() -> u8 {
-  with Holes = FakeHoles {}, Sparse = FakeSparse {} { main() }
+  with HolePuncher = FakePuncher {}, HoleFinder = FakeFinder {} { main() }
 }

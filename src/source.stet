@@ -61,7 +61,11 @@ pub spec fn Source.has_bytes(self, start: Int, end: Int) -> Bool {
 pub spec fn Source.has_no_holes(self) -> Bool { sparse.is_ruled_out(@file) }
 
 // Opens a full file.
-pub fn Source.open(folder: io.Folder, take described: Layout, allow_holes: Bool = false) -> Source {
+pub fn Source.open_full(
+  folder: io.Folder,
+  take described: Layout,
+  allow_holes: Bool = false,
+) -> Source {
   // The source is the file that the layout names, and it has the size that the layout describes.
   claim if succeeds {
     result.layout == old described and result.version.size == result.layout.file_size()

@@ -1,11 +1,11 @@
 import glue
 import system { FakeDisk }
-import ./fakes { FakeSparse }
+import ./fakes { FakeFinder }
 import ./folders { two_inlines }
 import ./spans { SpanSet }
-import ./sparse { Sparse }
+import ./sparse { HoleFinder }
 
-with Sparse = FakeSparse {}
+with HoleFinder = FakeFinder {}
 with Fs, Disk, FileInfo, FileControl = FakeDisk.new()
 
 const four_records = two_inlines(crosslines: 2, header_bytes: 2, record_bytes: 1)
@@ -18,44 +18,44 @@ fn folder_with(contents: Str) -> io.Folder {
 
 test "a source gives the bytes at an offset" {
   folder = folder_with("HHabcd")
-  expect Source.open(folder, four_records).read(Span { start: 3, end: 5 }) == "bc".bytes
+  expect Source.open_full(folder, four_records).read(Span { start: 3, end: 5 }) == "bc".bytes
 }
 
 test "a source that doesn't fit its layout is refused" {
   folder = folder_with("HHabcde")
-  expect Source.open(folder, four_records) fails Problem.wrong_size(6, 7)
+  expect Source.open_full(folder, four_records) fails Problem.wrong_size(6, 7)
 }
 
 test "a hollow copy doesn't pass for a full file" {
   folder = folder_with("HHabcd")
   folder.save("a.coverage.json", "")
-  expect Source.open(folder, four_records) fails Problem.source_is_hollow
+  expect Source.open_full(folder, four_records) fails Problem.source_is_hollow
 }
 
 data StaleDisk {}
 
-StaleDisk is Sparse {
+StaleDisk is HoleFinder {
   fn has_holes(self, _path: [u8], _inode: Int) -> Bool {
     fail glue.LibraryError { message: "Stale file handle" }
   }
 }
 
 test "a source whose disk can't be asked about holes is refused, unless they're allowed"
-    with Sparse = StaleDisk {} {
+    with HoleFinder = StaleDisk {} {
   folder = folder_with("HHabcd")
-  expect Source.open(folder, four_records, allow_holes: true) succeeds
-  expect Source.open(folder, four_records) fails Problem.holes_unknown("Stale file handle")
+  expect Source.open_full(folder, four_records, allow_holes: true) succeeds
+  expect Source.open_full(folder, four_records) fails Problem.holes_unknown("Stale file handle")
 }
 
 test "a source that's open for writing is refused" {
   folder = folder_with("HHabcd")
   _writer = folder.open_to_write("a")
-  expect Source.open(folder, four_records) fails Problem.source_is_being_written
+  expect Source.open_full(folder, four_records) fails Problem.source_is_being_written
 }
 
 test "a change is noticed even if the writer puts the time back" {
   folder = folder_with("HHabcd")
-  source = Source.open(folder, four_records)
+  source = Source.open_full(folder, four_records)
   source.wait_for_next_tick()
   folder.open_to_write("a").write_at(5, "X")
   file_details.set_times("survey/a", source.version.modified, source.version.modified)
@@ -66,7 +66,7 @@ test "a change is noticed even if the writer puts the time back" {
 
 test "confirming a version looks the name up again" {
   folder = folder_with("HHabcd")
-  source = Source.open(folder, four_records)
+  source = Source.open_full(folder, four_records)
   expect source.confirm_version() succeeds
 
   // The open file goes on answering, as it would from NFS's cache.
@@ -77,7 +77,7 @@ test "confirming a version looks the name up again" {
 
 test "a source that's cut short has changed" {
   folder = folder_with("HHabcd")
-  source = Source.open(folder, four_records)
+  source = Source.open_full(folder, four_records)
   folder.open_to_write("a").resize(4)
   expect source.read(Span { start: 3, end: 5 }) fails Problem.source_changed
 }
@@ -86,7 +86,7 @@ test "the wait outlasts a tick of the source's clock" {
   // Linux's clock for files ticks at least every 10 ms, and FAT keeps only every other second.
   (subsecond_nanos, tick) = each((1, 10ms), (0, 2s))
   folder = folder_with("HHabcd")
-  var source = Source.open(folder, four_records)
+  var source = Source.open_full(folder, four_records)
   source.own_version.changed.subsecond_nanos = subsecond_nanos
 
   start = Clock.monotonic()
@@ -96,7 +96,7 @@ test "the wait outlasts a tick of the source's clock" {
 
 test "a wait that's cut short fails" {
   folder = folder_with("HHabcd")
-  source = Source.open(folder, four_records)
+  source = Source.open_full(folder, four_records)
   expect tasks.limit_waits(1ms, () => source.wait_for_next_tick()) fails io.Error {
     reason: :canceled,
     ..,
@@ -107,7 +107,7 @@ test "a symbolic link can't be a source" {
   _ = folder_with("HHabcd")
   links = io.Folder.open_or_create("links")
   file_details.make_symlink("../survey/a", "links/a")
-  expect Source.open(links, four_records) fails io.Error { reason: :link, .. }
+  expect Source.open_full(links, four_records) fails io.Error { reason: :link, .. }
 }
 
 // Makes the file a hollow copy that holds the middle two records, and returns its map.

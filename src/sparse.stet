@@ -6,7 +6,7 @@ import io
 import system
 import ./problem { Problem }
 
-pub port Sparse {
+pub port HoleFinder {
   // This fails unless the path leads to that inode.
   has_holes(path: [u8], inode: Int) readonly -> Bool fails glue.LibraryError
     require not path.has(0)
@@ -17,11 +17,11 @@ pub fn check(file: io.File) {
   claim if succeeds { is_ruled_out(file) }
 
   (path, inode) = (system.raw_name_bytes(file.name), file.stat().inode)
-  found = Sparse.has_holes(path, inode) catch e { fail Problem.holes_unknown(e.message) }
+  found = HoleFinder.has_holes(path, inode) catch e { fail Problem.holes_unknown(e.message) }
   if found { fail Problem.source_has_holes }
 }
 
 // Whether the disk was asked about this file, and reported no hole.
 pub spec fn is_ruled_out(file: io.File) -> Bool {
-  any Sparse.has_holes(path, _) returned false { path == system.raw_name_bytes(file.name) }
+  any HoleFinder.has_holes(path, _) returned false { path == system.raw_name_bytes(file.name) }
 }

@@ -3,9 +3,9 @@ import glue
 import io
 import json
 import server/scenarios { main_host, read_file, read_file_bytes, remove_file, write_file }
-import /src/fakes { FakeHoles }
+import /src/fakes { FakePuncher }
 import /src/folders { first, interrupt }
-import /src/holes { Holes }
+import /src/holes { HolePuncher }
 import /src/problem { Problem }
 import ./scene { revised }
 
@@ -58,7 +58,7 @@ pub fn edit_file(path: Path, offset: Size, bytes: [u8]) {
 // Begins to trim the copy to its first row, and stops there.
 pub fn interrupt_a_trim(folder: Path = "copies") {
   on_machine(() => {
-    with Holes = FakeHoles {} { _ = interrupt(io.Folder.open_to_edit(folder), first(4)) }
+    with HolePuncher = FakePuncher {} { _ = interrupt(io.Folder.open_to_edit(folder), first(4)) }
   })
 }
 
