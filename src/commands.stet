@@ -87,7 +87,10 @@ pub fn sync(
 
   loaded = coverage.load(copies, from.layout.name)
   if loaded is not none {
-    if from.is_hollow_copy_in(copies) { fail Problem.copy_is_source }
+    if from.map is not none and from.is_same_file(copies.open(from.layout.name)) {
+      fail Problem.copy_is_source
+    }
+
     links.check(copies, from.layout.name)
   }
 

@@ -74,6 +74,18 @@ pub fn Coverage.open_copy(self, folder: io.Folder) -> io.File {
   file
 }
 
+fn map_name(name: Str) -> Text { name + layout.map_suffix }
+
+// Whether there's a map beside the file with this name, whatever that map says.
+pub fn exists(folder: io.Folder, name: Str) -> Bool { folder.exists(map_name(name)) }
+
+// Whether the map of the file with this name was looked for, and wasn't there.
+pub spec fn was_found_missing(folder: io.Folder, name: Str) -> Bool {
+  any io.Folder.exists(searched, sought) returned false {
+    searched.name == folder.name and sought == name + layout.map_suffix
+  }
+}
+
 // Returns what the copy with this name holds, or none if there's no such file. It fails if there's
 // a file that no map vouches for.
 pub fn load(folder: io.Folder, name: Str) -> Coverage? {
@@ -96,14 +108,14 @@ pub fn load(folder: io.Folder, name: Str) -> Coverage? {
 
   file = folder.open(name) catch e {
     if e.reason is :missing { return none }
-    if e.reason is :link | :is_folder | :not_file and folder.exists(name + layout.map_suffix) {
+    if e.reason is :link | :is_folder | :not_file and exists(folder, name) {
       fail Problem.copy_altered
     }
 
     fail e
   }
 
-  text = folder.read(name + layout.map_suffix) catch io.Error { reason: :missing, .. } {
+  text = folder.read(map_name(name)) catch io.Error { reason: :missing, .. } {
     fail Problem.not_a_copy
   }
 
@@ -166,7 +178,7 @@ pub fn save(folder: io.Folder, map: Coverage) {
     parent.name == folder.name and name == map.layout.name + layout.map_suffix and durable
   }
 
-  folder.save(map.layout.name + layout.map_suffix, json.encode(map) + "\n")
+  folder.save(map_name(map.layout.name), json.encode(map) + "\n")
 }
 
-pub fn remove(folder: io.Folder, name: Str) { folder.remove(name + layout.map_suffix) }
+pub fn remove(folder: io.Folder, name: Str) { folder.remove(map_name(name)) }

@@ -6,7 +6,7 @@ import ./spans { Span }
 
 with Fs, Disk, FileInfo, FileControl = FakeDisk.new()
 
-const map_name = "a.coverage.json"
+const saved_map = "a.coverage.json"
 
 // Saves a copy named a, and its map.
 fn save_copy(folder: io.Folder, is_finished: Bool) -> Coverage {
@@ -70,7 +70,7 @@ test "a damaged map is refused" {
   folder = io.Folder.open_or_create("copies")
   _ = save_copy(folder, true)
   (good, bad) = each((`"end":3`, `"end":5`), (`"end":3`, `"end":0`), (`"a"`, `"b"`), (`]}}`, ""))
-  folder.save(map_name, folder.read_text(map_name).replace(good, bad))
+  folder.save(saved_map, folder.read_text(saved_map).replace(good, bad))
   expect load(folder, "a") fails Problem.damaged_map
 }
 

@@ -15,6 +15,7 @@ import ./outline
 import ./problem { Problem }
 import ./report
 import ./source { Source }
+import ./source_folder
 import ./spans { SpanSet }
 import ./sparse { HoleFinder }
 
@@ -193,23 +194,6 @@ fn lock_both(survey: io.Folder, copies: io.Folder) -> List<io.Lock> {
   }
 }
 
-// If it can't tell, Source.open_full looks again, and reports why.
-fn is_hollow(survey: io.Folder, file: SurveyFile) -> Bool {
-  survey.exists(file.layout.name + layout.map_suffix) catch _ { false }
-}
-
-fn open_source(
-  survey: io.Folder,
-  file: SurveyFile,
-  takes_hollow: Bool,
-  allow_holes: Bool,
-) -> Source {
-  claim if succeeds { result.layout == file.layout }
-
-  if takes_hollow and is_hollow(survey, file) { return Source.open_hollow(survey, file.layout) }
-  Source.open_full(survey, file.layout, allow_holes)
-}
-
 // Prints what `work` says about one file, or why it failed, and returns the exit code for that
 // file.
 fn handle_file(name: Str, work: fn() -> Text fails Problem | io.Error | glue.LibraryError) -> u8 {
@@ -259,10 +243,11 @@ fn run_sync(options: Sync) -> u8 {
   copies = io.Folder.open_or_create(options.copies.path())
   grant = grants.writable(options.copies.path())
 
-  // Hollow sources are only read under their folder's lock, and are never their own copies.
-  takes_hollow = files.any(file => is_hollow(survey, file))
-    and source.identity_of(survey) != source.identity_of(copies)
-  _locks = if takes_hollow { lock_both(survey, copies) } else { [lock(copies, shared: false)] }
+  kind = source_folder.kind_of(survey, copies, files)
+  _locks = match kind {
+    :some_hollow => lock_both(survey, copies)
+    :only_full | :own_copies => [lock(copies, shared: false)]
+  }
 
   var exit_code: u8 = 0
   for at, file in files {
@@ -270,7 +255,7 @@ fn run_sync(options: Sync) -> u8 {
 
     code = handle_file(file.layout.name, () => {
       wanted = area.select(file)
-      from = open_source(survey, file, takes_hollow, options.allow_holes)
+      from = source_folder.open(survey, kind, file.layout, options.allow_holes)
       report.change(commands.sync(from, copies, grant, wanted, options.refresh, file.ties))
     })
 

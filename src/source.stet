@@ -60,7 +60,7 @@ pub spec fn Source.has_bytes(self, start: Int, end: Int) -> Bool {
 
 pub spec fn Source.has_no_holes(self) -> Bool { sparse.is_ruled_out(@file) }
 
-// Opens a full file.
+// Opens a full file, and refuses one that has a map.
 pub fn Source.open_full(
   folder: io.Folder,
   take described: Layout,
@@ -80,17 +80,13 @@ pub fn Source.open_full(
   // The file has no map. A copy gets its map before its name, so only a look that comes after the
   // open can show that.
   claim if succeeds {
-    after io.Folder.open returned _ {
-      any io.Folder.exists(searched, name) returned false {
-        searched.name == folder.name and name == (old described).name + layout.map_suffix
-      }
-    }
+    after io.Folder.open returned _ { coverage.was_found_missing(folder, (old described).name) }
   }
 
   file = folder.open(described.name)
 
   // A hollow copy's holes would be taken for records.
-  if folder.exists(described.name + layout.map_suffix) { fail Problem.source_is_hollow }
+  if coverage.exists(folder, described.name) { fail Problem.source_is_hollow }
 
   version = version_of(file)
 
@@ -143,9 +139,9 @@ fn Source.change_problem(self) -> Problem {
   if @map is none { :source_changed } else { :source_in_use }
 }
 
-// Whether this is the very file that's the copy in that folder, as it is after `cp -al`.
-pub fn Source.is_hollow_copy_in(self, copies: io.Folder) -> Bool {
-  @map is not none and identity_of(@file) == identity_of(copies.open(@layout.name))
+// Whether the two are one file, as hard links are.
+pub fn Source.is_same_file(self, other: io.File) -> Bool {
+  identity_of(@file) == identity_of(other)
 }
 
 // Whether zeros at these bytes are sure to be the survey's own. A hollow copy's may be holes, and
