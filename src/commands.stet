@@ -20,7 +20,7 @@ pub fn sync(
   grant: grants.Writable,
   wanted: SpanSet,
   refresh: Bool,
-  tied: Ties? = none,
+  tied: Ties?,
 ) -> Change {
   claim if succeeds {
     result.map.is_copy_of(from) and every n: Int { result.map.records.has(n) == wanted.has(n) }
@@ -85,22 +85,12 @@ pub fn sync(
   claim before Update.begin(_, _, _, _) { is_new_or_unlinked(copies, from) }
   claim if succeeds { is_new_or_unlinked(copies, from) }
 
-  loaded = coverage.load(copies, from.layout.name)
-  if loaded is not none {
-    if from.map is not none and from.is_same_file(copies.open(from.layout.name)) {
-      fail Problem.copy_is_source
-    }
-
-    links.check(copies, from.layout.name)
-  }
-
-  held = match take loaded {
-    none => {
-      check_source(from, SpanSet.empty(), wanted)
-      hollow.create(copies, grant, from)
-    }
-    some(found) if found.is_copy_of(from) => {
-      check_source(from, found.records, wanted)
+  // The copy is judged first, then the source, and last what an interrupted copy has lost.
+  start = choose_start(from, copies, refresh)
+  check_source(from, if start is :reuse(found) { found.records } else { SpanSet.empty() }, wanted)
+  held = match take start {
+    :create(replacing) => hollow.create(copies, grant, from, replacing)
+    :reuse(found) => {
       if found.stamp is not :finished(_) {
         losses.check(found, copies, from)
         prove losses.are_ruled_out(found, copies, from)
@@ -108,13 +98,6 @@ pub fn sync(
 
       found
     }
-    some(found) if found.outdates(from) => fail Problem.source_outdated
-    some(found) if refresh => {
-      check_source(from, SpanSet.empty(), wanted)
-      hollow.create(copies, grant, from, replacing: found)
-    }
-    some(found) if found.source != from.version => fail Problem.source_changed
-    some(_) => fail Problem.layout_changed
   }
 
   if is_up_to_date(held, wanted) and held.ties == tied { return Change { had: wanted, map: held } }
@@ -123,6 +106,23 @@ pub fn sync(
   var update = Update.begin(copies, grant, Coverage { ..held, ties: tied }, wanted)
   update.grow(grant, from, wanted)
   Change { had: held.records, map: update.finish() }
+}
+
+// What a sync starts from: the copy that's there, or a new one.
+type Start = reuse(Coverage) | create(replacing: Coverage?)
+
+// Fails if the file under the copy's name can be neither reused nor replaced.
+fn choose_start(from: Source, copies: io.Folder, refresh: Bool) -> Start {
+  name = from.layout.name
+  found = coverage.load(copies, name) else return :create(none)
+  if from.map is not none and from.is_same_file(copies.open(name)) { fail Problem.copy_is_source }
+  links.check(copies, name)
+
+  if found.is_copy_of(from) { return :reuse(found) }
+  if found.outdates(from) { fail Problem.source_outdated }
+  if refresh { return :create(found) }
+  if found.source != from.version { fail Problem.source_changed }
+  fail Problem.layout_changed
 }
 
 spec fn is_new_or_unlinked(copies: io.Folder, from: Source) -> Bool {

@@ -54,7 +54,7 @@ pub fn sync_into(
   wanted: SpanSet,
   refresh: Bool = false,
 ) -> Change {
-  commands.sync(from, copies, grants.fake_folder(), wanted, refresh)
+  commands.sync(from, copies, grants.fake_folder(), wanted, refresh, tied: none)
 }
 
 // Begins to trim the copy named a to these records, and stops there. Returns its map.
