@@ -22,68 +22,50 @@ pub fn sync(
   refresh: Bool,
   tied: Ties?,
 ) -> Change {
+  // The result is a finished copy of this source, with the new ties and just the wanted records.
   claim if succeeds {
-    result.map.is_copy_of(from) and every n: Int { result.map.records.has(n) == wanted.has(n) }
+    result.map.is_copy_of(from)
+      and result.map.stamp is :finished(_)
+      and result.map.ties == tied
+      and every n: Int { result.map.records.has(n) == wanted.has(n) }
   }
 
-  // The map that it reports is the last one that it saved, or else the one that it found.
-  claim if succeeds and coverage.save called {
-    last coverage.save(_, saved) returned _ and saved == result.map
-  }
+  claim if succeeds { is_on_disk(result.map) }
 
-  claim if succeeds and not coverage.save called {
-    last coverage.load returned found and found == result.map
-  }
+  // The other claims follow the order of the work. First, a copy with a second hard link is neither
+  // changed nor reported as synced.
+  claim before hollow.create(_, _, _, _) { is_new_or_unlinked(copies, from) }
+  claim before Update.begin(_, _, _, _) { is_new_or_unlinked(copies, from) }
+  claim if succeeds { is_new_or_unlinked(copies, from) }
 
-  // Records never join those of another version, or those that another layout placed.
-  claim before Update.grow(growing, _, reading, _, _) { growing.map.source == reading.version }
-  claim before Update.grow(growing, _, reading, _, _) { growing.map.layout == reading.layout }
-
-  // A file is only replaced on request, and only if its map recognizes it.
-  claim before hollow.create(_, _, _, _) { refresh or coverage.load returned none }
-  claim before hollow.create(folder, _, copied, _) {
-    coverage.was_loaded(folder, copied.layout.name)
-  }
-
-  claim before hollow.create(_, _, _, replacing) {
-    last coverage.load returned found and found == replacing
-  }
-
+  // A file is only replaced on request, only if its map recognizes it, and only if it's out of
+  // date.
+  claim before hollow.create(_, _, _, replacing) { may_replace(replacing, from, refresh) }
   claim before io.Folder.remove(_, removed) {
     if removed == from.layout.name { refresh and not coverage.load returned none }
   }
 
-  // Even with --refresh, a sound copy's records aren't thrown away and fetched again.
-  claim before hollow.create(_, _, _, _) {
-    not any coverage.load returned some(found) {
-      found.source == from.version and found.layout == from.layout
-    }
-  }
+  // Nothing is made, replaced or freed unless the source can give all that the copy then lacks.
+  claim before hollow.create(_, _, _, _) { can_supply(from, SpanSet.empty(), wanted) }
+  claim before Update.begin(_, _, begun, _) { can_supply(from, begun.records, wanted) }
 
-  // Whatever its ties were, it gets the new ones, and no record that's still wanted is given up or
-  // fetched again.
-  claim if succeeds { result.map.ties == tied }
-  claim before Update.begin(_, _, begun, _) { begun.ties == tied }
-  claim before Update.grow(growing, _, _, _, _) { keeps_wanted(growing.map, from, wanted) }
-
-  // An interrupted copy is neither changed nor reported as synced if it has lost anything.
+  // An interrupted copy isn't changed if it has lost anything, and no other is read to find out.
+  claim before losses.check(checked, _, _) { checked.stamp is not :finished(_) }
   claim before Update.begin(_, _, resumed, _) {
     resumed.stamp is :finished(_)
       or hollow.create returned _
       or losses.are_ruled_out(resumed, copies, from)
   }
 
-  claim if succeeds { result.map.stamp is :finished(_) }
-  claim before losses.check(checked, _, _) { checked.stamp is not :finished(_) }
+  // Whatever its ties were, it gets the new ones, and no record that's still wanted is given up or
+  // fetched again.
+  claim before Update.begin(_, _, begun, _) { begun.ties == tied }
+  claim before Update.grow(growing, _, _, _, _) { keeps_wanted(growing.map, from, wanted) }
 
-  // Nothing is made, replaced or freed unless the source can give all that the copy then lacks.
-  claim before hollow.create(_, _, _, _) { can_supply(from, SpanSet.empty(), wanted) }
-  claim before Update.begin(_, _, begun, _) { can_supply(from, begun.records, wanted) }
-
-  // A copy with a second hard link is neither changed nor reported as synced.
-  claim before hollow.create(_, _, _, _) { is_new_or_unlinked(copies, from) }
-  claim before Update.begin(_, _, _, _) { is_new_or_unlinked(copies, from) }
-  claim if succeeds { is_new_or_unlinked(copies, from) }
+  // Records never join those of another version, or those that another layout placed.
+  claim before Update.grow(growing, _, reading, _, _) {
+    growing.map.source == reading.version and growing.map.layout == reading.layout
+  }
 
   // The copy is judged first, then the source, and last what an interrupted copy has lost.
   start = choose_start(from, copies, refresh)
@@ -113,6 +95,12 @@ type Start = reuse(Coverage) | create(replacing: Coverage?)
 
 // Fails if the file under the copy's name can be neither reused nor replaced.
 fn choose_start(from: Source, copies: io.Folder, refresh: Bool) -> Start {
+  claim if succeeds { is_new_or_unlinked(copies, from) }
+  claim if succeeds and result is :create(replacing) { may_replace(replacing, from, refresh) }
+  claim if succeeds and result is :reuse(held) {
+    held.is_copy_of(from) and last coverage.load returned found and found == held
+  }
+
   name = from.layout.name
   found = coverage.load(copies, name) else return :create(none)
   if from.map is not none and from.is_same_file(copies.open(name)) { fail Problem.copy_is_source }
@@ -123,10 +111,6 @@ fn choose_start(from: Source, copies: io.Folder, refresh: Bool) -> Start {
   if refresh { return :create(found) }
   if found.source != from.version { fail Problem.source_changed }
   fail Problem.layout_changed
-}
-
-spec fn is_new_or_unlinked(copies: io.Folder, from: Source) -> Bool {
-  coverage.load returned none or links.are_ruled_out(copies, from.layout.name)
 }
 
 // Fails unless the source has every wanted record that the copy doesn't. It comes before any
@@ -145,6 +129,30 @@ fn check_source(from: Source, had: SpanSet, wanted: SpanSet) {
   losses.check(Coverage { ..map, records: needed }, from.folder, from) catch Problem(_) {
     fail Problem.source_in_doubt
   }
+}
+
+// Whether this is the last map that was saved, or else the one that was found.
+spec fn is_on_disk(map: Coverage) -> Bool {
+  if coverage.save called {
+    last coverage.save(_, saved) returned _ and saved == map
+  } else {
+    last coverage.load returned found and found == map
+  }
+}
+
+spec fn is_new_or_unlinked(copies: io.Folder, from: Source) -> Bool {
+  coverage.load returned none or links.are_ruled_out(copies, from.layout.name)
+}
+
+// Whether a new copy may take the place of this one, or of none. Even with --refresh, a sound
+// copy's records aren't thrown away and fetched again.
+spec fn may_replace(replacing: Coverage?, from: Source, refresh: Bool) -> Bool {
+  (refresh or coverage.load returned none)
+    and not any coverage.load returned some(held) {
+      held.source == from.version and held.layout == from.layout
+    }
+    and last coverage.load returned found
+    and found == replacing
 }
 
 spec fn can_supply(from: Source, had: SpanSet, wanted: SpanSet) -> Bool {

@@ -11,7 +11,7 @@ import ./coverage { Coverage }
 import ./holes { HolePuncher }
 import ./hollow { Update }
 import ./layout { SurveyFile }
-import ./outline
+import ./outline { Outline }
 import ./problem { Problem }
 import ./report
 import ./source { Source }
@@ -19,11 +19,13 @@ import ./source_folder
 import ./spans { SpanSet }
 import ./sparse { HoleFinder }
 
-// The records that are asked for are those that the outline on the command line selects.
+// Each command does as its command line says. It asks for the records that the outline selects, and
+// uses a source with no map only if its disk reported no hole in it, or the user allowed holes.
 claim before commands.sync(from, _, _, wanted, refresh, tied) {
   any cli.read<Command> returned :sync(options) {
     is_outlined(options.outline, SurveyFile { layout: from.layout, ties: tied }, wanted)
       and refresh == options.refresh
+      and (from.map is not none or from.has_no_holes() or options.allow_holes)
   }
 }
 
@@ -35,43 +37,13 @@ claim before commands.trim(held, _, _, wanted) {
   }
 }
 
+claim before commands.verify(_, _, from) {
+  from.has_no_holes() or any cli.read<Command> returned :verify(options) { options.allow_holes }
+}
+
 spec fn is_outlined(given: cli.File, file: SurveyFile, wanted: SpanSet) -> Bool {
   any outline.parse(text) returned area {
     was_read(given, text) and every n: Int { wanted.has(n) == area.selects(file, n) }
-  }
-}
-
-// A place changes no copy that lacks ties, and none at all unless it selects a node in some file.
-claim before commands.sync(_, _, _, _, _, tied) {
-  every outline.parse returned area {
-    area.places.is_empty()
-      or (tied is not none and any layout.parse returned files {
-        any file in files { area.places_reach(file) }
-      })
-  }
-}
-
-claim before commands.trim(held, _, _, _) {
-  every outline.parse returned area {
-    area.places.is_empty()
-      or (held.ties is not none
-        and any coverage.load returned some(map) { area.places_reach(map.survey_file()) })
-  }
-}
-
-// Nor do polygons change any copy unless they select a node in some file.
-claim before commands.sync(_, _, _, _, _, _) {
-  every outline.parse returned area {
-    area.polygons.is_empty() or any layout.parse returned files {
-      any file in files { area.polygons_reach(file) }
-    }
-  }
-}
-
-claim before commands.trim(_, _, _, _) {
-  every outline.parse returned area {
-    area.polygons.is_empty()
-      or any coverage.load returned some(map) { area.polygons_reach(map.survey_file()) }
   }
 }
 
@@ -79,15 +51,40 @@ spec fn was_read(given: cli.File, text: [u8]) -> Bool {
   any io.read(path, _) returned contents { path == given.path() and contents == text }
 }
 
-// A source with no map is used only if its disk reported no hole in it, or the user allowed holes.
-claim before commands.sync(from, _, _, _, _, _) {
-  from.map is not none
-    or from.has_no_holes()
-    or any cli.read<Command> returned :sync(options) { options.allow_holes }
+// Neither polygons nor places change any copy unless they select a node in some file, and a place
+// changes no copy that lacks ties.
+claim before commands.sync(_, _, _, _, _, tied) {
+  every outline.parse returned area {
+    (area.polygons.is_empty() or polygons_hit_layout(area))
+      and (area.places.is_empty() or (tied is not none and places_hit_layout(area)))
+  }
 }
 
-claim before commands.verify(_, _, from) {
-  from.has_no_holes() or any cli.read<Command> returned :verify(options) { options.allow_holes }
+claim before commands.trim(held, _, _, _) {
+  every outline.parse returned area {
+    (area.polygons.is_empty() or polygons_hit_copy(area))
+      and (area.places.is_empty() or (held.ties is not none and places_hit_copy(area)))
+  }
+}
+
+spec fn polygons_hit_layout(area: Outline) -> Bool {
+  any layout.parse returned files {
+    any file in files { area.polygons_reach(file) }
+  }
+}
+
+spec fn places_hit_layout(area: Outline) -> Bool {
+  any layout.parse returned files {
+    any file in files { area.places_reach(file) }
+  }
+}
+
+spec fn polygons_hit_copy(area: Outline) -> Bool {
+  any coverage.load returned some(map) { area.polygons_reach(map.survey_file()) }
+}
+
+spec fn places_hit_copy(area: Outline) -> Bool {
+  any coverage.load returned some(map) { area.places_reach(map.survey_file()) }
 }
 
 // A map is read only after its folder was locked, and changed only after it was locked for writing.
@@ -116,8 +113,12 @@ claim never uses files except [
   Update.leave_unfinished,
 ]
 
+// Holes are punched only by the functions whose claims say which bytes are freed, and only through
+// the one that names the open file's own path.
 claim never uses HolePuncher except [hollow.create, Update.begin, Update.grow]
 claim never uses HolePuncher except [holes.punch]
+
+// Only these two mark a copy as finished, and their claims say when an interrupted one may be.
 claim never uses Update.finish except [commands.sync, commands.trim]
 
 // Keeps sparse copies that hold one area of a survey.
