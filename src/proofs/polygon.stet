@@ -1,7 +1,7 @@
-// The terms and lemmas for proving which records an outline selects.
-part of outline
+// The terms and lemmas for proving which records a polygon selects.
+part of polygon
 
-// Where a place is, as seen from a record's node.
+// Where a corner is, as seen from a record's node.
 spec fn Point.seen_from(self, file: Layout, record: Int) -> Offset {
   Offset {
     x: @x - file.column_of(record) * file.columns().step,
@@ -13,7 +13,7 @@ spec fn corners_seen_from(polygon: [Corner], file: Layout, record: Int) -> [Offs
   polygon.map(corner => point_of(corner, file).seen_from(file, record))
 }
 
-// How many of the grid's rows come before both this place and a record's row.
+// How many of the grid's rows come before both this corner and a record's row.
 spec fn Point.rows_before(self, file: Layout, record: Int) -> Int {
   max(min(@y.ceil_div(file.rows().step), min(file.row_of(record), file.rows().count())), 0)
 }
@@ -24,13 +24,13 @@ spec fn is_on_grid(file: Layout, record: Int) -> Bool {
   file.row_of(record) < file.rows().count()
 }
 
-// Like `holds_record`, but in the grid's own rows and columns, as the code works.
+// Like `selects`, but in the grid's own rows and columns, as the code works.
 spec fn holds_on_grid(polygon: [Corner], file: Layout, record: Int) -> Bool {
   is_on_grid(file, record) and geometry.holds_origin(corners_seen_from(polygon, file, record))
 }
 
 proof fn grid_agrees_with_lines(polygon: [Corner], file: Layout, record: Size) {
-  claim holds_on_grid(polygon, file, record) == holds_record(polygon, file, record)
+  claim holds_on_grid(polygon, file, record) == selects(polygon, file, record)
 
   geometry.turning_changes_nothing(
     offsets_from(polygon, file.inline_of(record), file.crossline_of(record)),
