@@ -51,8 +51,8 @@ spec fn was_read(given: cli.File, text: [u8]) -> Bool {
   any io.read(path, _) returned contents { path == given.path() and contents == text }
 }
 
-// Neither polygons nor places change any copy unless they select a node in some file, and a place
-// changes no copy that lacks ties.
+// Neither polygons nor places change any copy unless they hit some file, and a place changes no
+// copy that lacks ties.
 claim before commands.sync(_, _, _, _, _, tied) {
   every outline.parse returned area {
     (area.polygons.is_empty() or polygons_hit_layout(area))
@@ -69,22 +69,22 @@ claim before commands.trim(held, _, _, _) {
 
 spec fn polygons_hit_layout(area: Outline) -> Bool {
   any layout.parse returned files {
-    any file in files { area.polygons_reach(file) }
+    any file in files { area.polygons_hit(file) }
   }
 }
 
 spec fn places_hit_layout(area: Outline) -> Bool {
   any layout.parse returned files {
-    any file in files { area.places_reach(file) }
+    any file in files { area.places_hit(file) }
   }
 }
 
 spec fn polygons_hit_copy(area: Outline) -> Bool {
-  any coverage.load returned some(map) { area.polygons_reach(map.survey_file()) }
+  any coverage.load returned some(map) { area.polygons_hit(map.survey_file()) }
 }
 
 spec fn places_hit_copy(area: Outline) -> Bool {
-  any coverage.load returned some(map) { area.places_reach(map.survey_file()) }
+  any coverage.load returned some(map) { area.places_hit(map.survey_file()) }
 }
 
 // A map is read only after its folder was locked, and changed only after it was locked for writing.
@@ -238,7 +238,7 @@ fn run_sync(options: Sync) -> u8 {
 
   files = read_input(options.layout.path(), layout.parse)
   area = read_input(options.outline.path(), outline.parse)
-  area.check_reach(files)
+  area.check_hits(files)
 
   survey = io.Folder.open_to_read(options.source.path())
   copies = io.Folder.open_or_create(options.copies.path())
@@ -278,12 +278,12 @@ fn run_trim(options: Trim) -> u8 {
   grant = grants.writable(options.copies.path())
   _lock = lock(copies, shared: false)
   files = coverage.list_recognized(copies)
-  area.check_reach(files)
+  area.check_hits(files)
 
   handle_copies(copies, map => {
     // A copy wasn't counted above if its map couldn't be read just then.
     file = map.survey_file()
-    if not files.has(file) { area.check_reach(files + [file]) }
+    if not files.has(file) { area.check_hits(files + [file]) }
     report.change(commands.trim(map, copies, grant, area.select(file)))
   })
 }

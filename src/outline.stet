@@ -1,4 +1,5 @@
-// Outlines, and the records that they select.
+// Outlines, and the records that they select. A polygon or a place *hits* a file if it selects any
+// of that file's nodes.
 import json { Json }
 import ./layout { Layout, SurveyFile }
 import ./place { Place }
@@ -70,46 +71,36 @@ fn Outline.select_polygons(self, file: Layout) -> SpanSet {
   SpanSet.of(selected)
 }
 
-pub spec fn Outline.polygons_reach(self, file: SurveyFile) -> Bool {
+pub spec fn Outline.polygons_hit(self, file: SurveyFile) -> Bool {
   any n: Int { @polygons_select(file.layout, n) }
 }
 
-pub spec fn Outline.places_reach(self, file: SurveyFile) -> Bool {
+pub spec fn Outline.places_hit(self, file: SurveyFile) -> Bool {
   any n: Int { @places_select(file, n) }
 }
 
-// Polygons or places that select nothing anywhere probably have their axes swapped, so this fails.
-pub fn Outline.check_reach(self, files: [SurveyFile]) {
+// Polygons or places that hit no file probably have their axes swapped, so this fails.
+pub fn Outline.check_hits(self, files: [SurveyFile]) {
   if @polygons_miss(files) { fail Problem.polygons_miss }
   if @places_miss(files) { fail Problem.places_miss }
 }
 
 fn Outline.polygons_miss(self, files: [SurveyFile]) -> Bool {
   claim result
-    == (@polygons.size > 0 and files.size > 0 and not any file in files { @polygons_reach(file) })
+    == (@polygons.size > 0 and files.size > 0 and not any file in files { @polygons_hit(file) })
 
-  not @polygons.is_empty() and not files.is_empty() and not files.any(file => @polygons_hit(file))
-}
-
-fn Outline.polygons_hit(self, file: SurveyFile) -> Bool {
-  claim result == @polygons_reach(file)
-
-  @polygons.any(corners => polygon.hits(corners, file.layout))
+  not @polygons.is_empty()
+    and not files.is_empty()
+    and not files.any(file => @polygons.any(corners => polygon.hits(corners, file.layout)))
 }
 
 fn Outline.places_miss(self, files: [SurveyFile]) -> Bool {
   claim result
     == (@places.size > 0
       and any file in files { file.ties is not none }
-      and not any file in files { @places_reach(file) })
+      and not any file in files { @places_hit(file) })
 
-  not @places.is_empty()
-    and files.any(file => file.ties is not none)
-    and not files.any(file => @places_hit(file))
-}
-
-fn Outline.places_hit(self, file: SurveyFile) -> Bool {
-  claim result == @places_reach(file)
-
-  file.ties is some(tied) and @places.any(chosen => chosen.hits(file.layout, tied))
+  not @places.is_empty() and files.any(file => file.ties is not none) and not files.any(file => {
+    file.ties is some(tied) and @places.any(chosen => chosen.hits(file.layout, tied))
+  })
 }

@@ -164,7 +164,7 @@ fn Place.footprint(self, nodes: Grid, tied: Ties) -> Footprint {
 }
 
 fn Footprint.rows(self) -> SpanSet {
-  claim every row: Int { result.has(row) == @reaches(row) }
+  claim every row: Int { result.has(row) == @has_row(row) }
 
   SpanSet.of(@near.map(shape => shape.rows) + @shadows.map(shape => shape.rows))
 }

@@ -1,4 +1,5 @@
-// The reasons for refusing to go on with a file.
+// The reasons for refusing to go on. Each refuses one file, except that `polygons_miss` and
+// `places_miss` stop the whole command if they're found before it starts on the files.
 
 pub type Problem =
   | wrong_size(expected: Int, found: Int)

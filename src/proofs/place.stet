@@ -10,7 +10,7 @@ spec fn depth(shapes: [Shape], nodes: Grid, row: Int, column: Int) -> Int {
 }
 
 spec fn Footprint.has(self, nodes: Grid, row: Int, column: Int) -> Bool {
-  claim if result { @reaches(row) }
+  claim if result { @has_row(row) }
 
   any_covers(@near, nodes, row, column) or depth(@shadows, nodes, row, column) % 2 == 1
 }
@@ -19,12 +19,12 @@ spec fn Footprint.has_record(self, nodes: Grid, record: Int) -> Bool {
   @has(nodes, record / nodes.columns, record % nodes.columns)
 }
 
-spec fn Footprint.reaches(self, row: Int) -> Bool {
+spec fn Footprint.has_row(self, row: Int) -> Bool {
   any shape in @near { shape.rows.has(row) } or any shape in @shadows { shape.rows.has(row) }
 }
 
 spec fn Footprint.stays_on(self, nodes: Grid) -> Bool {
   every row: Int {
-    if @reaches(row) { row < nodes.rows }
+    if @has_row(row) { row < nodes.rows }
   }
 }
