@@ -52,60 +52,56 @@ spec fn Place.seen_from(self, node: Offset, scale: Int) -> [Offset] {
 pub fn Place.select(self, file: Layout, tied: Ties) -> List<Span> {
   claim every n: Int { spans.covers(result, n) == @selects(file, tied, n) }
 
+  @walk_rows(file, tied, stops_at_hit: false)
+}
+
+// Whether it selects any node.
+pub fn Place.hits(self, file: Layout, tied: Ties) -> Bool {
+  claim result == any n: Int { @selects(file, tied, n) }
+
+  found = @walk_rows(file, tied, stops_at_hit: true)
+  prove found.is_empty() or @selects(file, tied, found[0].start)
+  not found.is_empty()
+}
+
+// Returns the selected records, or with `stops_at_hit` just those of the first row that has any.
+fn Place.walk_rows(self, file: Layout, tied: Ties, stops_at_hit: Bool) -> List<Span> {
+  claim every span in result { span.start < span.end }
+  claim every n: Int {
+    if stops_at_hit and not result.is_empty() {
+      if spans.covers(result, n) { @selects(file, tied, n) }
+    } else {
+      spans.covers(result, n) == @selects(file, tied, n)
+    }
+  }
+
   nodes = Grid.of(file, tied)
   footprint = @footprint(nodes, tied)
   prove every n: Size { footprint.has_record(nodes, n) == @selects(file, tied, n) }
 
   var selected = List<Span>()
-  reached = footprint.rows().spans
-  for at, rows in reached {
+  bands = footprint.rows().spans
+  for at, rows in bands {
+    invariant every span in selected { span.start < span.end }
     invariant every n: Size {
       spans.covers(selected, n)
-        == (spans.covers(reached[..at], n / nodes.columns) and footprint.has_record(nodes, n))
+        == (spans.covers(bands[..at], n / nodes.columns) and footprint.has_record(nodes, n))
     }
 
     for row in rows.start..rows.end {
+      invariant every span in selected { span.start < span.end }
       invariant every n: Size {
         is_done =
-          spans.covers(reached[..at], n / nodes.columns) or rows.start <= n / nodes.columns < row
+          spans.covers(bands[..at], n / nodes.columns) or rows.start <= n / nodes.columns < row
         spans.covers(selected, n) == (is_done and footprint.has_record(nodes, n))
       }
 
       selected.append(footprint.records_in(nodes, row))
+      if stops_at_hit and not selected.is_empty() { return selected }
     }
   }
 
   selected
-}
-
-// Whether it selects any node. This stops at the first row that has one.
-pub fn Place.hits(self, file: Layout, tied: Ties) -> Bool {
-  claim result == any n: Int { @selects(file, tied, n) }
-
-  nodes = Grid.of(file, tied)
-  footprint = @footprint(nodes, tied)
-  prove every n: Size { footprint.has_record(nodes, n) == @selects(file, tied, n) }
-
-  reached = footprint.rows().spans
-  for at, rows in reached {
-    invariant every n: Size {
-      if spans.covers(reached[..at], n / nodes.columns) { not footprint.has_record(nodes, n) }
-    }
-
-    for row in rows.start..rows.end {
-      invariant every n: Size {
-        if rows.start <= n / nodes.columns < row { not footprint.has_record(nodes, n) }
-      }
-
-      records = footprint.records_in(nodes, row)
-      if records.is_empty() { continue }
-
-      prove @selects(file, tied, records[0].start)
-      return true
-    }
-  }
-
-  false
 }
 
 // A place, as shapes on one grid.

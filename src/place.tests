@@ -49,6 +49,13 @@ test "the largest places and ties are still exact" {
   expect picture_of(`{"path":[[1e8,0]],"within":1e8}`, tiny) == "...## ...## ..### ...## ...##"
 }
 
+test "looking for a hit stops at the first row that has one" {
+  // This covers a billion rows, which would take far longer than a test may.
+  file = file_of(Axis { first: 0, last: 1_000_000_000 }, Axis { first: 0, last: 4 })
+  fine: Ties = [tie(0, 0, 0, 0), tie(1, 0, 0, 1), tie(0, 1, 1, 0)]
+  expect json.decode_strict<Place>(`{"path":[[0,0]],"within":1e8}`).hits(file, fine)
+}
+
 test "a malformed place is refused" {
   malformed = each(
     `{}`,
