@@ -1,17 +1,61 @@
 # hollow
 
-Makes sparse working copies of seismic surveys on Linux. A copy is as long as its source, but holds
-only the headers and the records in your outline, each at its original offset. The rest is holes,
-which take no space. Change the outline, and it fetches what's new and frees what's unwanted.
+A seismic survey is often too large for a laptop, and you may only need one area of it. `hollow` is
+a Linux program that makes a working copy of just that area. The copy is as long as the survey file,
+and has its headers and your records at their original offsets, so other programs read it as usual.
+The rest of it is holes, which take no space. If you change the area, `hollow` fetches what's new
+and frees what you no longer want.
 
-`stet release -o out/hollow` builds it, with a C compiler. Keep the out/ folder together.
+## Making a copy
+You need Stet and a C compiler. Run this in the project's folder, to build the program and move to
+an empty folder where you can try it. If you install it elsewhere, keep the out/ folder together.
 
-## Using it
-This makes a stand-in survey, describes it, and copies a triangle:
+```sh
+stet release -o out/hollow
+export PATH="$PWD/out:$PATH"
+cd "$(mktemp -d)"
+```
+
+A survey file has a record for each node of a grid, whose lines are called inlines and crosslines.
+You describe that grid in a *layout*, and the area that you want in an *outline*. This makes a
+stand-in survey, and copies a triangle of it to the folder named laptop:
 
 ```sh
 mkdir survey
 head -c $((3600 + 100 * 200 * 1240)) /dev/urandom > survey/amplitude.sgy
+cat > layout.json <<END
+{"files": [{
+  "name": "amplitude.sgy", "header_bytes": 3600, "record_bytes": 1240,
+  "inlines": {"first": 1000, "last": 1099},
+  "crosslines": {"first": 2, "last": 400, "step": 2}
+}]}
+END
+echo '{"polygons": [[[1010, 50], [1010, 150], [1060, 100]]]}' > area.json
+hollow sync --source survey --copies laptop --layout layout.json --outline area.json
+```
+
+It prints this:
+
+```text
+amplitude.sgy: holds 1,301 of 20,000 records; fetched 1,301 (1.6 MB), freed 0 (0 B)
+```
+
+To grow, shrink or move the area, edit the outline and run `sync` again. If a run is interrupted,
+run `sync` again too, and it carries on. There are three more commands:
+
+```sh
+echo '{"polygons": [[[1010, 90], [1010, 110], [1015, 100]]]}' > smaller.json
+hollow trim --copies laptop --outline smaller.json  # only frees, so it needs no source
+hollow status --copies laptop --lines               # shows what's really present
+hollow verify --source survey --copies laptop       # compares that with the source
+```
+
+## Choosing an area on the ground
+An outline can also give *places*, by their eastings and northings. The layout then needs three
+*ties*, which say where the grid lies. This adds them, and moves the area to 500 metres round a
+well, and a corridor that reaches 100 metres each side of the line to another:
+
+```sh
 cat > layout.json <<END
 {"files": [{
   "name": "amplitude.sgy", "header_bytes": 3600, "record_bytes": 1240,
@@ -24,14 +68,6 @@ cat > layout.json <<END
   ]
 }]}
 END
-echo '{"polygons": [[[1010, 50], [1010, 150], [1060, 100]]]}' > area.json
-hollow sync --source survey --copies laptop --layout layout.json --outline area.json
-```
-
-Edit the outline and run `sync` again to grow, shrink or move the area. This moves it to 500 metres
-round a well, and a corridor that reaches 100 metres each side of the line to another:
-
-```sh
 cat > area.json <<END
 {"places": [
   {"path": [[432400, 6347500]], "within": 500},
@@ -41,15 +77,7 @@ END
 hollow sync --source survey --copies laptop --layout layout.json --outline area.json
 ```
 
-If a run is interrupted, run `sync`, and it carries on. There are three more commands:
-
-```sh
-echo '{"places": [{"path": [[432400, 6347500]], "within": 200}]}' > well.json
-hollow trim --copies laptop --outline well.json  # only frees, so it needs no source
-hollow status --copies laptop --lines            # shows what's really present
-hollow verify --source survey --copies laptop    # compares that with the source
-```
-
+## Filling one copy from another
 A hollow copy can stand in for the survey file that it was made from. This puts a block on a
 workstation, fills a laptop with one prospect from there, and later widens that from the survey:
 
@@ -62,35 +90,11 @@ echo '{"polygons": [[[1010, 50], [1010, 90], [1080, 90], [1080, 50]]]}' > prospe
 hollow sync --source survey --copies laptop --layout layout.json --outline prospect.json
 ```
 
-The laptop's copy counts as one of the survey file, so switching needs no `--refresh`, however the
+The laptop's copy counts as one of the survey file, so you can switch sources freely, however the
 workstation's has been grown or trimmed. It can be a source in its turn, and one folder may have
-both kinds. Ties still come from `--layout`. A file is refused, and its copy left as it was, if its
-hollow source was made with another layout, or lacks a record that has to be fetched. `verify` takes
-only the full survey.
+both full files and hollow copies. Ties always come from `--layout`.
 
-`sync` and `verify` refuse a source with no map if its disk reports a hole in it, since it may be a
-hollow copy that has lost its map. Written zeros aren't holes. If a survey really has holes, give
-both commands `--allow-holes`.
-
-If a source or its layout has changed, `sync` leaves the copy alone and says so. Add `--refresh` to
-replace it. A file that isn't the one its map describes, such as a copy that you edited, or whose
-map is damaged, is refused even with that flag. Move or remove the file, and sync again.
-
-Even with `--refresh`, a hollow source is refused if it was made from an earlier version of the
-survey than the copy was. A version is earlier if its survey file's ctime was earlier, so this
-trusts the clock of the survey's machine. A full file is never refused for its age.
-
-`sync` and `trim` refuse a copy that has a second hard link, as after `cp -al`, until that link is
-gone. It can still be a source, and `status` and `verify` accept it.
-
-Before it carries on with an interrupted copy, `sync` reads what that holds. If the header, the
-trailer or a claimed record is all zeros there but not in the source, the copy is refused in the
-same way. Only those that are all zeros are read from the source again. If a hollow source lacks
-one of them, or was interrupted too, the file is refused until you sync it from the survey. `trim`
-frees space in an interrupted copy, but leaves it for `sync` to check and finish.
-
-The exit code is 1 if any file was refused or failed, and 2 if the command couldn't start.
-
+## The files
 **A layout** lists files in the source folder. Each is a header, then a record for every node of
 the grid, then an optional trailer (`trailer_bytes`). For SEG-Y, a record is a trace with its
 240-byte header, or a whole gather of them. Line numbers may rise or fall. Add
@@ -104,8 +108,9 @@ Adding, correcting or removing them needs no `--refresh`. Each sync leaves them,
 in the coverage map, and `trim` uses those.
 
 **An outline** has `polygons`, `places` or both, and selects whatever any of them selects. A
-polygon's corners are `[inline, crossline]`. It selects the nodes inside it, or on an edge. Two
-corners make a line, and one a point.
+polygon's corners are `[inline, crossline]`, in whole numbers. It selects the nodes on its edges,
+and those inside it by the even-odd rule. Two corners make a line, and one a point. To leave only
+the headers, give empty lists.
 
 **A place** has points that are `[east, north]`, and a distance `within`, which is in the ties' unit
 and is 0 if left out. A `path` selects the nodes at most that far from it, and one point makes a
@@ -113,19 +118,47 @@ well. An `area`, such as a licence block, has its last point joined to its first
 inside too, by the even-odd rule. Coordinates and distances are rounded to hundredths, halves away
 from zero, and can be up to 100,000,000 in size. Nothing else is rounded.
 
-If an outline has a place, a file with no ties is refused. If some files have ties, and the places
-select no node in any of them, as with swapped axes, nothing is changed and the exit code is 2. The
-same goes for polygons that select no node in any file, whatever the places select. To leave only
-headers, give empty lists.
-
 **A coverage map** is NAME.coverage.json, beside each copy. Its `records.spans` are the records
 that are present, numbered from 0 in the file's order, with each `end` left out. A hole reads as
 zeros, so only the map can tell it from a dead trace.
 
+## When it refuses
+A file that's refused or fails doesn't stop the others, and makes the exit code 1. The exit code is
+2 if the command couldn't start.
+
+**The source or its layout has changed.** `sync` leaves the copy alone and says so. Add `--refresh`
+to replace it.
+
+**The copy isn't the file that its map describes.** You may have edited it, or its map may be
+damaged. It's refused even with `--refresh`, so move or remove the file, and sync again.
+
+**The outline misses.** If its polygons select no node in any file, as with swapped axes, nothing is
+changed and the exit code is 2. The same goes for its places, if any file has ties. If an outline
+has a place, each file with no ties is refused.
+
+**The source has holes, and no map.** It may be a hollow copy that has lost its map, so `sync` and
+`verify` refuse it. Written zeros aren't holes. If a survey really has holes, give both commands
+`--allow-holes` on every run.
+
+**A hollow source won't do.** The copy is left as it was if that source was made with another
+layout, lacks a record that has to be fetched, or is the copy itself. Even with `--refresh`, it's
+refused if it was made from an earlier version of the survey than the copy was. A full file is never
+refused for its age. `verify` takes only the full survey.
+
+**The copy has a second hard link,** as after `cp -al`. `sync` and `trim` refuse it until that link
+is gone. It can still be a source, and `status` and `verify` accept it.
+
+**An interrupted copy has lost something.** Before it carries on with one, `sync` reads what that
+holds. If the header, the trailer or a claimed record is all zeros there but not in the source, you
+have to move or remove the file. If a hollow source lacks such a part, or was interrupted too, you
+have to sync from the survey. `trim` frees space in an interrupted copy, but leaves it for `sync` to
+check and finish.
+
 ## What's proved
-The proofs start from the outline, layout or map that was parsed, and stop at the calls that read,
-write, flush and punch holes. They cover one run, and not what a crash leaves for the next. They
-trust a hollow source's map, and what a disk says of holes.
+Stet's prover has shown that the rules in this section hold for every input, and `stet prove` checks
+them again. The proofs start from the outline, layout or map that was parsed, and stop at the calls
+that read, write, flush and punch holes. They cover one run, and not what a crash leaves for the
+next. They trust a hollow source's map, and what a disk says of holes.
 
 **Choosing records**
 - An outline selects exactly the nodes that are inside one of its polygons or on an edge, or in one
@@ -185,58 +218,80 @@ trust a hollow source's map, and what a disk says of holes.
   the source's. It refuses a source that has a map beside it.
 
 ## What's only tested
-- Parsing outlines and layouts, rounding their numbers, writing and parsing maps, and using the
-  folders that you named.
-- That working out a place never panics, and is quick on a grid of 5,000 by 5,000.
-- That a copy is never its own source, and that syncs in opposite directions don't deadlock.
-- Recognizing a copy that was edited or replaced. Only the check of its size is proved.
-- That a removed copy is fetched again whatever map was left, and a linked map's target left alone.
-- That resuming reads nothing from the source for a held record that's only partly zeros.
-- That the wait before a new copy's first read outlasts a tick of the source's clock, so that a
-  later write shows. It's proved only that the wait comes first.
-- That a copy's mode gives nobody more access than its source's, and that the space which a failed
-  run wasted doesn't keep its copy from shrinking.
-- That `trim`, `status` and `verify` visit every copy in the folder.
-- That good input is accepted, what the commands print, and the other exit codes. Random series of
-  commands are compared with a plain model.
-- That a map stays true through a kill, a power cut, a failing or full disk, a source that's
-  overwritten or trimmed or a copy that's replaced mid-run, and several runs at once. These are
-  simulated.
-- The few lines of C that punch holes and look for them, on a real disk, with files of up to 1 TB.
-  Their errors are injected, and a disk with no holes is simulated. No test runs on NFS.
+The rest is checked on examples and generated inputs, by `stet test --scripts`. The tests that run
+whole commands are in src/scenes, by subject, and the scripts in test/ use a real disk.
+
+- Outlines, layouts and maps are parsed correctly, their numbers are rounded correctly, maps are
+  written correctly, and the commands use the folders that you named.
+- Good input is accepted, and the commands print the right text and give the right exit codes.
+  Random series of commands are compared with a plain model.
+- Working out a place never panics, and is quick on a grid of 5,000 by 5,000.
+- A copy is never its own source, and syncs in opposite directions don't deadlock.
+- A copy that was edited or replaced is noticed. Only the check of its size is proved.
+- A removed copy is fetched again whatever map was left, and a linked map's target is left alone.
+- Resuming reads nothing from the source for a held record that's only partly zeros.
+- The wait before a new copy's first read outlasts a tick of the source's clock, so that a later
+  write shows. It's proved only that the wait comes first.
+- A copy's mode gives nobody more access than its source's, and the space that a failed run wasted
+  doesn't keep its copy from shrinking.
+- `trim`, `status` and `verify` visit every copy in the folder, even after a damaged map.
+- A map stays true through a kill, a power cut, a failing or full disk, a source that's overwritten
+  or trimmed or a copy that's replaced mid-run, and several runs at once. These are simulated.
+- The few lines of C that punch holes and look for them work on a real disk, with files of up to
+  1 TB. Their errors are injected, and a disk with no holes is simulated. No test runs on NFS.
 
 At run time, the program is kept from writing anywhere but the `--copies` folder. That doesn't cover
-src/sparse.c, which looks for a source's holes outside any sandbox, so the proofs trust it too.
+src/sparse.c, which looks for a source's holes outside any sandbox, so the proofs trust it too. A
+test checks that it opens the source only to read.
 
-## What it relies on
-- The copies' disk can punch holes, as ext4, XFS and Btrfs can. One that can't is refused.
-- A change to a source shows in its size, inode, mtime or ctime. A write that's already under way
+## Limits
+**Disks and folders**
+- The copies' disk has to be able to punch holes, as ext4, XFS and Btrfs can. Any other is refused.
+- Freeing records needs room to save the map first, and none is kept in reserve. If something else
+  has filled the disk, free that much yourself.
+- Every command creates the `--copies` folder if it's missing, since the C code's sandbox needs it.
+- `sync` and `trim` fail if the `--copies` path has a line break. Use `--copies .` from inside it.
+- A file's name has to leave room for its map's, so on most disks it can have up to 241 bytes.
+- A copy's mode comes from its source file's, so one that only its folder kept private may give a
+  copy that others can read.
+
+**Noticing that a survey has changed**
+- A change has to show in the file's size, inode, mtime or ctime. A write that's already under way
   on another machine, or by another user, may not, and nor may one through a mapping on tmpfs.
   A source on tmpfs is still accepted, as is another user's file that's mapped for writing, on any
   disk. `verify` compares the bytes themselves.
-- A hollow copy stays with its map. Without one, only its holes tell it from a full file. Holes that
-  were filled in, as by copying it to exFAT, or that its disk doesn't report, go unnoticed.
-- A hollow source has the bytes that its map says. Damage that its map can't recognize is passed on,
-  and only `verify`, with the survey, finds it. That includes another version's backup that was put
-  over an interrupted source.
-- A finished copy is known by its size and mtime, so that `cp -a` can move it. Another file with the
-  same ones passes for it, and only `verify` can tell.
+- A survey file counts as a later version even if it was only touched, moved, given another mode or
+  given a new hard link, as by a backup with `cp -al`.
+- One version is earlier than another if its ctime was earlier, so that trusts the clock of the
+  survey's machine.
+
+**Moving and editing copies**
+- To move copies, keep their maps, holes and exact times, as `cp -a` does. `tar` needs
+  `--format=posix` for that. Finish an interrupted copy with a sync first, or its map won't
+  recognize it. If a move filled in the holes, a `sync` or a `trim` with the same outline gives no
+  space back.
+- A finished copy is known by its size and mtime. Another file with the same ones passes for it, and
+  only `verify` can tell.
+- Don't write to a copy while a sync or a trim works on it. A change in place may then be found only
+  by `verify`, and work that's saved just as a refresh removes the old copy is lost.
+
+**Hollow sources**
+- If a hollow copy loses its map, only its holes tell it from a full file. Holes that were filled
+  in, as by copying it to exFAT, or that its disk doesn't report, go unnoticed.
+- Damage that a hollow source's map can't recognize is passed on, and only `verify`, with the
+  survey, finds it. That includes another version's backup that was put over an interrupted source.
+- A hollow source that first appears during a sync may be refused until the next one.
+
+**Interruptions**
 - An interrupted copy is known by its size and inode. A change in place that leaves no header,
   trailer or claimed record all zeros is found only by `verify`. If its source or layout has
   changed, it can't be checked, and `--refresh` replaces it along with any such change.
-  One failed read of the source can leave a copy interrupted, though nothing was fetched or freed.
-- You don't write to a copy while a sync or a trim works on it. A change in place may then be found
-  only by `verify`, and work that's saved just as a refresh removes the old copy is lost.
-- `trim` keeps no room in reserve. If something else has filled the disk, first free enough for a
-  map.
-
-## Known limits
-- `sync` and `trim` fail if the `--copies` path has a line break. Use `--copies .` from inside it.
-- A new hard link to a survey file, as from a backup by `cp -al`, makes it a later version.
+- One failed read of the source can leave a copy interrupted, though nothing was fetched or freed.
 - An interrupted copy with a dead trace that its hollow source lacks is told to sync from the
   survey, even if that trace is no longer wanted. Trimming the copy first works too.
-- A copy that's moved by `tar` is refused, unless `--format=posix` kept its exact time. If a move
-  filled in its holes, a `sync` or a `trim` with the same outline gives no space back.
+- A refresh that stops may leave the old copy with no records in its map, or no copy at all.
+- A run panics if its process that punches holes is killed. The maps stay true.
+
+**Speed**
 - An area of thousands of points with a wide `within` is slow, and again for every file. On a grid
   of 5,000 by 5,000, one of 5,000 points within 5 km takes about 5 seconds a file.
-- A run panics if its process that punches holes is killed. The maps stay true.
