@@ -40,7 +40,10 @@ pub fn sync(
 
   // A file is only replaced on request, only if its map recognizes it, and only if it's out of
   // date.
-  claim before hollow.create(_, _, _, replacing) { may_replace(replacing, from, refresh) }
+  claim before hollow.create(folder, _, copied, replacing) {
+    coverage.was_loaded(folder, copied.layout.name) and may_replace(replacing, from, refresh)
+  }
+
   claim before io.Folder.remove(_, removed) {
     if removed == from.layout.name { refresh and not coverage.load returned none }
   }
@@ -95,7 +98,10 @@ type Start = reuse(Coverage) | create(replacing: Coverage?)
 
 // Fails if the file under the copy's name can be neither reused nor replaced.
 fn choose_start(from: Source, copies: io.Folder, refresh: Bool) -> Start {
-  claim if succeeds { is_new_or_unlinked(copies, from) }
+  claim if succeeds {
+    coverage.was_loaded(copies, from.layout.name) and is_new_or_unlinked(copies, from)
+  }
+
   claim if succeeds and result is :create(replacing) { may_replace(replacing, from, refresh) }
   claim if succeeds and result is :reuse(held) {
     held.is_copy_of(from) and last coverage.load returned found and found == held

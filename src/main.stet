@@ -96,9 +96,6 @@ claim before coverage.save(folder, _) {
   any io.Folder.lock(locked, _, shared) returned _ { locked.name == folder.name and not shared }
 }
 
-// Whatever the flags, a copy is made only if its name was free, or had a file that its map knew.
-claim before hollow.create(folder, _, from, _) { coverage.was_loaded(folder, from.layout.name) }
-
 // These are the only ways to change a file, so no command can go round their claims.
 claim never uses files except [
   files.read,
@@ -117,6 +114,9 @@ claim never uses files except [
 // the one that names the open file's own path.
 claim never uses HolePuncher except [hollow.create, Update.begin, Update.grow]
 claim never uses HolePuncher except [holes.punch]
+
+// Only sync makes a copy, and its claims say when that may take the place of a file.
+claim never uses hollow.create except [commands.sync]
 
 // Only these two mark a copy as finished, and their claims say when an interrupted one may be.
 claim never uses Update.finish except [commands.sync, commands.trim]
