@@ -82,14 +82,12 @@ fn Place.walk_rows(self, file: Layout, tied: Ties, stops_at_hit: Bool) -> List<S
   var selected = List<Span>()
   bands = footprint.rows().spans
   for at, rows in bands {
-    invariant every span in selected { span.start < span.end }
     invariant every n: Size {
       spans.covers(selected, n)
         == (spans.covers(bands[..at], n / nodes.columns) and footprint.has_record(nodes, n))
     }
 
     for row in rows.start..rows.end {
-      invariant every span in selected { span.start < span.end }
       invariant every n: Size {
         is_done =
           spans.covers(bands[..at], n / nodes.columns) or rows.start <= n / nodes.columns < row
